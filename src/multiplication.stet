@@ -1,6 +1,10 @@
 // Multiplies big integers of any size, by the method that suits their sizes.
 import ./limbs { Limb }
 import ./schoolbook
+import ./toom
+
+// Toom-Cook with 16 pieces takes over from Karatsuba's method at a product of this many limbs.
+const min_toom_size = 1600
 
 // Returns how many limbs of workspace `multiply` needs, for a product of this many limbs. Each
 // method's comment says why that's enough for it.
@@ -17,6 +21,8 @@ pub fn multiply(edit product: [Limb], a: [Limb], b: [Limb], edit work: [Limb]) {
     schoolbook.multiply(edit product, a, b)
   } else if b.size <= max(schoolbook.max_size, a.size.ceil_div(2)) {
     multiply_in_strips(edit product, a, b, edit work)
+  } else if product.size >= min_toom_size {
+    toom.multiply(edit product, a, b, edit work)
   } else {
     middle_size = 2 * a.size.ceil_div(2) + 1
     karatsuba(edit product, a, b, edit work[..middle_size], edit work[middle_size..])

@@ -15,6 +15,15 @@ test "sizes on both sides of each crossover" {
   check_product(sample(a, pattern), sample(b, pattern, seed: 2))
 }
 
+test "sizes on both sides of Toom-Cook's crossover" {
+  third = min_toom_size / 3
+  (a, b) = each((2 * third - 1, third + 1), (2 * third + 1, third + 2), (900, 900), (2500, 1000))
+  pattern = each(Pattern.random, :all_ones)
+  check_product(sample(a, pattern), sample(b, pattern, seed: 2))
+}
+
+test "Toom-Cook inside Toom-Cook" { check_product(sample(7500, :random), sample(6500, :runs)) }
+
 type Length = Int where 0 <= it <= 400
 
 test "any two numbers" (a: Length, b: Length, a_pattern: Pattern, b_pattern: Pattern, seed: u32) {
