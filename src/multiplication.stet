@@ -29,6 +29,14 @@ pub fn multiply(edit product: [Limb], a: [Limb], b: [Limb], edit work: [Limb]) {
   }
 }
 
+// Sets `out` to a times b, where any of the three may have zeros at the top.
+pub fn multiply_into(edit out: [Limb], a: [Limb], b: [Limb], edit work: [Limb]) {
+  left = limbs.trimmed(a)
+  right = limbs.trimmed(b)
+  multiply(edit out[..left.size + right.size], left, right, edit work)
+  out[left.size + right.size..].fill(0)
+}
+
 // Cuts the long operand into strips that are about as long as the short one, or as long as the
 // schoolbook method takes. Each strip's product lands on the top of the last, which is set aside
 // and added back. That takes short.size limbs of workspace, which the shorter strip makes up for.
