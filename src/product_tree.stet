@@ -18,6 +18,10 @@ pub const root = Node { depth: 0, index: 0 }
 pub fn Node.left(self) -> Node { Node { depth: @depth + 1, index: 2 * @index } }
 pub fn Node.right(self) -> Node { Node { depth: @depth + 1, index: 2 * @index + 1 } }
 
+pub fn Node.left_sibling(self) -> Node? {
+  if @index % 2 == 1 { Node { ..self, index: @index - 1 } } else { none }
+}
+
 // Returns the position of the node's first prime, and that of the first one after it.
 pub fn Node.leaves(self, prime_count: Size) -> (Size, Size) {
   (Int((i128(@index) * prime_count) >> @depth), Int((i128(@index + 1) * prime_count) >> @depth))
@@ -45,6 +49,11 @@ pub fn room_for(term_count: Int, term_bits: TermBits) -> Int {
 
 // Returns how many limbs of workspace it takes to work out a product that has this much room.
 pub fn work_needed(room: Int) -> Int { room + 2 + multiplication.work_needed(room) }
+
+pub fn ProductTree.prime_count(self, node: Node) -> Size {
+  (first, end) = node.leaves(@primes.size)
+  end - first
+}
 
 pub fn ProductTree.room(self, node: Node) -> Size { @span_room(@span(node)) }
 
