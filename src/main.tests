@@ -1,0 +1,67 @@
+// These tests run the real main on a simulated machine.
+import server/scenarios { CommandResult, run_command }
+import ./slow
+
+fn with_tool(scene: fn()) { scenarios.run(main, autostart: false, scene) }
+
+test "5, 13 and 563 turn up" with scenarios {
+  with_tool(() => {
+    expect run_command("600 --near 0") == CommandResult {
+      stdout: """
+        prime  residue  quotient
+            5       24         0  Wilson prime
+           13      168         0  Wilson prime
+          563   316968         0  Wilson prime
+        Tested 109 primes up to 600: 3 Wilson primes and 0 near misses.
+
+        """,
+    }
+  })
+}
+
+test "near misses are listed on both sides of zero, and --all adds the rest" with scenarios {
+  with_tool(() => {
+    expect run_command("19 -n 2").stdout == """
+      prime  residue  quotient
+          2        1         1  near miss
+          3        2         1  near miss
+          5       24         0  Wilson prime
+          7       34        -2  near miss
+         11       10         1  near miss
+         13      168         0  Wilson prime
+         19       37         2  near miss
+      Tested 8 primes up to 19: 2 Wilson primes and 5 near misses.
+
+      """
+    expect run_command("19 -n 2 --all").stdout.contains("\n   17       84         5\n")
+  })
+}
+
+test "the residues that are printed are those of the slow factorials" with scenarios {
+  with_tool(() => {
+    lines = run_command("1000 --all").stdout.lines().map(line => "{line}")
+    expect lines.size == 168 + 2
+    for index, prime in sieve.primes_up_to(1000) {
+      cells = lines[index + 1].words().list()
+      expect cells[0] == "{prime}"
+      expect cells[1] == "{slow.residue(prime)}"
+    }
+  })
+}
+
+test "a limit may have no primes under it, or be the only one" with scenarios {
+  with_tool(() => {
+    expect run_command("0").stdout.contains("Tested 0 primes up to 0: 0 Wilson primes and 0 near")
+    expect run_command("1").stdout.contains("Tested 0 primes up to 1:")
+    expect run_command("2").stdout.contains("Tested 1 prime up to 2: 0 Wilson primes and 1 near")
+  })
+}
+
+test "a bad command line is refused" with scenarios {
+  with_tool(() => {
+    for arguments in ["", "many", "-5", "100 --near -1", "72057594037927936"] {
+      result = run_command(arguments)
+      expect result.exit_code == 2 and result.stdout == "" and result.stderr != ""
+    }
+  })
+}
