@@ -1,4 +1,5 @@
 // Product trees with a leaf for each prime. A node's value is the product of a run of small terms.
+// A tree keeps only the levels that it's told to, and recomputes any other node from its terms.
 import ./limbs { Limb, limb_bits }
 import ./multiplication { multiply_into }
 import ./sieve { Prime }
@@ -33,7 +34,17 @@ data Span { start: Size, end: Size } where start <= end
 
 pub type TermBits = Int where 1 <= it <= limb_bits
 
-pub type ProductTree { kind: Kind, primes: [Prime], pub readonly term_bits: TermBits }
+// Which levels of a tree to keep: `count` of them from `top_depth` down, with `size` limbs for
+// each.
+pub data Levels { top_depth: Size, count: Size, size: Size }
+
+pub type ProductTree {
+  kind: Kind,
+  primes: [Prime],
+  pub readonly term_bits: TermBits,
+  lowest_depth: Int = -1,  // This is the depth of kept[0], and each later level is one higher.
+  kept: List<List<Limb>> = [],
+}
 
 pub fn ProductTree.new(kind: Kind, primes: [Prime]) -> ProductTree {
   require primes.size > 0
@@ -50,6 +61,30 @@ pub fn room_for(term_count: Int, term_bits: TermBits) -> Int {
 // Returns how many limbs of workspace it takes to work out a product that has this much room.
 pub fn work_needed(room: Int) -> Int { room + 2 + multiplication.work_needed(room) }
 
+// Returns enough limbs for a level at this depth or above, in a tree of this many terms.
+pub fn level_size(term_count: Int, term_bits: TermBits, depth: Size) -> Int {
+  term_count * term_bits / limb_bits + (2 << depth)
+}
+
+// Builds the levels from the bottom up. The workspace has to be enough for their largest node.
+pub fn ProductTree.keep(edit self, levels: Levels, edit work: [Limb]) {
+  require @kept.is_empty()
+
+  if levels.count == 0 { return }
+
+  @lowest_depth = levels.top_depth + levels.count - 1
+  for depth in reverse levels.top_depth..@lowest_depth + 1 {
+    var level = List<Limb>.filled(levels.size, 0)
+    for index in 0..1 << depth {
+      node = Node { depth, index }
+      start = @slot_start(node)
+      @build(node, edit level[start..start + @room(node)], edit work)
+    }
+
+    @kept.push(level)
+  }
+}
+
 pub fn ProductTree.prime_count(self, node: Node) -> Size {
   (first, end) = node.leaves(@primes.size)
   end - first
@@ -59,7 +94,11 @@ pub fn ProductTree.room(self, node: Node) -> Size { @span_room(@span(node)) }
 
 // Sets `out` to the node's value.
 pub fn ProductTree.load(self, node: Node, edit out: [Limb], edit work: [Limb]) {
-  @multiply_terms(@span(node), edit out, edit work)
+  if @stored(node) is some(value) {
+    limbs.assign(edit out, value)
+  } else {
+    @multiply_terms(@span(node), edit out, edit work)
+  }
 }
 
 // Calls `use` with numbers whose product is the node's value, and with the workspace that's left.
@@ -73,6 +112,14 @@ pub fn ProductTree.each_piece(
 ) {
   require max_size >= 3
 
+  if @stored(node) is some(value) and value.size <= max_size { return use(value, edit work) }
+
+  if node.depth < @lowest_depth {
+    @each_piece(node.left(), max_size, edit work, use)
+    @each_piece(node.right(), max_size, edit work, use)
+    return
+  }
+
   span = @span(node)
   max_terms = (max_size - 2) * limb_bits / @term_bits
   for start in span.start..span.end by max_terms {
@@ -80,6 +127,26 @@ pub fn ProductTree.each_piece(
     room = @span_room(piece)
     @multiply_terms(piece, edit work[..room], edit work[room..])
     use(work[..room], edit work[room..])
+  }
+}
+
+// Returns the node's value, or none if its level was dropped.
+fn ProductTree.stored(self, node: Node) -> [Limb]? {
+  level = try @kept.get(@lowest_depth - node.depth)
+  start = @slot_start(node)
+  level[start..start + @room(node)]
+}
+
+// Each node's place in its level follows from the terms before it, so there's no table of them.
+fn ProductTree.slot_start(self, node: Node) -> Size {
+  @span(node).start * @term_bits / limb_bits + 2 * node.index
+}
+
+fn ProductTree.build(self, node: Node, edit out: [Limb], edit work: [Limb]) {
+  if @stored(node.left()) is some(left) and @stored(node.right()) is some(right) {
+    multiply_into(edit out, left, right, edit work)
+  } else {
+    @multiply_terms(@span(node), edit out, edit work)
   }
 }
 

@@ -57,6 +57,20 @@ test "each node is the product of its leaves" {
   }
 }
 
+test "keeping levels changes no node, whether it's above, among or below them" {
+  primes = sieve.primes_up_to(each(7, 700))
+  var tree = ProductTree.new(each(Kind.all), primes)
+  (top_depth, count) = each((0, 1), (1, 3), (3, 1), (2, 4))
+  size = level_size(tree.span(root).end, tree.term_bits, top_depth + count - 1)
+  var work = room(work_needed(tree.room(root)))
+  tree.keep(Levels { top_depth, count, size }, edit work)
+  for depth in 0..6 {
+    expect (tree.stored(Node { depth, index: 0 }) is not none)
+      == (top_depth <= depth < top_depth + count)
+    for index in 0..1 << depth { check_node(tree, Node { depth, index }) }
+  }
+}
+
 test "terms may fill a limb" {
   primes: List<Prime> = [(1 << 56) - 55, (1 << 56) - 47, (1 << 56) - 27, (1 << 56) - 5]
   check_node(ProductTree.new(each(Kind.all), primes), root)
