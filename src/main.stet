@@ -2,23 +2,52 @@
 //
 // Tests every prime up to the limit, and lists the Wilson primes and the near misses.
 import cli
+import io
+import ./memory_size { MemorySize }
+import ./plan { Budget, Plan }
 import ./search { Results }
 import ./sieve { Limit }
 import ./wilson { Distance }
 
 // Searches for Wilson primes, which are the primes p whose square divides (p-1)! + 1.
 data Options {
-  limit: Limit,         // test every prime up to this number
+  limit: Limit,  // test every prime up to this number
+  memory: MemorySize = MemorySize { bytes: 1 << 30 },  // the memory budget, such as 64M
   near: Distance = 10,  // a near miss has a Wilson quotient within N of zero
-  all: Bool,            // list every prime
+  all: Bool,  // list every prime
+  verbose: Bool,  // say how the budget was spent
 }
 
-Options is cli.Cli { limit as "LIMIT", near as "-n --near", all as "-a --all" }
+Options is cli.Cli {
+  limit as "LIMIT",
+  memory as "-m --memory SIZE",
+  near as "-n --near",
+  all as "-a --all",
+  verbose as "-v --verbose"
+}
 
 fn main() -> u8 {
   options = cli.read<Options>("wilson") catch e { return cli.report(e) }
-  print_results(search.run(options.limit), options)
+  budget = Budget.new(options.limit, options.memory.bytes) catch e {
+    needed = MemorySize.at_least(e.needed_bytes)
+    io.print_error(
+      "wilson: a budget of {options.memory} is too small for this limit, which needs --memory {needed}"
+    )
+
+    return 1
+  }
+
+  results = search.run(budget)
+  print_results(results, options)
+  if options.verbose { print_plan(results.plan) }
   0
+}
+
+// This goes to standard error, so that standard output is the same for every budget.
+fn print_plan(chosen: Plan) {
+  used = MemorySize.at_least(chosen.bytes())
+  levels = chosen.factors.count.with_noun("level", "levels")
+  io.print_error("Took {used}, and kept {levels} of factors and {chosen.squares.count} of squares.")
 }
 
 fn print_results(results: Results, options: Options) {

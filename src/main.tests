@@ -57,9 +57,33 @@ test "a limit may have no primes under it, or be the only one" with scenarios {
   })
 }
 
+test "a budget that's too small is refused, and the one that it asks for works" with scenarios {
+  with_tool(() => {
+    expect run_command("3000 --memory 20K") == CommandResult {
+      exit_code: 1,
+      stderr: "wilson: a budget of 20K is too small for this limit, which needs --memory 28K\n",
+    }
+
+    expect run_command("3000 --memory 27K").exit_code == 1
+    expect run_command("3000 --memory 28K").exit_code == 0
+    expect run_command("0 --memory 0").exit_code == 1
+    expect run_command("72057594037927935").exit_code == 1
+  })
+}
+
+test "the budget changes the levels that are kept, and not the output" with scenarios {
+  with_tool(() => {
+    tight = run_command("3000 --all --verbose --memory 28K")
+    roomy = run_command("3000 --all --verbose")
+    expect tight.stdout == roomy.stdout
+    expect tight.stderr == "Took 28K, and kept 0 levels of factors and 0 of squares.\n"
+    expect roomy.stderr.contains("kept 2 levels of factors and 2 of squares")
+  })
+}
+
 test "a bad command line is refused" with scenarios {
   with_tool(() => {
-    for arguments in ["", "many", "-5", "100 --near -1", "72057594037927936"] {
+    for arguments in ["", "many", "-5", "100 --near -1", "100 -m lots", "72057594037927936"] {
       result = run_command(arguments)
       expect result.exit_code == 2 and result.stdout == "" and result.stderr != ""
     }

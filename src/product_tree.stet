@@ -36,7 +36,7 @@ pub type TermBits = Int where 1 <= it <= limb_bits
 
 // Which levels of a tree to keep: `count` of them from `top_depth` down, with `size` limbs for
 // each.
-pub data Levels { top_depth: Size, count: Size, size: Size }
+pub data Levels { top_depth: Size, count: Size, size: Int }
 
 pub type ProductTree {
   kind: Kind,
