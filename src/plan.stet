@@ -13,6 +13,10 @@ const bookkeeping_bytes = 4096
 // Nodes with fewer limbs than this are too cheap to be worth keeping.
 const min_kept_room = 24
 
+// This many times the least workspace is enough for both children of each node to run at once. That
+// gains more than keeping levels does, so it comes first.
+const parallel_work_factor = 3
+
 pub data TooSmall { needed_bytes: Int }
 
 // A budget that's enough for its limit. It's settled before the sieve, so it goes by a bound on the
@@ -51,12 +55,14 @@ pub fn Budget.plan(self, prime_count: Size) -> Plan {
   factor_size = product_tree.level_size(@limit, bits, factor_depth + useful - 1)
   square_size = product_tree.level_size(2 * prime_count, bits, useful)
 
-  spare = (@bytes - @table_bytes) / limb_bytes - @min_work_size
+  available = (@bytes - @table_bytes) / limb_bytes
+  work_size = min(available, parallel_work_factor * @min_work_size)
+  spare = available - work_size
   factor_count = min(useful, spare / (factor_size + square_size))
   square_count = min(useful, (spare - factor_count * factor_size) / square_size)
   Plan {
     table_bytes: @table_bytes,
-    work_size: @min_work_size,
+    work_size,
     factors: Levels { top_depth: factor_depth, count: factor_count, size: factor_size },
     squares: Levels { top_depth: 1, count: square_count, size: square_size },
   }

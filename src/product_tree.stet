@@ -3,6 +3,7 @@
 import ./limbs { Limb, limb_bits }
 import ./multiplication { multiply_into }
 import ./sieve { Prime }
+import ./workspace { Side }
 
 // A product of up to this many limbs is built up a limb at a time, and a longer one from halves.
 const max_direct_size = 12
@@ -19,9 +20,16 @@ pub const root = Node { depth: 0, index: 0 }
 pub fn Node.left(self) -> Node { Node { depth: @depth + 1, index: 2 * @index } }
 pub fn Node.right(self) -> Node { Node { depth: @depth + 1, index: 2 * @index + 1 } }
 
+pub fn Node.child(self, side: Side) -> Node {
+  if side is :left { @left() } else { @right() }
+}
+
 pub fn Node.left_sibling(self) -> Node? {
   if @index % 2 == 1 { Node { ..self, index: @index - 1 } } else { none }
 }
+
+// Returns the node's leftmost descendant at a depth.
+fn Node.first_at(self, depth: Size) -> Node { Node { depth, index: @index << (depth - @depth) } }
 
 // Returns the position of the node's first prime, and that of the first one after it.
 pub fn Node.leaves(self, prime_count: Size) -> (Size, Size) {
@@ -75,12 +83,8 @@ pub fn ProductTree.keep(edit self, levels: Levels, edit work: [Limb]) {
   @lowest_depth = levels.top_depth + levels.count - 1
   for depth in reverse levels.top_depth..@lowest_depth + 1 {
     var level = List<Limb>.filled(levels.size, 0)
-    for index in 0..1 << depth {
-      node = Node { depth, index }
-      start = @slot_start(node)
-      @build(node, edit level[start..start + @room(node)], edit work)
-    }
-
+    needed = work_needed(@widest_room(depth))
+    @build_below(root, depth, needed, edit level[@slot_start(root.first_at(depth))..], edit work)
     @kept.push(level)
   }
 }
@@ -140,6 +144,32 @@ fn ProductTree.stored(self, node: Node) -> [Limb]? {
 // Each node's place in its level follows from the terms before it, so there's no table of them.
 fn ProductTree.slot_start(self, node: Node) -> Size {
   @span(node).start * @term_bits / limb_bits + 2 * node.index
+}
+
+fn ProductTree.widest_room(self, depth: Size) -> Size {
+  var widest = 0
+  for index in 0..1 << depth { widest = max(widest, @room(Node { depth, index })) }
+  widest
+}
+
+// Builds the nodes at this depth that are below `ancestor`. `slots` starts at the first of them.
+fn ProductTree.build_below(
+  self,
+  ancestor: Node,
+  depth: Size,
+  needed: Int,
+  edit slots: [Limb],
+  edit work: [Limb],
+) {
+  if ancestor.depth == depth {
+    return @build(ancestor, edit slots[..@room(ancestor)], edit work)
+  }
+
+  first = ancestor.first_at(depth)
+  split = @slot_start(ancestor.right().first_at(depth)) - @slot_start(first)
+  workspace.on_both_sides(edit slots, split, edit work, needed, (side, edit part, edit share) => {
+    @build_below(ancestor.child(side), depth, needed, edit part, edit share)
+  })
 }
 
 fn ProductTree.build(self, node: Node, edit out: [Limb], edit work: [Limb]) {

@@ -7,6 +7,7 @@ import ./division
 import ./limbs { Limb, limb_bits }
 import ./multiplication
 import ./product_tree { Node, ProductTree, TermBits }
+import ./workspace
 
 pub data Trees { factors: ProductTree, squares: ProductTree }
 
@@ -53,8 +54,16 @@ fn descend(trees: Trees, node: Node, remainder: [Limb], edit residues: [i128], e
   }
 
   split = trees.squares.prime_count(node.left())
-  visit(trees, node.left(), remainder, edit residues[..split], edit work)
-  visit(trees, node.right(), remainder, edit residues[split..], edit work)
+  needed = work_needed(residues.size, trees.squares.term_bits)
+  workspace.on_both_sides(
+    edit residues,
+    split,
+    edit work,
+    needed,
+    (side, edit part, edit share) => {
+      visit(trees, node.child(side), remainder, edit part, edit share)
+    },
+  )
 }
 
 fn visit(trees: Trees, node: Node, inherited: [Limb], edit residues: [i128], edit work: [Limb]) {

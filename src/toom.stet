@@ -6,6 +6,7 @@
 // at last one coefficient of the answer.
 import ./limbs { Limb, limb_bits, low_limb, max_limb }
 import ./multiplication
+import ./workspace
 
 const max_point = 7
 const row_count = 2 * max_point + 1
@@ -53,7 +54,7 @@ fn multiply_in_rows(
   piece_size = row_size / 2 - 1
   a_signs = evaluate(edit rows, 0, a)
   b_signs = evaluate(edit rows, row_size / 2, b)
-  multiply_rows(edit rows, edit work[..row_size], edit work[row_size..])
+  multiply_rows(edit rows, row_size, edit work)
 
   var signs = [1; row_count]
   for row in 0..row_count { signs[row] = a_signs[row] * b_signs[row] }
@@ -112,13 +113,24 @@ fn negate(edit x: [Limb]) {
 }
 
 // Replaces each row by the product of its halves.
-fn multiply_rows(edit rows: [Limb], edit product: [Limb], edit work: [Limb]) {
-  half = product.size / 2
-  for start in 0..rows.size by product.size {
-    edit row = rows[start..start + product.size]
-    multiplication.multiply(edit product, row[..half], row[half..], edit work)
-    row.copy_from(product)
+fn multiply_rows(edit rows: [Limb], row_size: Size, edit work: [Limb]) {
+  if rows.size == row_size {
+    half = row_size / 2
+    multiplication.multiply(
+      edit work[..row_size],
+      rows[..half],
+      rows[half..],
+      edit work[row_size..],
+    )
+    rows.copy_from(work[..row_size])
+    return
   }
+
+  split = rows.size / row_size / 2 * row_size
+  needed = row_size + multiplication.work_needed(row_size)
+  workspace.on_both_sides(edit rows, split, edit work, needed, (_, edit part, edit share) => {
+    multiply_rows(edit part, row_size, edit share)
+  })
 }
 
 // Replaces the values in the rows by the coefficients of the polynomial that has them, in one pass

@@ -23,6 +23,14 @@ test "values at negative points that are as low as they can be" {
   check_product(odd_pieces, sample(32, each(Pattern.all)))
 }
 
+test "rows are multiplied side by side when there's workspace to spare" {
+  a = sample(2100, :random)
+  b = sample(2000, :runs)
+  var product = room(4100), work = room(each(14_000, 50_000))
+  multiply(edit product, a, b, edit work)
+  expect value(product) == value(a).mul(value(b))
+}
+
 test "the pieces cover both operands" (short: u16, extra: u16) {
   long = Int(short) + 1 + extra % (Int(short) + 2)
   size = piece_size_for(long, Int(short) + 1)
