@@ -1,0 +1,80 @@
+#!/usr/bin/env python3
+"""Runs the built program, $PROGRAM, at real sizes and on real threads."""
+import math
+import os
+import random
+import re
+import subprocess
+
+# The known Wilson quotients within 100 of zero, for primes between one and two million.
+KNOWN = {
+    1282279: 20, 1306817: -30, 1308491: -55, 1433813: -32, 1638347: -45,
+    1640147: -88, 1647931: 14, 1666403: 99, 1750901: 34, 1851953: -50,
+}
+
+
+def run(*arguments, exit_code=0, cores=None):
+    environment = dict(os.environ, STET_CORES=str(cores)) if cores else None
+    command = [os.environ["PROGRAM"], *map(str, arguments)]
+    result = subprocess.run(command, capture_output=True, text=True, env=environment)
+    assert result.returncode == exit_code, (command, result.returncode, result.stderr)
+    return result
+
+
+def rows(output):
+    """Maps each listed prime to its residue, its quotient and its label."""
+    cells = [line.split() for line in output.splitlines()[1:-1]]
+    return {int(row[0]): (int(row[1]), int(row[2]), " ".join(row[3:])) for row in cells}
+
+
+def least_budget(limit):
+    refusal = run(limit, "--memory", 0, exit_code=1)
+    assert refusal.stdout == ""
+    return re.search(r"needs --memory (\w+)", refusal.stderr)[1]
+
+
+def slow_residue(prime):
+    product, square = 1, prime * prime
+    for factor in range(2, prime):
+        product = product * factor % square
+    return product
+
+
+def check_every_residue():
+    """Tries many sizes of tree, and both sides of each power of two, where the terms get wider."""
+    expected, factorial = {}, 1
+    for number in range(2, 33_000):
+        if all(number % d for d in range(2, math.isqrt(number) + 1)):
+            expected[number] = factorial % number**2
+        factorial *= number
+
+    edges = [2**power + step for power in range(1, 16) for step in (-1, 0, 3)]
+    for limit in edges + list(range(500, 33_000, 487)):
+        wanted = {p: residue for p, residue in expected.items() if p <= limit}
+        for budget in [least_budget(limit), "1G"]:
+            found = rows(run(limit, "--all", "--memory", budget).stdout)
+            assert {p: row[0] for p, row in found.items()} == wanted, (limit, budget)
+
+
+def check_budgets_and_cores():
+    output = run(300_000, "--all", cores=1).stdout
+    for budget in [least_budget(300_000), "3M", "5M", "6M", "8M", "1G"]:
+        assert run(300_000, "--all", "--memory", budget, cores=4).stdout == output, budget
+
+
+def check_two_million():
+    output = run(2_000_000, "--all", "--near", 100).stdout
+    found = rows(output)
+    assert len(found) == 148_933
+    assert [p for p, row in found.items() if row[2] == "Wilson prime"] == [5, 13, 563]
+    assert {p: row[1] for p, row in found.items() if p > 10**6 and row[2]} == KNOWN
+    for prime in [max(found), *KNOWN, *random.Random(1).sample(list(found), 10)]:
+        assert found[prime][0] == slow_residue(prime), prime
+
+    for budget in [least_budget(2_000_000), "50M"]:
+        assert run(2_000_000, "--all", "--near", 100, "--memory", budget).stdout == output, budget
+
+
+check_every_residue()
+check_budgets_and_cores()
+check_two_million()
