@@ -1,3 +1,4 @@
+import big { Nat }
 import ./samples { room }
 import ./sieve { Prime }
 import ./slow
@@ -29,6 +30,22 @@ test "a tree that needs Barrett's and Karatsuba's methods agrees too" {
 test "primes that are far apart" {
   primes: List<Prime> = [2, 3, 10_007, 10_009, 50_021]
   expect residues_of(primes) == primes.map(prime => slow.residue(prime))
+}
+
+// A square takes two limbs from 2^28 on, which is too far to reach from 2. But the tree works just
+// as well on a run of numbers that starts later, and then leaves out the factors before it.
+test "squares of two limbs" {
+  first = each((1 << 28) - 500, 1 << 40, (1 << 56) - 1000)
+  numbers: List<Prime> = List.filled_by(100, i => first + 9 * i)
+  var product = Nat.from_u64(1)
+  for index, residue in residues_of(numbers) {
+    number = Nat.from_u64(u64(numbers[index]))
+    expected = product.div_rem(number.mul(number)) else panic("the square is zero")
+    expect "{residue}" == expected.remainder.decimal()
+    for step in 0..9 {
+      product = product.mul(Nat.from_u64(u64(numbers[index] + step)))
+    }
+  }
 }
 
 expect to_i128([5, 7, 0]) == (i128(7) << 56) + 5
