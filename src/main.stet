@@ -45,9 +45,11 @@ fn main() -> u8 {
 
 // This goes to standard error, so that standard output is the same for every budget.
 fn print_plan(chosen: Plan) {
-  used = MemorySize.at_least(chosen.bytes())
+  used = chosen.bytes().with_commas()
   levels = chosen.factors.count.with_noun("level", "levels")
-  io.print_error("Took {used}, and kept {levels} of factors and {chosen.squares.count} of squares.")
+  io.print_error(
+    "Took {used} bytes, and kept {levels} of factors and {chosen.squares.count} of squares."
+  )
 }
 
 fn print_results(results: Results, options: Options) {

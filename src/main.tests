@@ -76,7 +76,7 @@ test "the budget changes the levels that are kept, and not the output" with scen
     tight = run_command("3000 --all --verbose --memory 28K")
     roomy = run_command("3000 --all --verbose")
     expect tight.stdout == roomy.stdout
-    expect tight.stderr == "Took 28K, and kept 0 levels of factors and 0 of squares.\n"
+    expect tight.stderr == "Took 28,668 bytes, and kept 0 levels of factors and 0 of squares.\n"
     expect roomy.stderr.contains("kept 2 levels of factors and 2 of squares")
   })
 }
