@@ -11,3 +11,12 @@
 4. Changing the budget never changes an answer.
 5. The search never takes more memory than my budget.
 6. A budget that's too small is refused before any work starts, and the one that the refusal asks for works.
+
+## Other rules
+- The limit is included, and a limit of 0 or 1 is a search of no primes.
+- A limit has to be below 2^56, so that a factor fits in a limb. Memory runs out long before that.
+- Small primes are near misses like any others, though every prime up to 19 is within 10 of zero.
+- K, M and G are powers of 1,024, and a size with no unit is in bytes.
+- The least budget is worked out before the sieve, from a bound on the number of primes, so it's somewhat more than the search strictly needs.
+- The budget isn't compared with the machine's memory. If the machine can't supply it, the program stops with exit code 102.
+- Nothing is printed until the whole search has finished.
