@@ -1,0 +1,200 @@
+// Toom-Cook multiplication, of eight pairs of numbers at once.
+//
+// Each point has a slot in the workspace, which holds the operands' two values there, and then
+// their product. Zero's slot is first, and then come x and -x for each pair.
+import ./lane_schoolbook
+import ./lanes { Row, add_product, base, carry_on, divide_on, lane_count, repeated, zeros }
+import ./scheme { Interpolation }
+
+// Six pieces are quickest just above the schoolbook method, and eight above that.
+const max_size_in_six = 6 * (lane_schoolbook.max_size - 1)
+
+// A product is worked out as if all of the pieces were whole, which takes up to this much more
+// room.
+pub const spare_rows = 14
+
+// No limb of a product is further than this from zero.
+pub const max_loose_limb = F64(1 << 37)
+
+data Tables { powers: [Row; lane_count], halves: [Interpolation; 2] }
+
+const six = tables_for(6)
+const eight = tables_for(8)
+
+// Returns how many rows of workspace `multiply` needs, for operands of up to this size.
+pub fn work_needed(size: Size) -> Int {
+  if size <= lane_schoolbook.max_size { return 2 * size }
+
+  in_six = slots_needed(min(size, max_size_in_six), 6)
+  if size <= max_size_in_six { in_six } else { max(in_six, slots_needed(size, 8)) }
+}
+
+fn slots_needed(size: Size, piece_count: Size) -> Int {
+  value_size = size.ceil_div(piece_count) + 1
+  (2 * piece_count - 1) * (2 * value_size + spare_rows) + work_needed(value_size)
+}
+
+// Replaces the two carried numbers of this size at the start of `x` by their loose product.
+pub fn multiply(edit x: [Row], size: Size, edit work: [Row]) {
+  require size > 0, x.size >= 2 * size + spare_rows
+
+  if size <= lane_schoolbook.max_size {
+    lane_schoolbook.multiply(edit x[..2 * size], edit work[..2 * size])
+  } else if size <= max_size_in_six {
+    multiply_in_pieces<6>(edit x, size, edit work)
+  } else {
+    // Interpolation makes loose limbs up to 2^7 times larger with six pieces, and 2^12 with eight.
+    multiply_in_pieces<8>(edit x, size, edit work)
+    lanes.carry(edit x[..2 * size])
+  }
+}
+
+fn multiply_in_pieces<count>(edit x: [Row], size: Size, edit work: [Row]) {
+  piece_size = size.ceil_div(count)
+  value_size = piece_size + 1
+  slot_size = 2 * value_size + spare_rows
+  end = (2 * count - 1) * slot_size
+  evaluate<count>(edit work[..end], slot_size, x[..size])
+  evaluate<count>(edit work[value_size..end], slot_size, x[size..2 * size])
+  for at in 0..end by slot_size {
+    multiply(edit work[..end][at..at + slot_size], value_size, edit work[end..])
+  }
+
+  interpolate<count>(edit x[..2 * count * piece_size], 2 * size, work[..end], slot_size)
+}
+
+// Writes the number's value at each point to the start of that point's slot.
+simd fn evaluate<count>(edit slots: [Row], slot_size: Size, number: [Row]) {
+  piece_size = number.size.ceil_div(count)
+  var plus_carries = [zeros; count], minus_carries = [zeros; count]
+  for at in 0..piece_size {
+    var column = [zeros; count]
+    for piece in 0..count - 1 { column[piece] = number[piece * piece_size + at] }
+    last = (count - 1) * piece_size + at
+    if last < number.size { column[count - 1] = number[last] }
+
+    slots[at] = column[0]
+    for pair in 1..count {
+      var sums = [zeros; 2], plus = zeros, minus = zeros
+      for piece in 0..count {
+        power = tables<count>().powers[piece][pair]
+        for k in 0..lane_count {
+          limb = column[piece][k]
+          sums[piece % 2][k] = if piece < 2 {
+            limb * power
+          } else {
+            limb.mul_add(power, sums[piece % 2][k])
+          }
+        }
+      }
+
+      for k in 0..lane_count {
+        plus[k] = carry_on(sums[0][k] + sums[1][k], edit plus_carries[pair][k])
+        minus[k] = carry_on(sums[0][k] - sums[1][k], edit minus_carries[pair][k])
+      }
+
+      slots[(2 * pair - 1) * slot_size + at] = plus
+      slots[2 * pair * slot_size + at] = minus
+    }
+  }
+
+  slots[piece_size] = zeros
+  for pair in 1..count {
+    slots[(2 * pair - 1) * slot_size + piece_size] = plus_carries[pair]
+    slots[2 * pair * slot_size + piece_size] = minus_carries[pair]
+  }
+}
+
+// Works out a product of `size` limbs from its values in the slots.
+simd fn interpolate<count>(edit product: [Row], size: Size, slots: [Row], slot_size: Size) {
+  interpolate_half<count>(edit product, slots, slot_size, 0)
+  interpolate_half<count>(edit product, slots, slot_size, 1)
+  product[size - 1] = lanes.collapse(product[size - 1..])
+}
+
+// Each coefficient is two pieces long. So the even ones are stored end to end, and then the odd
+// ones are added to them.
+inline fn interpolate_half<count>(
+  edit product: [Row],
+  slots: [Row],
+  slot_size: Size,
+  parity: Size,
+) {
+  half = tables<count>().halves[parity]
+  piece_size = product.size / (2 * count)
+  size = 2 * piece_size
+  var firsts = [zeros; count], seconds = [zeros; count], quotients = [zeros; count]
+  for pair in parity..count {
+    top = folded(slots, slot_size, pair, size + 1, parity)
+    firsts[pair] = add_product(top, repeated(base), folded(slots, slot_size, pair, size, parity))
+  }
+
+  for at in reverse 0..size {
+    for pair in parity..count {
+      quotients[pair] = folded(slots, slot_size, pair, at, parity)
+      divide_row(edit quotients[pair], half.first_divisors[pair], edit firsts[pair])
+      divide_row(edit quotients[pair], half.second_divisors[pair], edit seconds[pair])
+    }
+
+    for i in 0..count - parity {
+      place = i * size + parity * piece_size + at
+      start = if parity == 0 { zeros } else { product[place] }
+      product[place] = add_weighted(start, quotients, half.weights[i])
+    }
+  }
+
+  // The divisions leave fractions, which add up to a whole number for each coefficient.
+  for pair in parity..count {
+    (first, second) = (half.first_divisors[pair], half.second_divisors[pair])
+    for k in 0..lane_count {
+      quotients[pair][k] = firsts[pair][k].mul_add(1.0 / first, seconds[pair][k]) * (1.0 / second)
+    }
+  }
+
+  for i in 0..count - parity {
+    sum = add_weighted(zeros, quotients, half.weights[i])
+    edit lowest = product[i * size + parity * piece_size]
+    for k in 0..lane_count { lowest[k] += lanes.rounded_product(sum[k], 1.0) }
+  }
+}
+
+// Returns a row of a pair's sum, or of its difference.
+inline fn folded(slots: [Row], slot_size: Size, pair: Size, at: Size, parity: Size) -> Row {
+  plus = slots[max(2 * pair - 1, 0) * slot_size + at]
+  minus = slots[2 * pair * slot_size + at]
+  var row = zeros
+  for k in 0..lane_count {
+    row[k] = if parity == 0 { plus[k] + minus[k] } else { plus[k] - minus[k] }
+  }
+
+  row
+}
+
+inline fn divide_row(edit row: Row, divisor: F64, edit remainders: Row) {
+  if divisor == 1.0 { return }
+
+  for k in 0..lane_count {
+    row[k] = divide_on(row[k], divisor, 1.0 / divisor, edit remainders[k])
+  }
+}
+
+inline fn add_weighted<count>(start: Row, quotients: [Row; count], weights: Row) -> Row {
+  var sum = start
+  for pair in 0..count {
+    if weights[pair] != 0.0 {
+      sum = add_product(quotients[pair], repeated(weights[pair]), sum)
+    }
+  }
+
+  sum
+}
+
+inline fn tables<count>() -> Tables {
+  if count == 6 { six } else { eight }
+}
+
+fn tables_for(piece_count: Size) -> Tables {
+  var powers = [zeros; lane_count]
+  for piece in 0..piece_count { powers[piece] = scheme.powers(piece, piece_count) }
+  Tables { powers, halves: scheme.halves(piece_count) }
+}
