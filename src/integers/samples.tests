@@ -3,6 +3,7 @@
 import big { Integer }
 import random
 import ./lanes { Row, lane_count, limb_bits, max_limb }
+import ./limbs { Limb }
 
 // Random limbs almost never carry far or come near a bound, so most of these patterns are made to.
 pub type Pattern =
@@ -74,4 +75,16 @@ pub fn value(number: [F64]) -> Integer {
       value(number[half..]).shl(half * limb_bits).add(value(number[..half]))
     }
   }
+}
+
+pub fn number(size: Size, pattern: Pattern, seed: Int = 1) -> List<Limb> {
+  sample(size, pattern, seed).map(limb => Limb(limb))
+}
+
+pub fn junk(size: Size) -> List<Limb> { List.filled(size, Limb(1234567)) }
+
+// Returns the value of a stored number, which has to be carried.
+pub fn value_of(number: [Limb]) -> Integer {
+  expect number.all(limb => F64(limb).abs() <= max_limb)
+  value(number.map(limb => F64(limb)))
 }

@@ -1,0 +1,233 @@
+// Toom-Cook multiplication of one pair of numbers, with 16 pieces between them.
+//
+// That takes 15 products, which are all the same size, so they're done in lanes: one multiplication
+// for the positive points, and one for the negative. Zero is in both.
+import ./lane_toom { spare_rows }
+import ./lanes {
+  Row, add_product, after_carries, base, carry_from, carry_on, divide_on, lane_count, repeated,
+  zeros,
+}
+import ./limbs { Limb }
+import ./scheme { Interpolation }
+
+const total_pieces = 2 * lane_count
+
+// The longer operand gets up to this many of the pieces, which suits one that's three times as
+// long.
+const max_pieces = 12
+
+// The values are worked out this many rows at a time.
+const block_size = 32
+
+const powers = power_table()
+const halves = scheme.halves(lane_count)
+
+// Each lane of these is for a coefficient, and each row for a pair of points.
+const even_weights = by_pair(halves[0], shift: 0)
+const odd_weights = by_pair(halves[1], shift: 0)
+const earlier_odd_weights = by_pair(halves[1], shift: 1)
+
+// Returns how many rows of workspace `multiply` needs, if neither operand is longer than this.
+pub fn work_needed(size: Size) -> Int {
+  value_size = size.ceil_div(lane_count) + 1
+  2 * (2 * value_size + spare_rows) + lane_toom.work_needed(value_size)
+}
+
+pub fn multiply(edit product: [Limb], long: [Limb], short: [Limb], edit work: [Row]) {
+  require 1 <= short.size <= long.size, product.size == long.size + short.size
+
+  (piece_count, piece_size) = pieces_for(long.size, short.size)
+  size = piece_size + 1
+  slot_size = 2 * size + spare_rows
+  multiply_values(edit work[..2 * slot_size], long, short, piece_count, edit work[2 * slot_size..])
+  divide(edit work[..slot_size], edit work[slot_size..], 2 * piece_size)
+  add_up(edit product, work[..2 * size - 1], work[slot_size..][..2 * size - 1])
+}
+
+// Returns how many pieces the longer operand should have, and how long that makes them all.
+fn pieces_for(long_size: Size, short_size: Size) -> (Size, Size) {
+  var best = (lane_count, long_size)
+  for count in lane_count..=max_pieces {
+    size = max(long_size.ceil_div(count), short_size.ceil_div(total_pieces - count))
+    if size < best.1 { best = (count, size) }
+  }
+
+  best
+}
+
+fn multiply_values(edit slots: [Row], a: [Limb], b: [Limb], a_pieces: Size, edit work: [Row]) {
+  half = slots.size / 2
+  size = (half - spare_rows) / 2
+  evaluate(edit slots[..half][..size], edit slots[half..][..size], a, a_pieces)
+  b_pieces = total_pieces - a_pieces
+  evaluate(edit slots[..half][size..2 * size], edit slots[half..][size..2 * size], b, b_pieces)
+  lane_toom.multiply(edit slots[..half], size, edit work)
+  lane_toom.multiply(edit slots[half..], size, edit work)
+}
+
+// Writes the number's values at the positive and the negative points, a row longer than a piece.
+simd fn evaluate(edit plus: [Row], edit minus: [Row], number: [Limb], piece_count: Size) {
+  require plus.size == minus.size > 0, piece_count <= max_pieces
+
+  piece_size = plus.size - 1
+  var block = [[0.0; block_size]; max_pieces], plus_carries = zeros, minus_carries = zeros
+  for first in 0..piece_size by block_size {
+    for piece in 0..piece_count {
+      start = piece * piece_size + first
+      if start + block_size <= number.size {
+        for i in 0..block_size { block[piece][i] = F64(number[start + i]) }
+      } else {
+        limbs.widen(edit block[piece], number, start)
+      }
+    }
+
+    for i in 0..min(block_size, piece_size - first) {
+      var sums = [zeros; 2]
+      for piece in 0..max_pieces {
+        if piece < piece_count {
+          limb = repeated(block[piece][i])
+          sums[piece % 2] = add_product(limb, powers[piece_count][piece], sums[piece % 2])
+        }
+      }
+
+      for k in 0..lane_count {
+        plus[first + i][k] = carry_on(sums[0][k] + sums[1][k], edit plus_carries[k])
+        minus[first + i][k] = carry_on(sums[0][k] - sums[1][k], edit minus_carries[k])
+      }
+    }
+  }
+
+  (plus[piece_size], minus[piece_size]) = (plus_carries, minus_carries)
+}
+
+// Replaces the products by their sums and their differences, each divided by its divisor. Those
+// have `size` limbs, and the row above them gets the fractions that are left.
+simd fn divide(edit plus: [Row], edit minus: [Row], size: Size) {
+  require plus.size >= size + 2, minus.size >= size + 2
+
+  top_plus = add_product(plus[size + 1], repeated(base), plus[size])
+  top_minus = add_product(minus[size + 1], repeated(base), minus[size])
+  var firsts = folded(top_plus, top_minus), seconds = [zeros; 2]
+  for at in reverse 0..size {
+    var rows = folded(plus[at], minus[at])
+    for parity in 0..2 {
+      divide_row(edit rows[parity], halves[parity].first_divisors, edit firsts[parity])
+      divide_row(edit rows[parity], halves[parity].second_divisors, edit seconds[parity])
+    }
+
+    (plus[at], minus[at]) = (rows[0], rows[1])
+  }
+
+  var fractions = [zeros; 2]
+  for parity in 0..2 {
+    for k in 0..lane_count {
+      first = firsts[parity][k] / halves[parity].first_divisors[k]
+      fractions[parity][k] = (first + seconds[parity][k]) / halves[parity].second_divisors[k]
+    }
+  }
+
+  (plus[size], minus[size]) = (fractions[0], fractions[1])
+}
+
+inline fn folded(plus: Row, minus: Row) -> [Row; 2] {
+  [add_product(minus, repeated(1.0), plus), add_product(minus, repeated(-1.0), plus)]
+}
+
+inline fn divide_row(edit row: Row, divisors: Row, edit remainders: Row) {
+  for k in 0..lane_count {
+    row[k] = divide_on(row[k], divisors[k], 1.0 / divisors[k], edit remainders[k])
+  }
+}
+
+// Adds up the quotients. Each lane works out an eighth of the product, which is two pieces long.
+simd fn add_up(edit product: [Limb], sums: [Row], differences: [Row]) {
+  require sums.size == differences.size >= 3
+
+  size = sums.size - 1
+
+  // A lane's first limb takes a carry from the last limbs of the lane before.
+  last = loose_row(sums, differences, size - 1)
+  before_last = loose_row(sums, differences, size - 2)
+  var below = zeros, coming = zeros
+  for k in 1..lane_count {
+    (below[k], coming[k]) = (last[k - 1], carry_from(last[k - 1], before_last[k - 1]))
+  }
+
+  var block = [[Limb(0); lane_count]; block_size]
+  for first in 0..size by block_size {
+    count = min(block_size, size - first)
+    for i in 0..count {
+      loose = loose_row(sums, differences, first + i)
+      for k in 0..lane_count {
+        going = carry_from(loose[k], below[k])
+        block[i][k] = Limb(after_carries(loose[k], going, coming[k]))
+        (below[k], coming[k]) = (loose[k], going)
+      }
+    }
+
+    for k in 0..lane_count {
+      start = k * size + first
+      if start + block_size <= product.size and count == block_size {
+        edit part = product[start..start + block_size]
+        for i in 0..block_size { part[i] = block[i][k] }
+      } else {
+        for i in 0..min(count, product.size - start) { product[start + i] = block[i][k] }
+      }
+    }
+  }
+}
+
+// A lane has all of an even coefficient, the top of the odd one before it, and the bottom of the
+// odd one after it. The fractions add up to a whole number at the bottom of each.
+inline fn loose_row(sums: [Row], differences: [Row], at: Size) -> Row {
+  size = sums.size - 1
+  piece_size = size / 2
+  even = weighted(sums, at, even_weights, zeros)
+  var row = if at < piece_size {
+    weighted(differences, at + piece_size, earlier_odd_weights, even)
+  } else {
+    weighted(differences, at - piece_size, odd_weights, even)
+  }
+
+  if at == 0 or at == piece_size {
+    fractions = if at == 0 {
+      weighted(sums, size, even_weights, zeros)
+    } else {
+      weighted(differences, size, odd_weights, zeros)
+    }
+
+    for k in 0..lane_count { row[k] += lanes.rounded_product(fractions[k], 1.0) }
+  }
+
+  row
+}
+
+inline fn weighted(quotients: [Row], at: Size, weights: [Row; lane_count], start: Row) -> Row {
+  var sum = start
+  for pair in 0..lane_count {
+    sum = add_product(repeated(quotients[at][pair]), weights[pair], sum)
+  }
+
+  sum
+}
+
+// The rest only runs as the program is built.
+
+// Entry [count][piece] is for an operand that has `count` pieces.
+fn power_table() -> [[Row; max_pieces]; max_pieces + 1] {
+  var table = [[zeros; max_pieces]; max_pieces + 1]
+  for count in 1..=max_pieces {
+    for piece in 0..count { table[count][piece] = scheme.powers(piece, count) }
+  }
+
+  table
+}
+
+fn by_pair(half: Interpolation, shift: Size) -> [Row; lane_count] {
+  var rows = [zeros; lane_count]
+  for pair in 0..lane_count {
+    for k in shift..lane_count { rows[pair][k] = half.weights[k - shift][pair] }
+  }
+
+  rows
+}
