@@ -7,6 +7,7 @@
 import ./lanes { Row, after_carries, base, rounded_product }
 import ./limbs { Limb, trimmed }
 import ./multiplication { multiply }
+import ./workspace { Workspace }
 
 const block_size = 128
 
@@ -19,39 +20,12 @@ pub fn remainder_size(divisor_size: Size) -> Size { divisor_size + 1 }
 // This is enough to reduce a product of two remainders in one step.
 pub fn inverse_size(divisor_size: Size) -> Size { divisor_size + 2 }
 
-// The workspace for divisors of up to some size.
-pub type Scratch {
-  pub rows: List<Row>,
-  dividend: List<Limb>,
-  quotient: List<Limb>,
-  product: List<Limb>,
-}
-
-pub fn Scratch.new(divisor_size: Size, row_count: Size) -> Scratch {
-  require row_count >= rows_needed(divisor_size)
-
-  size = inverse_size(divisor_size)
-  Scratch {
-    rows: List.filled(row_count, lanes.zeros),
-    dividend: List.filled(2 * size, 0.0),
-    quotient: List.filled(size, 0.0),
-    product: List.filled(2 * size, 0.0),
-  }
-}
-
-// Returns how many limbs a Scratch has, besides its rows.
-pub fn limbs_needed(divisor_size: Size) -> Int { 5 * inverse_size(divisor_size) }
-
-pub fn rows_needed(divisor_size: Size) -> Int {
-  multiplication.work_needed(inverse_size(divisor_size))
-}
-
-// Sets `remainder` to x modulo the divisor, and returns the shift. x may be twice as long as the
-// longest divisor that the scratch is for.
-pub fn Divisor.reduce(self, edit remainder: [Limb], x: [Limb], edit scratch: Scratch) -> Size {
+// Sets `remainder` to x modulo the divisor, and returns the shift. The workspace has to suit the
+// inverse, and x may be twice as long as what it suits.
+pub fn Divisor.reduce(self, edit remainder: [Limb], x: [Limb], edit work: Workspace) -> Size {
   size = trimmed(x).size
-  scratch.dividend[..size].copy_from(x[..size])
-  @reduce_dividend(edit remainder, size, edit scratch)
+  work.result[..size].copy_from(x[..size])
+  @reduce_dividend(edit remainder, size, edit work)
 }
 
 // Multiplies `remainder` by another, and returns the shift.
@@ -59,43 +33,43 @@ pub fn Divisor.multiply(
   self,
   edit remainder: [Limb],
   factor: [Limb],
-  edit scratch: Scratch,
+  edit work: Workspace,
 ) -> Size {
   size = trimmed(remainder).size + trimmed(factor).size
-  multiply(edit scratch.dividend[..size], remainder, factor, edit scratch.rows)
-  @reduce_dividend(edit remainder, size, edit scratch)
+  multiply(edit work.result[..size], remainder, factor, edit work.rows)
+  @reduce_dividend(edit remainder, size, edit work)
 }
 
-pub fn Divisor.square(self, edit remainder: [Limb], edit scratch: Scratch) -> Size {
+pub fn Divisor.square(self, edit remainder: [Limb], edit work: Workspace) -> Size {
   size = 2 * trimmed(remainder).size
-  multiply(edit scratch.dividend[..size], remainder, remainder, edit scratch.rows)
-  @reduce_dividend(edit remainder, size, edit scratch)
+  multiply(edit work.result[..size], remainder, remainder, edit work.rows)
+  @reduce_dividend(edit remainder, size, edit work)
 }
 
 fn Divisor.reduce_dividend(
   self,
   edit remainder: [Limb],
   dividend_size: Size,
-  edit scratch: Scratch,
+  edit work: Workspace,
 ) -> Size {
-  var size = trimmed(scratch.dividend[..dividend_size]).size, shift = 0
+  var size = trimmed(work.result[..dividend_size]).size, shift = 0
   while size > remainder_size(@value.size) {
     dropped = min(size - @value.size, @inverse.size)
     low_product(
-      edit scratch.quotient[..dropped],
-      scratch.dividend,
+      edit work.quotient[..dropped],
+      work.result,
       @inverse,
-      edit scratch.product,
-      edit scratch.rows,
+      edit work.spare,
+      edit work.rows,
     )
-    edit multiple = scratch.product[..dropped + @value.size]
-    multiply(edit multiple, scratch.quotient[..dropped], @value, edit scratch.rows)
-    subtract_and_drop(edit scratch.dividend[..size], multiple, dropped)
-    size = trimmed(scratch.dividend[..size - dropped + 1]).size
+    edit multiple = work.spare[..dropped + @value.size]
+    multiply(edit multiple, work.quotient[..dropped], @value, edit work.rows)
+    subtract_and_drop(edit work.result[..size], multiple, dropped)
+    size = trimmed(work.result[..size - dropped + 1]).size
     shift += dropped
   }
 
-  limbs.assign(edit remainder, scratch.dividend[..size])
+  limbs.assign(edit remainder, work.result[..size])
   shift
 }
 
@@ -121,7 +95,7 @@ simd fn subtract_and_drop(edit x: [Limb], y: [Limb], dropped: Size) {
 }
 
 // Finds the inverse of an odd number, to as many limbs as there's room for, by Newton's method.
-pub fn invert(edit inverse: [Limb], value: [Limb], edit scratch: Scratch) {
+pub fn invert(edit inverse: [Limb], value: [Limb], edit work: Workspace) {
   require inverse.size > 0
 
   if inverse.size == 1 {
@@ -131,24 +105,18 @@ pub fn invert(edit inverse: [Limb], value: [Limb], edit scratch: Scratch) {
 
   // The value times a rough inverse is 1 in its low limbs, so the rest is the error.
   half = inverse.size.ceil_div(2)
-  invert(edit inverse[..half], value, edit scratch)
-  edit error = scratch.quotient[..inverse.size]
-  low_product(edit error, value, inverse[..half], edit scratch.product, edit scratch.rows)
+  invert(edit inverse[..half], value, edit work)
+  edit error = work.quotient[..inverse.size]
+  low_product(edit error, value, inverse[..half], edit work.spare, edit work.rows)
   for edit limb in error { limb = -limb }
-  low_product(
-    edit inverse[half..],
-    inverse[..half],
-    error[half..],
-    edit scratch.product,
-    edit scratch.rows,
-  )
+  low_product(edit inverse[half..], inverse[..half], error[half..], edit work.spare, edit work.rows)
 }
 
 // Finds the inverse of one factor from that of a product, which is quicker than Newton's method.
-pub fn invert_factor(edit inverse: [Limb], product: Divisor, other: [Limb], edit scratch: Scratch) {
+pub fn invert_factor(edit inverse: [Limb], product: Divisor, other: [Limb], edit work: Workspace) {
   require inverse.size <= product.inverse.size
 
-  low_product(edit inverse, product.inverse, other, edit scratch.product, edit scratch.rows)
+  low_product(edit inverse, product.inverse, other, edit work.spare, edit work.rows)
 }
 
 // Sets `out` to the low limbs of a times b.

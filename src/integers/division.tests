@@ -9,11 +9,11 @@ fn odd_number(size: Size, pattern: Pattern, seed: Int = 3) -> List<Limb> {
   odd
 }
 
-fn scratch_for(size: Size) -> Scratch { Scratch.new(size, rows_needed(size)) }
+fn work_for(divisor_size: Size) -> Workspace { Workspace.new(inverse_size(divisor_size)) }
 
 fn inverse_of(value: [Limb]) -> List<Limb> {
-  var inverse = junk(inverse_size(value.size)), scratch = scratch_for(value.size)
-  invert(edit inverse, value, edit scratch)
+  var inverse = junk(inverse_size(value.size)), work = work_for(value.size)
+  invert(edit inverse, value, edit work)
   inverse
 }
 
@@ -34,19 +34,19 @@ fn check_remainders(x: [Limb], value: [Limb]) {
   inverse = inverse_of(value)
   divisor = Divisor { value, inverse }
   var remainder = junk(remainder_size(value.size))
-  var scratch = scratch_for(max(value.size, x.size / 2))
-  shift = divisor.reduce(edit remainder, x, edit scratch)
+  var work = work_for(max(value.size, x.size / 2))
+  shift = divisor.reduce(edit remainder, x, edit work)
   before = value_of(remainder)
   expect is_congruent(before.shl(shift * limb_bits), value_of(x), value_of(value))
 
   var product = copy remainder
   factor = x.first_items(remainder.size)
-  scratch = scratch_for(value.size)
-  product_shift = divisor.multiply(edit product, factor, edit scratch)
+  work = work_for(value.size)
+  product_shift = divisor.multiply(edit product, factor, edit work)
   expected = before.mul(value_of(factor))
   expect is_congruent(value_of(product).shl(product_shift * limb_bits), expected, value_of(value))
 
-  square_shift = divisor.square(edit remainder, edit scratch)
+  square_shift = divisor.square(edit remainder, edit work)
   square = value_of(remainder).shl(square_shift * limb_bits)
   expect is_congruent(square, before.mul(before), value_of(value))
 }
@@ -58,12 +58,12 @@ test "a number times its inverse is 1" {
 
 test "a factor's inverse follows from the product's" {
   (a, b) = (odd_number(each(1, 130), each(Pattern.all)), odd_number(each(2, 140), :random))
-  var product = junk(a.size + b.size), scratch = scratch_for(a.size + b.size)
-  multiply(edit product, a, b, edit scratch.rows)
+  var product = junk(a.size + b.size), work = work_for(a.size + b.size)
+  multiply(edit product, a, b, edit work.rows)
   value = trimmed(product)
   product_inverse = inverse_of(value)
   var inverse = junk(inverse_size(a.size))
-  invert_factor(edit inverse, Divisor { value, inverse: product_inverse }, b, edit scratch)
+  invert_factor(edit inverse, Divisor { value, inverse: product_inverse }, b, edit work)
   check_inverse(inverse, a)
 }
 
@@ -75,8 +75,8 @@ test "every pair of patterns, in no steps, one step and several" {
 
 test "a multiple of the divisor" {
   (value, factor) = (odd_number(40, each(Pattern.all)), number(50, each(Pattern.all)))
-  var multiple = junk(90), scratch = scratch_for(90)
-  multiply(edit multiple, value, factor, edit scratch.rows)
+  var multiple = junk(90), work = work_for(90)
+  multiply(edit multiple, value, factor, edit work.rows)
   check_remainders(multiple, value)
 }
 

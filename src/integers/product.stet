@@ -1,0 +1,142 @@
+// The product of many small terms, by a tree. They're packed into words, and each lane multiplies
+// out an eighth of those, so only the top three levels are ordinary multiplications.
+import ./lane_toom
+import ./lanes { Row, lane_count, limb_bits, zeros }
+import ./limbs { Limb, trimmed }
+import ./multiplication { multiply }
+import ./workspace { Workspace, word_bits }
+
+pub type Term = Int where 1 <= it < 1 << word_bits
+
+// The terms so far. The last word is kept apart until it's full.
+pub type Product { words: List<Term>, bits: Size = 0, last: Term = 1 }
+
+// Makes a product with no terms, which can grow to this many limbs.
+pub fn Product.new(size: Size) -> Product {
+  var words = List<Term>()
+  words.reserve(workspace.max_word_count(size))
+  Product { words }
+}
+
+pub fn bytes_needed(size: Size) -> Int { 8 * workspace.max_word_count(size) }
+
+// Returns whether the product is sure to fit in this many limbs, even with one more term.
+pub inline fn Product.has_room(self, size: Size) -> Bool {
+  @bits + 2 * word_bits + 2 < size * limb_bits
+}
+
+pub inline fn Product.add(edit self, term: Term) {
+  last_bits = u64(@last).bit_width()
+  if last_bits + u64(term).bit_width() <= word_bits {
+    @last *= term
+  } else {
+    @words.push(@last)
+    (@bits, @last) = (@bits + last_bits, term)
+  }
+}
+
+pub fn Product.clear(edit self) {
+  @words.clear()
+  (@bits, @last) = (0, 1)
+}
+
+// Sets `out` to the product, and starts again with no terms.
+pub fn Product.finish(edit self, edit out: [Limb], edit work: Workspace) {
+  @words.push(@last)
+  room = workspace.lane_room(@words.size)
+  size = multiply_in_lanes(edit work.rows[..room], @words, edit work.rows[room..])
+  var ends = [0; lane_count + 1]
+  for k in 0..lane_count {
+    ends[k + 1] = ends[k] + extract(edit work.result[ends[k]..], work.rows[..size], k)
+  }
+
+  multiply_neighbors(edit work.spare, work.result, ends, 1, edit work.rows)
+  multiply_neighbors(edit work.result, work.spare, ends, 2, edit work.rows)
+  multiply_neighbors(edit work.spare, work.result, ends, 4, edit work.rows)
+  limbs.assign(edit out, trimmed(work.spare[..ends[lane_count]]))
+  @clear()
+}
+
+// Deals the words out to the lanes, puts their products at the start of x, and returns their size.
+fn multiply_in_lanes(edit x: [Row], words: [Term], edit work: [Row]) -> Size {
+  if words.size <= lane_count { return split_words(edit x, words) }
+
+  middle = (words.size / 2).round_up(lane_count)
+  left = multiply_in_lanes(edit x, words[..middle], edit work)
+  right = multiply_in_lanes(edit x[left..], words[middle..], edit work)
+  size = max(left, right)
+  if right > left {
+    for i in reverse 0..right { x[size + i] = x[left + i] }
+  }
+
+  for i in left..size { x[i] = zeros }
+  for i in right..size { x[size + i] = zeros }
+  lane_toom.multiply(edit x, size, edit work)
+  carry_and_trim(edit x[..2 * size])
+}
+
+// Writes a word in each lane, or 1 where there's none, and returns how many rows they take.
+simd fn split_words(edit x: [Row], words: [Term]) -> Size {
+  require x.size >= 3, words.size <= lane_count
+
+  var padded = [1; lane_count]
+  if words.size == lane_count {
+    for k in 0..lane_count { padded[k] = words[k] }
+  } else {
+    padded[..words.size].copy_from(words)
+  }
+
+  // Adding half the base to each digit, and taking it off afterward, gives the limbs their signs.
+  half = 1 << (limb_bits - 1)
+  mask = (1 << limb_bits) - 1
+  for k in 0..lane_count {
+    biased = padded[k] + half + (half << limb_bits)
+    x[0][k] = F64((biased & mask) - half)
+    x[1][k] = F64(((biased >> limb_bits) & mask) - half)
+    x[2][k] = F64(biased >> (2 * limb_bits))
+  }
+
+  trimmed_size(x[..3])
+}
+
+simd fn carry_and_trim(edit x: [Row]) -> Size {
+  lanes.carry(edit x)
+  trimmed_size(x)
+}
+
+inline fn trimmed_size(x: [Row]) -> Size {
+  var size = x.size
+  while size > 1 and is_zero(x[size - 1]) { size -= 1 }
+  size
+}
+
+inline fn is_zero(row: Row) -> Bool {
+  var nonzero = 0
+  for k in 0..lane_count {
+    nonzero |= if row[k] != 0.0 { 1 << k } else { 0 }
+  }
+
+  nonzero == 0
+}
+
+// Copies out one lane's number, and returns its size.
+fn extract(edit out: [Limb], rows: [Row], lane: Size) -> Size {
+  var size = rows.size
+  while rows[size - 1][lane] == 0.0 { size -= 1 }
+  for i in 0..size { out[i] = Limb(rows[i][lane]) }
+  size
+}
+
+// Multiplies each number by the next, where a number takes up the room of `step` lanes.
+fn multiply_neighbors(
+  edit out: [Limb],
+  numbers: [Limb],
+  ends: [Int],
+  step: Size,
+  edit work: [Row],
+) {
+  for k in 0..lane_count by 2 * step {
+    (start, middle, end) = (ends[k], ends[k + step], ends[k + 2 * step])
+    multiply(edit out[start..end], numbers[start..middle], numbers[middle..end], edit work)
+  }
+}

@@ -1,0 +1,46 @@
+// The room that the arithmetic works in. Nothing is kept there from one call to the next.
+import ./lane_toom
+import ./lanes { Row, lane_count }
+import ./limbs { Limb }
+import ./multiplication
+
+// Terms are packed into words of up to this many bits, to be multiplied out.
+pub const word_bits = 62
+
+const limb_bytes = 4
+const row_bytes = 8 * lane_count
+
+pub data Workspace { rows: List<Row>, result: List<Limb>, spare: List<Limb>, quotient: List<Limb> }
+
+// Makes a workspace that suits operands of up to this many limbs.
+pub fn Workspace.new(size: Size) -> Workspace {
+  Workspace {
+    rows: List.filled(rows_needed(size), lanes.zeros),
+    result: List.filled(product_size(size), 0.0),
+    spare: List.filled(product_size(size), 0.0),
+    quotient: List.filled(size, 0.0),
+  }
+}
+
+pub fn bytes_needed(size: Size) -> Int {
+  row_bytes * rows_needed(size) + limb_bytes * (2 * product_size(size) + size)
+}
+
+// Returns the most words that a product of this many limbs is packed into. Any two neighbors are
+// too long to share a word.
+pub fn max_word_count(size: Size) -> Size { 2 * (size * lanes.limb_bits / word_bits + 1) }
+
+// Returns how many rows it takes to multiply out this many words in lanes, besides Toom-Cook's own
+// workspace. Each level of halving can round up by a few.
+pub fn lane_room(word_count: Size) -> Size {
+  per_lane = word_count.ceil_div(lane_count)
+  limbs.room_for(per_lane * word_bits) + 4 * u64(per_lane).bit_width() + lane_toom.spare_rows
+}
+
+// A product may also be held as a factor from each lane, and each of those rounds up.
+fn product_size(size: Size) -> Size { 2 * size + 2 * lane_count }
+
+fn rows_needed(size: Size) -> Int {
+  room = lane_room(max_word_count(size))
+  max(multiplication.work_needed(size), room + lane_toom.work_needed(room / 2))
+}
