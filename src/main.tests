@@ -61,11 +61,11 @@ test "a budget that's too small is refused, and the one that it asks for works" 
   with_tool(() => {
     expect run_command("3000 --memory 20K") == CommandResult {
       exit_code: 1,
-      stderr: "wilson: a budget of 20K is too small for this limit, which needs --memory 28K\n",
+      stderr: "wilson: a budget of 20K is too small for this limit, which needs --memory 29K\n",
     }
 
-    expect run_command("3000 --memory 27K").exit_code == 1
-    expect run_command("3000 --memory 28K").exit_code == 0
+    expect run_command("3000 --memory 28K").exit_code == 1
+    expect run_command("3000 --memory 29K").exit_code == 0
     expect run_command("0 --memory 0").exit_code == 1
     expect run_command("72057594037927935").exit_code == 1
   })
@@ -73,10 +73,10 @@ test "a budget that's too small is refused, and the one that it asks for works" 
 
 test "the budget changes the levels that are kept, and not the output" with scenarios {
   with_tool(() => {
-    tight = run_command("3000 --all --verbose --memory 28K")
+    tight = run_command("3000 --all --verbose --memory 29K")
     roomy = run_command("3000 --all --verbose")
     expect tight.stdout == roomy.stdout
-    expect tight.stderr == "Took 28,668 bytes, and kept 0 levels of factors and 0 of squares.\n"
+    expect tight.stderr == "Took 29,696 bytes, and kept 0 levels of factors and 0 of squares.\n"
     expect roomy.stderr.contains("kept 2 levels of factors and 2 of squares")
   })
 }

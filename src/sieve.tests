@@ -25,3 +25,21 @@ test "there are 78,498 primes up to a million, and the bound holds all the way t
     expect primes.count(prime => prime <= 1 << power) <= max_prime_count(1 << power)
   }
 }
+
+type Position = Int where 0 <= it <= 300
+
+test "any span has the primes that trial division finds" (start: Position, end: Position) {
+  table = Sieve.new(600)
+  var expected = List<Prime>(), found = List<Prime>()
+  for position in start..end {
+    if is_prime(2 * position + 1) { expected.push(2 * position + 1) }
+  }
+
+  table.each_prime(Span { start, end }, prime => found.push(prime))
+  expect found == expected
+  expect table.count(Span { start, end }) == expected.size
+  for count, prime in expected { expect table.skip(start, count) == prime / 2 }
+  expect table.skip(start, 108) == 300
+}
+
+expect between(7, 11) == Span { start: 4, end: 6 } and between(8, 12) == between(7, 11)
