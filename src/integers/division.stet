@@ -35,14 +35,12 @@ pub fn Divisor.multiply(
   factor: [Limb],
   edit work: Workspace,
 ) -> Size {
-  size = trimmed(remainder).size + trimmed(factor).size
-  multiply(edit work.result[..size], remainder, factor, edit work.rows)
+  size = work.multiply(remainder, factor)
   @reduce_dividend(edit remainder, size, edit work)
 }
 
 pub fn Divisor.square(self, edit remainder: [Limb], edit work: Workspace) -> Size {
-  size = 2 * trimmed(remainder).size
-  multiply(edit work.result[..size], remainder, remainder, edit work.rows)
+  size = work.multiply(remainder, remainder)
   @reduce_dividend(edit remainder, size, edit work)
 }
 
@@ -52,7 +50,7 @@ fn Divisor.reduce_dividend(
   dividend_size: Size,
   edit work: Workspace,
 ) -> Size {
-  var size = trimmed(work.result[..dividend_size]).size, shift = 0
+  var size = dividend_size, shift = 0
   while size > remainder_size(@value.size) {
     dropped = min(size - @value.size, @inverse.size)
     low_product(

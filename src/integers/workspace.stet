@@ -1,7 +1,7 @@
 // The room that the arithmetic works in. Nothing is kept there from one call to the next.
 import ./lane_toom
 import ./lanes { Row, lane_count }
-import ./limbs { Limb }
+import ./limbs { Limb, trimmed }
 import ./multiplication
 
 // Terms are packed into words of up to this many bits, to be multiplied out.
@@ -20,6 +20,13 @@ pub fn Workspace.new(size: Size) -> Workspace {
     spare: List.filled(product_size(size), 0.0),
     quotient: List.filled(size, 0.0),
   }
+}
+
+// Puts a times b at the start of `result`, and returns its size without any zeros at the top.
+pub fn Workspace.multiply(edit self, a: [Limb], b: [Limb]) -> Size {
+  size = trimmed(a).size + trimmed(b).size
+  multiplication.multiply(edit @result[..size], a, b, edit @rows)
+  trimmed(@result[..size]).size
 }
 
 pub fn bytes_needed(size: Size) -> Int {
