@@ -2,10 +2,11 @@
 //
 // Tests every prime up to the limit, and lists the Wilson primes and the near misses.
 import cli
+import cores
 import io
 import ./memory_size { MemorySize }
 import ./plan { Budget, Plan }
-import ./search { Results }
+import ./search { Listing, Results }
 import ./sieve { Limit }
 import ./wilson { Distance }
 
@@ -37,38 +38,40 @@ fn main() -> u8 {
     return 1
   }
 
-  results = search.run(budget)
+  chosen = budget.plan(cores.count())
+  results = search.run(chosen, if options.all { Int.max_value() } else { options.near })
   print_results(results, options)
-  if options.verbose { print_plan(results.plan) }
+  if options.verbose { print_plan(chosen) }
   0
 }
 
 // This goes to standard error, so that standard output is the same for every budget.
 fn print_plan(chosen: Plan) {
   used = chosen.bytes().with_commas()
-  levels = chosen.factors.count.with_noun("level", "levels")
-  io.print_error(
-    "Took {used} bytes, and kept {levels} of factors and {chosen.squares.count} of squares."
-  )
+  workers = chosen.workers.with_noun("core", "cores")
+  levels = "{chosen.shape.levels} of {chosen.shape.height.with_noun("level", "levels")}"
+  io.print_error("Took up to {used} bytes on {workers}, and kept {levels} in each block.")
 }
 
 fn print_results(results: Results, options: Options) {
   digits = "{options.limit}".size
   print_row(digits, "prime", "residue", "quotient", "")
   var finds = 0, near_misses = 0
-  for index, prime in results.primes {
-    residue = results.residues[index]
-    verdict = wilson.verdict(prime, residue, options.near)
-    match verdict {
-      :wilson_prime => finds += 1
-      :near_miss => near_misses += 1
-      :ordinary => if not options.all { continue }
-    }
+  for listings in results.listings {
+    for Listing { prime, quotient } in listings {
+      residue = wilson.residue_for(prime, quotient)
+      verdict = wilson.verdict(prime, residue, options.near)
+      match verdict {
+        :wilson_prime => finds += 1
+        :near_miss => near_misses += 1
+        :ordinary => {}
+      }
 
-    print_row(digits, "{prime}", "{residue}", "{wilson.quotient(prime, residue)}", verdict.label)
+      print_row(digits, "{prime}", "{residue}", "{quotient}", verdict.label)
+    }
   }
 
-  tested = results.primes.size.with_noun("prime", "primes")
+  tested = results.prime_count.with_noun("prime", "primes")
   found = finds.with_noun("Wilson prime", "Wilson primes")
   missed = near_misses.with_noun("near miss", "near misses")
   Console.print("Tested {tested} up to {options.limit.with_commas()}: {found} and {missed}.")

@@ -41,7 +41,7 @@ test "the residues that are printed are those of the slow factorials" with scena
   with_tool(() => {
     lines = run_command("1000 --all").stdout.lines().map(line => "{line}")
     expect lines.size == 168 + 2
-    for index, prime in sieve.primes_up_to(1000) {
+    for index, prime in slow.primes_up_to(1000) {
       cells = lines[index + 1].words().list()
       expect cells[0] == "{prime}"
       expect cells[1] == "{slow.residue(prime)}"
@@ -59,13 +59,13 @@ test "a limit may have no primes under it, or be the only one" with scenarios {
 
 test "a budget that's too small is refused, and the one that it asks for works" with scenarios {
   with_tool(() => {
-    expect run_command("3000 --memory 20K") == CommandResult {
+    expect run_command("3000 --memory 10K") == CommandResult {
       exit_code: 1,
-      stderr: "wilson: a budget of 20K is too small for this limit, which needs --memory 29K\n",
+      stderr: "wilson: a budget of 10K is too small for this limit, which needs --memory 20K\n",
     }
 
-    expect run_command("3000 --memory 28K").exit_code == 1
-    expect run_command("3000 --memory 29K").exit_code == 0
+    expect run_command("3000 --memory 19K").exit_code == 1
+    expect run_command("3000 --memory 20K").exit_code == 0
     expect run_command("0 --memory 0").exit_code == 1
     expect run_command("72057594037927935").exit_code == 1
   })
@@ -73,11 +73,12 @@ test "a budget that's too small is refused, and the one that it asks for works" 
 
 test "the budget changes the levels that are kept, and not the output" with scenarios {
   with_tool(() => {
-    tight = run_command("3000 --all --verbose --memory 29K")
-    roomy = run_command("3000 --all --verbose")
+    tight = run_command("160000 --all --verbose --memory 393K")
+    roomy = run_command("160000 --all --verbose")
     expect tight.stdout == roomy.stdout
-    expect tight.stderr == "Took 29,696 bytes, and kept 0 levels of factors and 0 of squares.\n"
-    expect roomy.stderr.contains("kept 2 levels of factors and 2 of squares")
+    expect tight.stderr
+      == "Took up to 401,676 bytes on 1 core, and kept 0 of 1 level in each block.\n"
+    expect roomy.stderr.contains("kept 1 of 1 level")
   })
 }
 

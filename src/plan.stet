@@ -1,21 +1,17 @@
-// Shares out the memory budget. A search allocates its sieve, its results, one workspace and the
-// levels that it keeps, and nothing else of any size.
-import ./product_tree { Levels, TermBits }
-import ./remainder_tree
+// Shares out the memory budget. A search allocates its sieve, its results and some room for each
+// core that it uses, and nothing else of any size.
+import ./room
+import ./shape { Shape }
 import ./sieve { Limit }
 
-const limb_bytes = 8
-const bytes_per_prime = 8 + 16  // This is for the prime and its residue.
+// Every prime might be listed, with its quotient.
+const listing_bytes = 16
 
-// This covers the lists of levels, and whatever the allocator rounds small lists up by.
-const bookkeeping_bytes = 4096
+// This is for a block's span and its list of results.
+const block_bytes = 64
 
-// Nodes with fewer limbs than this are too cheap to be worth keeping.
-const min_kept_room = 24
-
-// This many times the least workspace is enough for both children of each node to run at once. That
-// gains more than keeping levels does, so it comes first.
-const parallel_work_factor = 3
+// This covers the other small lists, and whatever the allocator rounds them up by.
+const bookkeeping_bytes = 384
 
 pub data TooSmall { needed_bytes: Int }
 
@@ -24,73 +20,64 @@ pub data TooSmall { needed_bytes: Int }
 pub type Budget {
   pub readonly limit: Limit,
   pub readonly bytes: Int,
-  table_bytes: Int,
-  min_work_size: Int,
-} where table_bytes >= 0, min_work_size >= 0
-  claim @table_bytes + limb_bytes * @min_work_size <= @bytes
+  table_bytes: Size,
+  min_worker_bytes: Int,
+} where min_worker_bytes > 0
+  claim @table_bytes + @min_worker_bytes <= @bytes
 
-pub data Plan { table_bytes: Int, work_size: Int, factors: Levels, squares: Levels }
+pub data Plan { limit: Limit, shape: Shape, table_bytes: Size, workers: Int, worker_bytes: Int }
 
-// Returns the least that a search can work in, which is with every level dropped.
-pub fn min_bytes(limit: Limit) -> Int { table_bytes(limit) + limb_bytes * min_work_size(limit) }
+// Returns the least that a search can work in, which is on one core with every level dropped.
+pub fn min_bytes(limit: Limit) -> Int { table_bytes(limit) + worker_bytes(Shape.new(limit)) }
 
 pub fn Budget.new(limit: Limit, bytes: Int) -> Budget {
   claim fails == (bytes < min_bytes(limit))
   claim if succeeds { result.limit == limit and result.bytes == bytes }
 
   if bytes < min_bytes(limit) { fail TooSmall { needed_bytes: min_bytes(limit) } }
-  Budget { limit, bytes, table_bytes: table_bytes(limit), min_work_size: min_work_size(limit) }
+  Budget {
+    limit,
+    bytes,
+    table_bytes: table_bytes(limit),
+    min_worker_bytes: worker_bytes(Shape.new(limit)),
+  }
 }
 
-// Decides which levels to keep, now that the primes have been counted. The highest levels cost the
-// most to recompute, so both trees keep theirs from the top down, in step. A level of squares is
-// much the smaller, so more of those may fit in what's left.
-pub fn Budget.plan(self, prime_count: Size) -> Plan {
+// Another core gains far more than keeping levels does, so the cores come first.
+pub fn Budget.plan(self, cores: Int) -> Plan {
+  require cores > 0
   claim result.bytes() <= @bytes
 
-  bits = term_bits(@limit)
-  top_room = product_tree.room_for(prime_count, bits)
-  useful = u64(top_room / min_kept_room).bit_width()
-  factor_depth = top_factor_depth(@limit, top_room)
-  factor_size = product_tree.level_size(@limit, bits, factor_depth + useful - 1)
-  square_size = product_tree.level_size(2 * prime_count, bits, useful)
-
-  available = (@bytes - @table_bytes) / limb_bytes
-  work_size = min(available, parallel_work_factor * @min_work_size)
-  spare = available - work_size
-  factor_count = min(useful, spare / (factor_size + square_size))
-  square_count = min(useful, (spare - factor_count * factor_size) / square_size)
-  Plan {
+  lean = Shape.new(@limit)
+  available = @bytes - @table_bytes
+  block_count = lean.max_block_count(sieve.max_prime_count(@limit))
+  workers = min(block_count.clamp(1, cores), available / @min_worker_bytes)
+  least = Plan {
+    limit: @limit,
+    shape: lean,
     table_bytes: @table_bytes,
-    work_size,
-    factors: Levels { top_depth: factor_depth, count: factor_count, size: factor_size },
-    squares: Levels { top_depth: 1, count: square_count, size: square_size },
-  }
-}
-
-pub fn Plan.bytes(self) -> Int {
-  kept = @factors.count * @factors.size + @squares.count * @squares.size
-  @table_bytes + limb_bytes * (@work_size + kept)
-}
-
-// Returns the depth of the largest factor nodes that the remainder tree can take as single pieces.
-// Primes thin out, so the widest nodes are a little above the average.
-fn top_factor_depth(limit: Limit, top_room: Int) -> Size {
-  var depth = 1
-  while product_tree.room_for((limit + limit / 8) >> depth, term_bits(limit))
-      > remainder_tree.max_piece_size(top_room) {
-    depth += 1
+    workers,
+    worker_bytes: @min_worker_bytes,
   }
 
-  depth
+  for levels in reverse 1..=lean.height {
+    roomy = Shape { ..lean, levels }
+    if worker_bytes(roomy) <= available / workers {
+      return Plan { ..least, shape: roomy, worker_bytes: worker_bytes(roomy) }
+    }
+  }
+
+  least
 }
 
-fn table_bytes(limit: Limit) -> Int {
-  bookkeeping_bytes + sieve.table_bytes(limit) + bytes_per_prime * sieve.max_prime_count(limit)
+pub fn Plan.bytes(self) -> Int { @table_bytes + @workers * @worker_bytes }
+
+fn table_bytes(limit: Limit) -> Size {
+  count = sieve.max_prime_count(limit)
+  blocks = block_bytes * (Shape.new(limit).max_block_count(count) + 1)
+  bookkeeping_bytes + sieve.table_bytes(limit) + listing_bytes * count + blocks
 }
 
-fn min_work_size(limit: Limit) -> Int {
-  remainder_tree.work_needed(sieve.max_prime_count(limit), term_bits(limit))
+fn worker_bytes(shape: Shape) -> Int {
+  bookkeeping_bytes + room.bytes_needed(shape) + listing_bytes * shape.block_primes()
 }
-
-fn term_bits(limit: Limit) -> TermBits { u64(max(limit, 1)).bit_width() }

@@ -18,7 +18,7 @@ fn residues_of(steps: Recipe) -> List<i128> {
 }
 
 test "starting from nothing gives the slow factorials' residues" {
-  primes = sieve.primes_up_to(each(3, 23, 29, 8167))[1..]
+  primes = slow.primes_up_to(each(3, 23, 29, 8167))[1..]
   steps = Recipe { primes, start: 0, large: [1.0], powers: [Power { prime: 2, exponent: 0 }] }
   expect residues_of(steps) == primes.map(prime => slow.residue(prime))
 }
@@ -27,7 +27,7 @@ test "so does starting from a factorial's powers" {
   var powers = List<Power>()
   factors.list_small_powers(edit powers, Sieve.new(500), 500, 500)
   powers[0].exponent += 2 * 500
-  primes = sieve.primes_up_to(1500).filter(prime => prime > 1000)
+  primes = slow.primes_up_to(1500).filter(prime => prime > 1000)
   expect residues_of(Recipe { primes, start: 500, large: [1.0], powers })
     == primes.map(prime => slow.residue(prime))
 }

@@ -1,135 +1,251 @@
-// The accumulating remainder tree, which finds (p - 1)! modulo p² for all of the primes at once.
+// The accumulating remainder tree, which finds (p - 1)! modulo p² for a block of primes at once.
 //
 // A node's remainder is the product of all the factors to its left, modulo its own squares. A left
 // child has the same factors to its left as its parent, and a right child also has its sibling's.
-// At a leaf, those are the numbers below its prime.
-import ./division
-import ./limbs { Limb, limb_bits }
-import ./multiplication
-import ./product_tree { Node, ProductTree, TermBits }
-import ./workspace
+// Those are only the factors' large primes, and each leaf makes up the rest.
+import ./factors
+import ./integers/division { Divisor, inverse_size, remainder_size }
+import ./integers/limbs { Limb, trimmed }
+import ./leaf { Remainder }
+import ./room { Frame, Reduction, Tools }
+import ./shape { Shape }
+import ./sieve { Prime, Sieve, Span }
+import ./square_tree { Node, Tree }
 
-pub data Trees { factors: ProductTree, squares: ProductTree }
+// What doesn't change in a block. Primes up to `bound` are small.
+data Block { table: read Sieve, shape: Shape, bound: Size }
 
-data Modulus { divisor: [Limb], reciprocal: [Limb] }
+// A node with its remainder, and with its squares as a tree and as a divisor.
+data Place { node: Node, squares: Tree, divisor: Divisor, remainder: Remainder }
 
-// Returns how many limbs of workspace `descend` needs, below a node with this many primes.
-pub fn work_needed(prime_count: Size, term_bits: TermBits) -> Int {
-  var count = prime_count, held = 0, most = 0
-  while count > 1 {
-    count = count.ceil_div(2)
-    room = product_tree.room_for(2 * count, term_bits)
-    held += room  // Each remainder on the way down is kept for its children.
-    most = max(most, held + step_work_needed(room))
-  }
+// `between` is the product of the factors from the parent's start to the child's, or zero if that
+// was dropped.
+data Child { node: Node, squares: Tree, sibling_squares: [Limb], between: [Limb] }
 
-  most
-}
-
-// Returns how much `find_remainder` needs, for a node whose squares have this much room.
-fn step_work_needed(room: Int) -> Int {
-  piece = max_piece_size(room)
-  dividend = dividend_room(room)
-  using_piece = dividend + max(multiplication.work_needed(dividend), division.work_needed(room))
-  room + division.reciprocal_size(room) + piece + max(product_tree.work_needed(piece), using_piece)
-}
-
-// A node's factors are many times longer than its squares, so they're multiplied in by pieces.
-pub fn max_piece_size(room: Int) -> Int { room + room / 2 + 4 }
-
-// This holds a remainder times a piece, or the parent's remainder, which is shorter.
-fn dividend_room(room: Int) -> Int { room + max_piece_size(room) }
-
-// Sets each residue to (p - 1)! modulo p², for the prime at the same position.
-pub fn find_residues(trees: Trees, edit residues: [i128], edit work: [Limb]) {
-  require residues.size > 0, work.size >= work_needed(residues.size, trees.squares.term_bits)
-
-  descend(trees, product_tree.root, [1], edit residues, edit work)
-}
-
-fn descend(trees: Trees, node: Node, remainder: [Limb], edit residues: [i128], edit work: [Limb]) {
-  if residues.size == 1 {
-    residues[0] = to_i128(remainder)
-    return
-  }
-
-  split = trees.squares.prime_count(node.left())
-  needed = work_needed(residues.size, trees.squares.term_bits)
-  workspace.on_both_sides(
-    edit residues,
-    split,
-    edit work,
-    needed,
-    (side, edit part, edit share) => {
-      visit(trees, node.child(side), remainder, edit part, edit share)
-    },
-  )
-}
-
-fn visit(trees: Trees, node: Node, inherited: [Limb], edit residues: [i128], edit work: [Limb]) {
-  room = trees.squares.room(node)
-  find_remainder(trees, node, inherited, edit work[..room], edit work[room..])
-  descend(trees, node, work[..room], edit residues, edit work[room..])
-}
-
-// Works out a node's remainder from its parent's.
-fn find_remainder(
-  trees: Trees,
-  node: Node,
-  inherited: [Limb],
-  edit remainder: [Limb],
-  edit work: [Limb],
+// Calls `report` with each prime in the span and its residue, in order.
+pub fn each_residue(
+  table: Sieve,
+  span: Span,
+  shape: Shape,
+  edit frames: [Frame],
+  edit tools: Tools,
+  report: fn(Prime, i128),
 ) {
-  room = remainder.size
-  trees.squares.load(node, edit work[..room], edit work[room..])
-  size = limbs.trimmed(work[..room]).size
-  end = size + division.reciprocal_size(size)
-  division.find_reciprocal(edit work[size..end], work[..size], edit work[end..])
-  accumulate(
-    trees,
+  count = table.count(span)
+  root = Node { span, count, height: square_tree.height_for(count, shape.leaf_primes) }
+  block = Block { table, shape, bound: factors.small_bound(span.end) }
+  if root.height == 0 and span.start == 0 {
+    leaf.finish(
+      table,
+      block.bound,
+      span,
+      Remainder { value: [1.0], shift: 0 },
+      edit tools.powers,
+      report,
+    )
+  } else {
+    block.visit_root(root, edit frames[0], edit frames[1..], edit tools, report)
+  }
+}
+
+// There's no level above a block's root, so its remainder comes straight from the primes.
+fn Block.visit_root(
+  self,
+  node: Node,
+  edit frame: Frame,
+  edit below: [Frame],
+  edit tools: Tools,
+  report: fn(Prime, i128),
+) {
+  levels = min(node.height, @shape.square_levels())
+  @build(edit frame.left_squares, node, levels, edit tools)
+  squares = Tree.of(frame.left_squares, node, levels, @shape.prime_bits)
+  value = squares.value()
+  edit inverse = frame.reduction.inverse[..inverse_size(value.size)]
+  edit remainder = frame.reduction.remainder[..remainder_size(value.size)]
+  division.invert(edit inverse, value, edit tools.work)
+  divisor = Divisor { value, inverse }
+
+  // The large primes' powers share their squarings.
+  limbs.assign(edit remainder, [1.0])
+  var shift = 0
+  for bit in reverse 0..factors.exponent_bits(@bound, node.span.start) {
+    shift = 2 * shift + divisor.square(edit remainder, edit tools.work)
+    factors.each_prime_with_bit(@table, @bound, node.span.start, bit, prime => {
+      shift += take_in(prime, edit remainder, divisor, edit tools)
+    })
+
+    shift += multiply_in(edit remainder, divisor, edit tools)
+  }
+
+  place = Place { node, squares, divisor, remainder: Remainder { value: remainder, shift } }
+  @descend(place, edit frame.left_factors, edit below, edit tools, report)
+}
+
+// Reports the primes below a node. On the way back up, it sets `product` to the node's factors, or
+// to zero if they didn't fit. It's empty if they aren't wanted.
+fn Block.descend(
+  self,
+  place: Place,
+  edit product: [Limb],
+  edit frames: [Frame],
+  edit tools: Tools,
+  report: fn(Prime, i128),
+) {
+  if place.node.height > 0 {
+    return @visit_children(
+      place,
+      edit product,
+      edit frames[0],
+      edit frames[1..],
+      edit tools,
+      report,
+    )
+  }
+
+  leaf.finish(@table, @bound, place.node.span, place.remainder, edit tools.powers, report)
+  if not product.is_empty() { @multiply_leaf(place.node.span, edit product, edit tools) }
+}
+
+fn Block.visit_children(
+  self,
+  parent: Place,
+  edit product: [Limb],
+  edit frame: Frame,
+  edit below: [Frame],
+  edit tools: Tools,
+  report: fn(Prime, i128),
+) {
+  (left_node, right_node) = parent.node.children(@table)
+  (levels, bits) = (min(parent.node.height, @shape.square_levels()) - 1, @shape.prime_bits)
+  is_dropped = parent.squares.levels == 0
+  if is_dropped {
+    @build(edit frame.left_squares, left_node, levels, edit tools)
+    @build(edit frame.right_squares, right_node, levels, edit tools)
+  }
+
+  (left_squares, right_squares) = if is_dropped {
+    (
+      Tree.of(frame.left_squares, left_node, levels, bits),
+      Tree.of(frame.right_squares, right_node, levels, bits),
+    )
+  } else {
+    parent.squares.children()
+  }
+
+  left = Child {
+    node: left_node,
+    squares: left_squares,
+    sibling_squares: right_squares.value(),
+    between: [1.0],
+  }
+
+  @visit(
+    parent,
+    left,
+    edit frame.left_factors,
+    edit frame.reduction,
+    edit below,
+    edit tools,
+    report,
+  )
+
+  right = Child {
+    node: right_node,
+    squares: right_squares,
+    sibling_squares: left_squares.value(),
+    between: frame.left_factors,
+  }
+
+  edit wanted = frame.right_factors[..if product.is_empty() { 0 } else { frame.right_factors.size }]
+  @visit(parent, right, edit wanted, edit frame.reduction, edit below, edit tools, report)
+
+  if not product.is_empty() {
+    size = tools.work.multiply(frame.left_factors, frame.right_factors)
+    limbs.assign(edit product, tools.work.result[..size])
+  }
+}
+
+// Works out a child's remainder from its parent's, and goes on down.
+fn Block.visit(
+  self,
+  parent: Place,
+  child: Child,
+  edit product: [Limb],
+  edit reduction: Reduction,
+  edit below: [Frame],
+  edit tools: Tools,
+  report: fn(Prime, i128),
+) {
+  value = child.squares.value()
+  edit inverse = reduction.inverse[..inverse_size(value.size)]
+  edit remainder = reduction.remainder[..remainder_size(value.size)]
+  division.invert_factor(edit inverse, parent.divisor, child.sibling_squares, edit tools.work)
+  divisor = Divisor { value, inverse }
+
+  var shift =
+    parent.remainder.shift + divisor.reduce(edit remainder, parent.remainder.value, edit tools.work)
+  if trimmed(child.between).is_empty() {
+    span = Span { ..parent.node.span, end: child.node.span.start }
+    factors.each_large_prime(@table, @bound, span, prime => {
+      shift += take_in(prime, edit remainder, divisor, edit tools)
+    })
+
+    shift += multiply_in(edit remainder, divisor, edit tools)
+  } else if trimmed(child.between) != [1.0] {
+    edit piece = tools.piece[..remainder.size]
+    shift += divisor.reduce(edit piece, child.between, edit tools.work)
+    shift += divisor.multiply(edit remainder, piece, edit tools.work)
+  }
+
+  place = Place {
+    node: child.node,
+    squares: child.squares,
+    divisor,
+    remainder: Remainder { value: remainder, shift },
+  }
+
+  @descend(place, edit product, edit below, edit tools, report)
+}
+
+fn Block.build(self, edit out: [Limb], node: Node, levels: Size, edit tools: Tools) {
+  square_tree.build(
+    edit out,
+    @table,
     node,
-    inherited,
-    work[..size],
-    work[size..end],
-    edit remainder,
-    edit work[end..],
+    levels,
+    @shape.prime_bits,
+    edit tools.terms,
+    edit tools.work,
   )
 }
 
-// Reduces the parent's remainder, and for a right child, multiplies in its sibling's factors.
-fn accumulate(
-  trees: Trees,
-  node: Node,
-  inherited: [Limb],
-  divisor: [Limb],
-  reciprocal: [Limb],
-  edit remainder: [Limb],
-  edit work: [Limb],
-) {
-  modulus = Modulus { divisor, reciprocal }
-  room = dividend_room(remainder.size)
-  limbs.assign(edit work[..room], inherited)
-  modulus.reduce_into(edit remainder, edit work[..room], edit work[room..])
+// A leaf whose primes are unusually far apart may not have room for its factors.
+fn Block.multiply_leaf(self, span: Span, edit product: [Limb], edit tools: Tools) {
+  size = min(product.size, @shape.leaf_factor_room())
+  factors.each_large_prime(@table, @bound, span, prime => {
+    if tools.terms.has_room(size) { tools.terms.add(prime) }
+  })
 
-  sibling = node.left_sibling() else return
-  trees.factors.each_piece(
-    sibling,
-    max_piece_size(remainder.size),
-    edit work,
-    (piece, edit rest) => {
-      multiplication.multiply_into(edit rest[..room], remainder, piece, edit rest[room..])
-      modulus.reduce_into(edit remainder, edit rest[..room], edit rest[room..])
-    },
-  )
+  if tools.terms.has_room(size) {
+    tools.terms.finish(edit product, edit tools.work)
+  } else {
+    tools.terms.clear()
+    product.fill(0.0)
+  }
 }
 
-fn Modulus.reduce_into(self, edit remainder: [Limb], edit dividend: [Limb], edit work: [Limb]) {
-  division.reduce(edit dividend, @divisor, @reciprocal, edit work)
-  limbs.assign(edit remainder, dividend[..@divisor.size])
+// Factors that aren't kept are multiplied out in pieces that are as long as the remainder. This
+// adds one to the piece, and returns the shift if that filled it.
+inline fn take_in(prime: Int, edit remainder: [Limb], divisor: Divisor, edit tools: Tools) -> Size {
+  tools.terms.add(prime)
+  if tools.terms.has_room(shape.piece_size(remainder.size)) { return 0 }
+  multiply_in(edit remainder, divisor, edit tools)
 }
 
-fn to_i128(number: [Limb]) -> i128 {
-  var value: i128 = 0
-  for limb in reverse number { value = (value << limb_bits) + limb }
-  value
+// Multiplies the remainder by the piece so far, and returns the shift.
+fn multiply_in(edit remainder: [Limb], divisor: Divisor, edit tools: Tools) -> Size {
+  edit piece = tools.piece[..shape.piece_size(remainder.size)]
+  tools.terms.finish(edit piece, edit tools.work)
+  divisor.multiply(edit remainder, piece, edit tools.work)
 }

@@ -1,51 +1,55 @@
-import big { Nat }
-import ./samples { room }
-import ./sieve { Prime }
 import ./slow
 
-// This gives the search just the workspace that it asks for.
-fn residues_of(primes: [Prime]) -> List<i128> {
-  factors = ProductTree.new(:factors, primes)
-  squares = ProductTree.new(:squares, primes)
-  var residues = List<i128>.filled(primes.size, -1)
-  var work = room(work_needed(primes.size, squares.term_bits))
-  find_residues(Trees { factors, squares }, edit residues, edit work)
-  residues
+// Searches the primes from a position on as one block, in just the room that its shape asks for.
+fn check_block(
+  limit: Int,
+  start: Size,
+  leaf_primes: Size,
+  levels: Size,
+  expected: [(Prime, i128)],
+) {
+  table = Sieve.new(limit)
+  span = Span { ..table.span, start }
+  height = square_tree.height_for(table.count(span), leaf_primes)
+  form = Shape {
+    ..Shape.new(limit),
+    leaf_primes,
+    height,
+    has_trees: true,
+    levels: min(levels, height),
+  }
+
+  var frames = room.frames(form), tools = Tools.new(form), found = List<(Prime, i128)>()
+  each_residue(table, span, form, edit frames, edit tools, (prime, residue) => {
+    found.push((prime, residue))
+  })
+
+  expect found == expected.filter(((prime, _)) => start <= prime / 2 and prime <= limit)
 }
 
-expect residues_of([2, 3, 5, 7]) == [1, 2, 24, 34]
+fn slow_residues(low: Int, high: Int) -> List<(Prime, i128)> {
+  slow.primes_up_to(high).filter(prime => prime > low).map(prime => (prime, slow.residue(prime)))
+}
 
 test "every shape of tree up to 150 primes agrees with the slow factorials" {
-  primes = sieve.primes_up_to(863)
-  expected = primes.map(prime => slow.residue(prime))
-  for count in 1..=primes.size { expect residues_of(primes[..count]) == expected[..count] }
+  expected = slow_residues(2, 877)
+  levels = each(0, 9)
+  for (prime, _) in expected { check_block(prime, 0, 4, levels, expected) }
 }
 
-test "a tree that needs Barrett's and Karatsuba's methods agrees too" {
-  primes = sieve.primes_up_to(8000)
-  expect residues_of(primes) == primes.map(prime => slow.residue(prime))
+test "so does every start" {
+  expected = slow_residues(2, 877)
+  for start in 0..=877 / 2 by 7 { check_block(877, start, 32, 9, expected) }
 }
 
-// The tree doesn't need every prime, so this reaches gaps that take many pieces.
-test "primes that are far apart" {
-  primes: List<Prime> = [2, 3, 10_007, 10_009, 50_021]
-  expect residues_of(primes) == primes.map(prime => slow.residue(prime))
-}
-
-// A square takes two limbs from 2^28 on, which is too far to reach from 2. But the tree works just
-// as well on a run of numbers that starts later, and then leaves out the factors before it.
-test "squares of two limbs" {
-  first = each((1 << 28) - 500, 1 << 40, (1 << 56) - 1000)
-  numbers: List<Prime> = List.filled_by(100, i => first + 9 * i)
-  var product = Nat.from_u64(1)
-  for index, residue in residues_of(numbers) {
-    number = Nat.from_u64(u64(numbers[index]))
-    expected = product.div_rem(number.mul(number)) else panic("the square is zero")
-    expect "{residue}" == expected.remainder.decimal()
-    for step in 0..9 {
-      product = product.mul(Nat.from_u64(u64(numbers[index] + step)))
-    }
+test "a tree that needs Toom-Cook agrees too, however many levels it keeps" {
+  expected = slow_residues(2, 8000)
+  for levels in 0..=6 {
+    for start in [0, 2000] { check_block(8000, start, 16, levels, expected) }
   }
 }
 
-expect to_i128([5, 7, 0]) == (i128(7) << 56) + 5
+// 31,397 is followed by a gap of 72, which is more than a leaf of two primes has room for.
+test "primes that are far apart" {
+  check_block(31_600, 31_300 / 2, 2, each(0, 1, 9), slow_residues(31_300, 31_600))
+}

@@ -1,31 +1,59 @@
 import sim
+import ./plan { Budget }
 import ./slow
 
-test "every choice of levels gives the slow factorials' residues" {
-  expected = sieve.primes_up_to(4000).map(prime => slow.residue(prime))
-  var seen = Set<(Size, Size)>()
-  for extra in 0..150_000 by 100 {
-    budget = Budget.new(4000, plan.min_bytes(4000) + extra)
-    chosen = budget.plan(expected.size)
-    if seen.has((chosen.factors.count, chosen.squares.count)) { continue }
-    seen.add((chosen.factors.count, chosen.squares.count))
-    expect run(budget).residues == expected
-  }
+fn residues_for(chosen: Plan) -> List<(Prime, i128)> {
+  results = run(chosen, Int.max_value())
+  listings = results.listings.flatten()
+  expect results.prime_count == listings.size
+  listings.map(listing => (listing.prime, wilson.residue_for(listing.prime, listing.quotient)))
+}
 
-  expect seen.has((0, 0)) and seen.has((0, 3)) and seen.has((1, 1)) and seen.has((3, 3))
+fn slow_residues(limit: Int) -> List<(Prime, i128)> {
+  slow.primes_up_to(limit).map(prime => (prime, slow.residue(prime)))
+}
+
+// Real blocks have no levels until the limit is too high for the slow factorials.
+fn plan_with_small_leaves(limit: Int, levels: Size) -> Plan {
+  chosen = Budget.new(limit, 1 << 30).plan(4)
+  Plan {
+    ..chosen,
+    shape: Shape { ..chosen.shape, leaf_primes: 4, height: 4, has_trees: true, levels },
+  }
+}
+
+test "every choice of levels gives the slow factorials' residues" {
+  expected = slow_residues(4000)
+  for levels in 0..=4 {
+    expect residues_for(plan_with_small_leaves(4000, levels)) == expected
+  }
+}
+
+test "so do the limits on both sides of a single leaf" {
+  expect not Shape.new(6709).has_trees and Shape.new(6710).has_trees
+  limit = each(6709, 6710)
+  expect residues_for(Budget.new(limit, plan.min_bytes(limit)).plan(4)) == slow_residues(limit)
 }
 
 type SmallLimit = Int where 0 <= it <= 2500
 
 test "any limit and budget give the slow factorials' residues" (limit: SmallLimit, extra: u16) {
-  results = run(Budget.new(limit, plan.min_bytes(limit) + extra))
-  expect results.primes == sieve.primes_up_to(limit)
-  expect results.residues == results.primes.map(prime => slow.residue(prime))
+  expected = slow_residues(limit)
+  expect residues_for(Budget.new(limit, plan.min_bytes(limit) + extra).plan(4)) == expected
+  expect residues_for(plan_with_small_leaves(limit, extra % 5)) == expected
+}
+
+test "only the primes that are near enough are listed, though all are counted" {
+  results = run(Budget.new(600, 1 << 20).plan(1), 1)
+  expect results.prime_count == 109
+  expect results.listings.flatten().map(listing => listing.prime) == [2, 3, 5, 11, 13, 107, 563]
 }
 
 // This counts memory that's freed again too, so it's stricter than the budget.
 test "a search allocates no more than its budget" {
-  limit = each(0, 2, 100, 3000, 10_000)
+  limit = each(0, 2, 100, 3000, 10_000, 160_000)
   budget = Budget.new(limit, plan.min_bytes(limit) + each(0, 30_000, 300_000))
-  expect sim.bytes_allocated(() => { _ = run(budget) }) <= budget.bytes
+  chosen = budget.plan(1)
+  expect sim.bytes_allocated(() => { _ = run(chosen, Int.max_value()) }) <= chosen.bytes()
+  expect chosen.bytes() <= budget.bytes
 }

@@ -105,12 +105,3 @@ fn cross_out(edit segment: [u64], start: Size, prime: Prime) {
   first = if square >= start { square - start } else { (square - start).floor_mod(prime) }
   for at in first..64 * segment.size by prime { segment[at / 64] &= ~(u64(1) << (at % 64)) }
 }
-
-pub fn primes_up_to(limit: Limit) -> List<Prime> {
-  var primes = List<Prime>()
-  primes.reserve(max_prime_count(limit))
-  if limit >= 2 { primes.push(2) }
-  table = Sieve.new(limit)
-  table.each_prime(table.span, prime => primes.push(prime))
-  primes
-}

@@ -1,9 +1,10 @@
-fn is_prime(n: Int) -> Bool {
-  for divisor in 2..n {
-    if n % divisor == 0 { return false }
-  }
+import ./slow { is_prime }
 
-  n >= 2
+fn primes_up_to(limit: Limit) -> List<Prime> {
+  var primes: List<Prime> = if limit >= 2 { [2] } else { [] }
+  table = Sieve.new(limit)
+  table.each_prime(table.span, prime => primes.push(prime))
+  primes
 }
 
 test "each small limit gives the primes that trial division does" {

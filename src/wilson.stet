@@ -15,12 +15,18 @@ pub fn quotient(prime: Prime, residue: i128) -> Int {
   require 0 <= residue < i128(prime) * prime
   claim -prime < 2 * result <= prime
   claim residue + 1 == result * prime or residue + 1 == (result + prime) * prime
+  claim residue_for(prime, result) == residue
 
   // Wilson's theorem makes this a test of all the arithmetic that led here.
   if (residue + 1) % prime != 0 { panic("a residue breaks Wilson's theorem") }
 
   multiple = Int((residue + 1) / prime)
   if 2 * multiple > prime { multiple - prime } else { multiple }
+}
+
+// Returns the residue that has this quotient.
+pub fn residue_for(prime: Prime, quotient: Int) -> i128 {
+  i128(if quotient > 0 { quotient } else { quotient + prime }) * prime - 1
 }
 
 pub fn verdict(prime: Prime, residue: i128, near: Distance) -> Verdict {
@@ -40,6 +46,12 @@ test quotient {
   5, 24  => 0
   7, 34  => -2
   11, 10 => 1
+}
+
+test residue_for {
+  2, 1  => 1
+  5, 0  => 24
+  7, -2 => 34
 }
 
 test verdict {

@@ -58,7 +58,7 @@ def check_every_residue():
 
 def check_budgets_and_cores():
     output = run(300_000, "--all", cores=1).stdout
-    for budget in [least_budget(300_000), "3M", "5M", "6M", "8M", "1G"]:
+    for budget in [least_budget(300_000), "750K", "900K", "1100K", "1300K", "1G"]:
         assert run(300_000, "--all", "--memory", budget, cores=4).stdout == output, budget
 
 
@@ -71,7 +71,7 @@ def check_two_million():
     for prime in [max(found), *KNOWN, *random.Random(1).sample(list(found), 10)]:
         assert found[prime][0] == slow_residue(prime), prime
 
-    for budget in [least_budget(2_000_000), "50M"]:
+    for budget in [least_budget(2_000_000), "8500K"]:
         assert run(2_000_000, "--all", "--near", 100, "--memory", budget).stdout == output, budget
 
 

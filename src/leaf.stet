@@ -1,0 +1,43 @@
+// A leaf of the remainder tree has a few hundred primes. Below that size, it's quicker to work
+// modulo each square by itself than to go on halving.
+import ./factors { Power }
+import ./integers/lanes { limb_bits }
+import ./integers/limbs { Limb, trimmed }
+import ./narrow_residues
+import ./recipe { Recipe, max_primes }
+import ./sieve { Prime, Sieve, Span }
+import ./wide_residues
+
+// The number that this stands for is the value times the base to the power of `shift`.
+pub data Remainder { value: [Limb], shift: Size }
+
+// Calls `report` with each prime in the span and its residue. `large` is the product of the primes
+// above `bound` in the factorial of the span's start, modulo the squares.
+pub fn finish(
+  table: Sieve,
+  bound: Size,
+  span: Span,
+  large: Remainder,
+  edit powers: List<Power>,
+  report: fn(Prime, i128),
+) {
+  var primes: [Prime; max_primes] = [2; max_primes], count = 0
+  table.each_prime(span, prime => {
+    primes[count] = prime
+    count += 1
+  })
+
+  // The shift and the recipe's 4^start are both powers of 2.
+  factors.list_small_powers(edit powers, table, bound, span.start)
+  powers[0].exponent += limb_bits * large.shift + 2 * span.start
+
+  steps = Recipe { primes: primes[..count], start: span.start, large: trimmed(large.value), powers }
+  var residues = [i128(0); max_primes]
+  if 2 * span.end <= narrow_residues.max_prime {
+    narrow_residues.find(edit residues[..count], steps)
+  } else {
+    wide_residues.find(edit residues[..count], steps)
+  }
+
+  for i in 0..count { report(primes[i], residues[i]) }
+}
