@@ -19,13 +19,19 @@ const max_pieces = 12
 // The values are worked out this many rows at a time.
 const block_size = 32
 
+// Interpolation weights a row this many steps after it's divided.
+const lag = 4
+
+// The product's limbs are turned from rows into a slice this many rows at a time.
+const tile_size = 8
+
 const powers = power_table()
 const halves = scheme.halves(lane_count)
 
 // Each lane of these is for a coefficient, and each row for a pair of points.
 const even_weights = by_pair(halves[0], shift: 0)
 const odd_weights = by_pair(halves[1], shift: 0)
-const earlier_odd_weights = by_pair(halves[1], shift: 1)
+const raised_odd_weights = by_pair(halves[1], shift: 1)
 
 // Returns how many rows of workspace `multiply` needs, if neither operand is longer than this.
 pub fn work_needed(size: Size) -> Int {
@@ -40,8 +46,8 @@ pub fn multiply(edit product: [Limb], long: [Limb], short: [Limb], edit work: [R
   size = piece_size + 1
   slot_size = 2 * size + spare_rows
   multiply_values(edit work[..2 * slot_size], long, short, piece_count, edit work[2 * slot_size..])
-  divide(edit work[..slot_size], edit work[slot_size..], 2 * piece_size)
-  add_up(edit product, work[..2 * size - 1], work[slot_size..][..2 * size - 1])
+  interpolate(edit work[..slot_size], edit work[slot_size..], 2 * piece_size)
+  add_up(edit product, work[..2 * piece_size], work[slot_size..][..2 * piece_size])
 }
 
 // Returns how many pieces the longer operand should have, and how long that makes them all.
@@ -67,11 +73,28 @@ fn multiply_values(edit slots: [Row], a: [Limb], b: [Limb], a_pieces: Size, edit
 
 // Writes the number's values at the positive and the negative points, a row longer than a piece.
 simd fn evaluate(edit plus: [Row], edit minus: [Row], number: [Limb], piece_count: Size) {
-  require plus.size == minus.size > 0, piece_count <= max_pieces
+  if piece_count <= lane_count {
+    evaluate_up_to<lane_count>(edit plus, edit minus, number, piece_count)
+  } else {
+    evaluate_up_to<max_pieces>(edit plus, edit minus, number, piece_count)
+  }
+}
+
+// Any pieces beyond `piece_count` are zeros, which is quicker than leaving them out.
+inline fn evaluate_up_to<most>(
+  edit plus: [Row],
+  edit minus: [Row],
+  number: [Limb],
+  piece_count: Size,
+) {
+  require plus.size == minus.size > 0, piece_count <= most
 
   piece_size = plus.size - 1
-  var block = [[0.0; block_size]; max_pieces], plus_carries = zeros, minus_carries = zeros
+  var block = [[0.0; block_size]; most], plus_carries = zeros, minus_carries = zeros
+  var weights = [zeros; most]
+  for piece in 0..most { weights[piece] = powers[piece_count][piece] }
   for first in 0..piece_size by block_size {
+    end = min(first + block_size, piece_size)
     for piece in 0..piece_count {
       start = piece * piece_size + first
       if start + block_size <= number.size {
@@ -81,18 +104,16 @@ simd fn evaluate(edit plus: [Row], edit minus: [Row], number: [Limb], piece_coun
       }
     }
 
-    for i in 0..min(block_size, piece_size - first) {
+    for at in first..end {
       var sums = [zeros; 2]
-      for piece in 0..max_pieces {
-        if piece < piece_count {
-          limb = repeated(block[piece][i])
-          sums[piece % 2] = add_product(limb, powers[piece_count][piece], sums[piece % 2])
-        }
+      for piece in 0..most {
+        limb = repeated(block[piece][at - first])
+        sums[piece % 2] = add_product(limb, weights[piece], sums[piece % 2])
       }
 
       for k in 0..lane_count {
-        plus[first + i][k] = carry_on(sums[0][k] + sums[1][k], edit plus_carries[k])
-        minus[first + i][k] = carry_on(sums[0][k] - sums[1][k], edit minus_carries[k])
+        plus[at][k] = carry_on(sums[0][k] + sums[1][k], edit plus_carries[k])
+        minus[at][k] = carry_on(sums[0][k] - sums[1][k], edit minus_carries[k])
       }
     }
   }
@@ -100,14 +121,16 @@ simd fn evaluate(edit plus: [Row], edit minus: [Row], number: [Limb], piece_coun
   (plus[piece_size], minus[piece_size]) = (plus_carries, minus_carries)
 }
 
-// Replaces the products by their sums and their differences, each divided by its divisor. Those
-// have `size` limbs, and the row above them gets the fractions that are left.
-simd fn divide(edit plus: [Row], edit minus: [Row], size: Size) {
+// Replaces the values by `size` loose limbs of each coefficient, with the even ones in `plus` and
+// the odd ones in `minus`. The top half of each odd one is moved up a lane, to where it's added.
+simd fn interpolate(edit plus: [Row], edit minus: [Row], size: Size) {
   require plus.size >= size + 2, minus.size >= size + 2
 
   top_plus = add_product(plus[size + 1], repeated(base), plus[size])
   top_minus = add_product(minus[size + 1], repeated(base), minus[size])
   var firsts = folded(top_plus, top_minus), seconds = [zeros; 2]
+
+  // Each step of a division waits for the last, so earlier quotients are weighted meanwhile.
   for at in reverse 0..size {
     var rows = folded(plus[at], minus[at])
     for parity in 0..2 {
@@ -116,8 +139,14 @@ simd fn divide(edit plus: [Row], edit minus: [Row], size: Size) {
     }
 
     (plus[at], minus[at]) = (rows[0], rows[1])
+    if at + lag < size {
+      weigh(edit plus, edit minus, at + lag, 2 * (at + lag) >= size)
+    }
   }
 
+  for at in 0..min(lag, size) { weigh(edit plus, edit minus, at, 2 * at >= size) }
+
+  // The divisions leave fractions, which add up to a whole number for each coefficient.
   var fractions = [zeros; 2]
   for parity in 0..2 {
     for k in 0..lane_count {
@@ -127,6 +156,30 @@ simd fn divide(edit plus: [Row], edit minus: [Row], size: Size) {
   }
 
   (plus[size], minus[size]) = (fractions[0], fractions[1])
+  weigh(edit plus, edit minus, size, is_top_half: false)
+  for k in 0..lane_count {
+    plus[0][k] += lanes.rounded_product(plus[size][k], 1.0)
+    minus[0][k] += lanes.rounded_product(minus[size][k], 1.0)
+  }
+}
+
+// Turns a row of quotients, with a lane for each pair, into one with a lane for each coefficient.
+inline fn weigh(edit plus: [Row], edit minus: [Row], at: Size, is_top_half: Bool) {
+  plus[at] = weighted(plus, at, even_weights)
+  if is_top_half {
+    minus[at] = weighted(minus, at, raised_odd_weights)
+  } else {
+    minus[at] = weighted(minus, at, odd_weights)
+  }
+}
+
+inline fn weighted(quotients: [Row], at: Size, weights: [Row; lane_count]) -> Row {
+  var sum = zeros
+  for pair in 0..lane_count {
+    sum = add_product(repeated(quotients[at][pair]), weights[pair], sum)
+  }
+
+  sum
 }
 
 inline fn folded(plus: Row, minus: Row) -> [Row; 2] {
@@ -139,76 +192,50 @@ inline fn divide_row(edit row: Row, divisors: Row, edit remainders: Row) {
   }
 }
 
-// Adds up the quotients. Each lane works out an eighth of the product, which is two pieces long.
-simd fn add_up(edit product: [Limb], sums: [Row], differences: [Row]) {
-  require sums.size == differences.size >= 3
+// Adds up the coefficients and carries. Each lane has an eighth of the product, two pieces long.
+simd fn add_up(edit product: [Limb], even: [Row], odd: [Row]) {
+  require even.size == odd.size >= 2
 
-  size = sums.size - 1
+  size = even.size
 
   // A lane's first limb takes a carry from the last limbs of the lane before.
-  last = loose_row(sums, differences, size - 1)
-  before_last = loose_row(sums, differences, size - 2)
+  (last, before_last) = (loose_row(even, odd, size - 1), loose_row(even, odd, size - 2))
   var below = zeros, coming = zeros
   for k in 1..lane_count {
     (below[k], coming[k]) = (last[k - 1], carry_from(last[k - 1], before_last[k - 1]))
   }
 
-  var block = [[Limb(0); lane_count]; block_size]
-  for first in 0..size by block_size {
-    count = min(block_size, size - first)
-    for i in 0..count {
-      loose = loose_row(sums, differences, first + i)
+  for first in 0..size by tile_size {
+    var tile = [[Limb(0); lane_count]; tile_size]
+    for i in 0..tile_size {
+      loose = loose_row(even, odd, min(first + i, size - 1))
       for k in 0..lane_count {
         going = carry_from(loose[k], below[k])
-        block[i][k] = Limb(after_carries(loose[k], going, coming[k]))
+        tile[i][k] = Limb(after_carries(loose[k], going, coming[k]))
         (below[k], coming[k]) = (loose[k], going)
       }
     }
 
+    var turned = [[Limb(0); tile_size]; lane_count]
     for k in 0..lane_count {
-      start = k * size + first
-      if start + block_size <= product.size and count == block_size {
-        edit part = product[start..start + block_size]
-        for i in 0..block_size { part[i] = block[i][k] }
-      } else {
-        for i in 0..min(count, product.size - start) { product[start + i] = block[i][k] }
+      for i in 0..tile_size { turned[k][i] = tile[i][k] }
+    }
+
+    for k in 0..lane_count {
+      (start, end) = (k * size + first, min((k + 1) * size, product.size))
+      if start + tile_size <= end {
+        for i in 0..tile_size { product[start + i] = turned[k][i] }
+      } else if start < end {
+        part = turned[k]
+        product[start..end].copy_from(part[..end - start])
       }
     }
   }
 }
 
-// A lane has all of an even coefficient, the top of the odd one before it, and the bottom of the
-// odd one after it. The fractions add up to a whole number at the bottom of each.
-inline fn loose_row(sums: [Row], differences: [Row], at: Size) -> Row {
-  size = sums.size - 1
-  piece_size = size / 2
-  even = weighted(sums, at, even_weights, zeros)
-  var row = if at < piece_size {
-    weighted(differences, at + piece_size, earlier_odd_weights, even)
-  } else {
-    weighted(differences, at - piece_size, odd_weights, even)
-  }
-
-  if at == 0 or at == piece_size {
-    fractions = if at == 0 {
-      weighted(sums, size, even_weights, zeros)
-    } else {
-      weighted(differences, size, odd_weights, zeros)
-    }
-
-    for k in 0..lane_count { row[k] += lanes.rounded_product(fractions[k], 1.0) }
-  }
-
-  row
-}
-
-inline fn weighted(quotients: [Row], at: Size, weights: [Row; lane_count], start: Row) -> Row {
-  var sum = start
-  for pair in 0..lane_count {
-    sum = add_product(repeated(quotients[at][pair]), weights[pair], sum)
-  }
-
-  sum
+inline fn loose_row(even: [Row], odd: [Row], at: Size) -> Row {
+  half = even.size / 2
+  add_product(odd[if at < half { at + half } else { at - half }], repeated(1.0), even[at])
 }
 
 // The rest only runs as the program is built.
