@@ -1,14 +1,13 @@
 // A leaf of the remainder tree has a few hundred primes. Below that size, it's quicker to work
 // modulo each square by itself than to go on halving.
 import ./factors { Power }
-import ./integers/lanes { limb_bits }
 import ./integers/limbs { Limb, trimmed }
 import ./narrow_residues
 import ./recipe { Recipe, max_primes }
 import ./sieve { Prime, Sieve, Span }
 import ./wide_residues
 
-// The number that this stands for is the value times the base to the power of `shift`.
+// The number that this stands for is the value times 2 to the power of `shift`.
 pub data Remainder { value: [Limb], shift: Size }
 
 // Calls `report` with each prime in the span and its residue. `large` is the product of the primes
@@ -29,7 +28,7 @@ pub fn finish(
 
   // The shift and the recipe's 4^start are both powers of 2.
   factors.list_small_powers(edit powers, table, bound, span.start)
-  powers[0].exponent += limb_bits * large.shift + 2 * span.start
+  powers[0].exponent += large.shift + 2 * span.start
 
   steps = Recipe { primes: primes[..count], start: span.start, large: trimmed(large.value), powers }
   var residues = [i128(0); max_primes]

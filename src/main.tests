@@ -73,11 +73,12 @@ test "a budget that's too small is refused, and the one that it asks for works" 
 
 test "the budget changes the levels that are kept, and not the output" with scenarios {
   with_tool(() => {
-    tight = run_command("160000 --all --verbose --memory 393K")
+    least = plan.min_bytes(160_000)
+    tight = run_command("160000 --all --verbose --memory {least}")
     roomy = run_command("160000 --all --verbose")
     expect tight.stdout == roomy.stdout
     expect tight.stderr
-      == "Took up to 401,676 bytes on 1 core, and kept 0 of 1 level in each block.\n"
+      == "Took up to {least.with_commas()} bytes on 1 core, and kept 0 of 1 level in each block.\n"
     expect roomy.stderr.contains("kept 1 of 1 level")
   })
 }

@@ -2,14 +2,13 @@
 // the divisor that clears a number's low limbs, and drops them. That's just two multiplications, so
 // it gains from whichever method suits the size.
 //
-// Each limb that's dropped divides the remainder by the base. So the functions return how many they
-// dropped, which is called the shift, and it's for the caller to multiply those back in at the end.
-import ./lanes { Row, after_carries, base, rounded_product }
-import ./limbs { Limb, trimmed }
+// That divides the remainder by a power of 2. So the functions return its exponent, which is called
+// the shift, and it's for the caller to multiply that back in at the end.
+import ./lanes { Row, base, rounded_product }
+import ./limbs { Limb, scaled, trimmed }
 import ./multiplication { multiply }
 import ./workspace { Workspace }
-
-const block_size = 128
+import ./wrapping
 
 // The value is odd, and has no zeros at its top. Its inverse is modulo a power of the base.
 pub data Divisor { value: [Limb], inverse: [Limb] } where inverse.size == inverse_size(value.size)
@@ -25,7 +24,7 @@ pub fn inverse_size(divisor_size: Size) -> Size { divisor_size + 2 }
 pub fn Divisor.reduce(self, edit remainder: [Limb], x: [Limb], edit work: Workspace) -> Size {
   size = trimmed(x).size
   work.result[..size].copy_from(x[..size])
-  @reduce_dividend(edit remainder, size, edit work)
+  @reduce_result(edit remainder, size, edit work)
 }
 
 // Multiplies `remainder` by another, and returns the shift.
@@ -36,60 +35,84 @@ pub fn Divisor.multiply(
   edit work: Workspace,
 ) -> Size {
   size = work.multiply(remainder, factor)
-  @reduce_dividend(edit remainder, size, edit work)
+  @reduce_result(edit remainder, size, edit work)
 }
 
 pub fn Divisor.square(self, edit remainder: [Limb], edit work: Workspace) -> Size {
   size = work.multiply(remainder, remainder)
-  @reduce_dividend(edit remainder, size, edit work)
+  @reduce_result(edit remainder, size, edit work)
 }
 
-fn Divisor.reduce_dividend(
+// Reduces the number at the start of the workspace's result.
+fn Divisor.reduce_result(
   self,
   edit remainder: [Limb],
-  dividend_size: Size,
+  result_size: Size,
   edit work: Workspace,
 ) -> Size {
-  var size = dividend_size, shift = 0
+  var size = result_size, shift = 0
   while size > remainder_size(@value.size) {
     dropped = min(size - @value.size, @inverse.size)
-    low_product(
-      edit work.quotient[..dropped],
-      work.result,
-      @inverse,
-      edit work.spare,
-      edit work.rows,
-    )
-    edit multiple = work.spare[..dropped + @value.size]
-    multiply(edit multiple, work.quotient[..dropped], @value, edit work.rows)
-    subtract_and_drop(edit work.result[..size], multiple, dropped)
-    size = trimmed(work.result[..size - dropped + 1]).size
-    shift += dropped
+    edit quotient = work.quotient[..dropped]
+    low_product(edit quotient, work.result, @inverse, edit work.spare, edit work.rows)
+
+    // What's left of the number gets one more limb, for the carry.
+    left = size - dropped + 1
+    halvings = if 2 * dropped < @value.size { 0 } else { wrapping.halvings_for(@inverse.size) }
+    if halvings == 0 {
+      edit room = work.spare[..left + dropped + @value.size]
+      multiply(edit room[left..], quotient, @value, edit work.rows)
+      subtract_whole(edit room[..left], work.result[..size], room[left..], dropped)
+    } else {
+      wrap_size = @inverse.size.round_up(1 << halvings)
+      start = max(left, wrap_size)
+      wrapping.multiply(
+        edit work.spare[..start][..wrap_size],
+        quotient,
+        @value,
+        halvings,
+        edit work.spare[start..],
+        edit work.rows,
+      )
+      subtract_wrapped(
+        edit work.spare[..start],
+        edit work.spare[start..][..wrap_size],
+        work.result[..size],
+        dropped,
+        halvings,
+      )
+    }
+
+    size = trimmed(work.spare[..left]).size
+    work.result[..size].copy_from(work.spare[..size])
+    shift += dropped * lanes.limb_bits - halvings
   }
 
   limbs.assign(edit remainder, work.result[..size])
   shift
 }
 
-// Subtracts y from x, which clears the lowest limbs, and moves the rest down over those. The result
-// has one limb more than was left, for the carry.
-simd fn subtract_and_drop(edit x: [Limb], y: [Limb], dropped: Size) {
-  require 2 <= dropped <= y.size <= x.size
+// Sets `out` to x minus the multiple, without the low limbs that that clears.
+fn subtract_whole(edit out: [Limb], x: [Limb], multiple: [Limb], dropped: Size) {
+  carry = rounded_product(F64(x[dropped - 1]) - F64(multiple[dropped - 1]), 1.0 / base)
+  _ = limbs.add(edit out, scaled(x[dropped..], 1.0), scaled(multiple[dropped..], -1.0), carry)
+}
 
-  size = x.size - dropped + 1
-  var left = [0.0; block_size + 1], right = [0.0; block_size + 1], carried = [Limb(0); block_size]
-  for first in 0..size by block_size {
-    limbs.widen(edit left, x, dropped + first - 1)
-    limbs.widen(edit right, y, dropped + first - 1)
-    for i in 0..block_size {
-      (below, loose) = (left[i] - right[i], left[i + 1] - right[i + 1])
-      (coming, going) = (rounded_product(below, 1.0 / base), rounded_product(loose, 1.0 / base))
-      carried[i] = Limb(after_carries(loose, going, coming))
-    }
+// The same, for a multiple that starts in `out`, wrapped around at the size of `high`. Wrapping is
+// much less work, and loses nothing, since the multiple's low limbs are known to be x's.
+fn subtract_wrapped(edit out: [Limb], edit high: [Limb], x: [Limb], dropped: Size, halvings: Size) {
+  factor = F64(1 << halvings)
+  wrapping.add(edit high, scaled(out[..high.size], 1.0), scaled(x[..dropped], -factor))
 
-    count = min(block_size, size - first)
-    x[first..first + count].copy_from(carried[..count])
-  }
+  // That leaves the multiple's high limbs, which start at `dropped` and go on from the bottom.
+  split = high.size - dropped
+  carry = limbs.add(edit out[..split], scaled(x[dropped..], factor), scaled(high[dropped..], -1.0))
+  _ = limbs.add(
+    edit out[split..],
+    scaled(x[high.size..], factor),
+    scaled(high[..dropped], -1.0),
+    carry,
+  )
 }
 
 // Finds the inverse of an odd number, to as many limbs as there's room for, by Newton's method.

@@ -37,17 +37,17 @@ fn check_remainders(x: [Limb], value: [Limb]) {
   var work = work_for(max(value.size, x.size / 2))
   shift = divisor.reduce(edit remainder, x, edit work)
   before = value_of(remainder)
-  expect is_congruent(before.shl(shift * limb_bits), value_of(x), value_of(value))
+  expect is_congruent(before.shl(shift), value_of(x), value_of(value))
 
   var product = copy remainder
   factor = x.first_items(remainder.size)
   work = work_for(value.size)
   product_shift = divisor.multiply(edit product, factor, edit work)
   expected = before.mul(value_of(factor))
-  expect is_congruent(value_of(product).shl(product_shift * limb_bits), expected, value_of(value))
+  expect is_congruent(value_of(product).shl(product_shift), expected, value_of(value))
 
   square_shift = divisor.square(edit remainder, edit work)
-  square = value_of(remainder).shl(square_shift * limb_bits)
+  square = value_of(remainder).shl(square_shift)
   expect is_congruent(square, before.mul(before), value_of(value))
 }
 
@@ -80,9 +80,10 @@ test "a multiple of the divisor" {
   check_remainders(multiple, value)
 }
 
-test "a divisor that's long enough for Toom-Cook" {
-  size = each(127, 128, 1000)
-  check_remainders(number(3 * size, :random), odd_number(size, each(Pattern.random, :runs)))
+test "a divisor that's long enough for Toom-Cook, and for each number of halvings" {
+  size = each(127, 128, 397, 398, 799, 1601, 3300)
+  x = number(each(size + size / 2, 3 * size), each(Pattern.random, :largest))
+  check_remainders(x, odd_number(size, each(Pattern.random, :runs)))
 }
 
 type Length = Int where 1 <= it <= 300

@@ -1,7 +1,7 @@
 // One big integer is a slice of carried limbs, lowest first. It may have zeros at the top, and an
 // empty slice is zero. The arithmetic never allocates: callers pass in the room for each result,
 // which is how the search can keep to a budget.
-import ./lanes { limb_bits }
+import ./lanes { after_carries, base, limb_bits, rounded_product }
 
 // A carried limb is exact in the shorter float, which halves what a stored number takes.
 pub type Limb = F32
@@ -31,4 +31,67 @@ pub inline fn widen(edit wide: [F64], x: [Limb], start: Int) {
   for i in 0..first { wide[i] = 0.0 }
   for i in first..end { wide[i] = F64(x[start + i]) }
   for i in end..wide.size { wide[i] = 0.0 }
+}
+
+// One side of a sum. Its limbs count as zeros past their end.
+pub data Scaled { limbs: [Limb], factor: F64 }
+
+pub fn scaled(limbs: [Limb], factor: F64) -> Scaled { Scaled { limbs, factor } }
+
+// Sets `out` to the low limbs of a + b, plus a carry into the first, and returns the carry out of
+// the last. The factors' sizes can add up to 64 at most, so that one round of carrying is enough.
+pub fn add(edit out: [Limb], a: Scaled, b: Scaled, coming: F64 = 0.0) -> F64 {
+  (long, short) = if a.limbs.size >= b.limbs.size { (a, b) } else { (b, a) }
+  (both, end) = (min(short.limbs.size, out.size), min(long.limbs.size, out.size))
+  var carry = add_evenly(
+    edit out[..both],
+    long.limbs[..both],
+    long.factor,
+    short.limbs[..both],
+    short.factor,
+    coming,
+  )
+  rest = long.limbs[both..end]
+  carry = add_evenly(edit out[both..end], rest, long.factor, rest, 0.0, carry)
+  if end == out.size { return carry }
+
+  assign(edit out[end..], [Limb(carry)])
+  0.0
+}
+
+simd fn add_evenly(
+  edit out: [Limb],
+  a: [Limb],
+  a_factor: F64,
+  b: [Limb],
+  b_factor: F64,
+  coming: F64,
+) -> F64 {
+  require a.size == out.size, b.size == out.size
+
+  var carries = [0.0; 2 * lanes.lane_count], at = 0
+  carries[lanes.lane_count - 1] = coming
+  while at + 8 <= out.size {
+    var loose = lanes.zeros
+    for k in 0..8 {
+      loose[k] = F64(a[at + k]).mul_add(a_factor, F64(b[at + k]) * b_factor)
+      carries[8 + k] = rounded_product(loose[k], 1.0 / base)
+    }
+
+    for k in 0..8 {
+      out[at + k] = Limb(after_carries(loose[k], carries[8 + k], carries[7 + k]))
+    }
+
+    for k in 0..8 { carries[k] = carries[8 + k] }
+    at += 8
+  }
+
+  var carry = carries[7]
+  for i in at..out.size {
+    loose = F64(a[i]).mul_add(a_factor, F64(b[i]) * b_factor)
+    going = rounded_product(loose, 1.0 / base)
+    (out[i], carry) = (Limb(after_carries(loose, going, carry)), going)
+  }
+
+  carry
 }

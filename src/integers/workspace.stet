@@ -3,6 +3,7 @@ import ./lane_toom
 import ./lanes { Row, lane_count }
 import ./limbs { Limb, trimmed }
 import ./multiplication
+import ./wrapping
 
 // Terms are packed into words of up to this many bits, to be multiplied out.
 pub const word_bits = 62
@@ -17,7 +18,7 @@ pub fn Workspace.new(size: Size) -> Workspace {
   Workspace {
     rows: List.filled(rows_needed(size), lanes.zeros),
     result: List.filled(product_size(size), 0.0),
-    spare: List.filled(product_size(size), 0.0),
+    spare: List.filled(spare_size(size), 0.0),
     quotient: List.filled(size, 0.0),
   }
 }
@@ -30,7 +31,7 @@ pub fn Workspace.multiply(edit self, a: [Limb], b: [Limb]) -> Size {
 }
 
 pub fn bytes_needed(size: Size) -> Int {
-  row_bytes * rows_needed(size) + limb_bytes * (2 * product_size(size) + size)
+  row_bytes * rows_needed(size) + limb_bytes * (product_size(size) + spare_size(size) + size)
 }
 
 // Returns the most words that a product of this many limbs is packed into. Any two neighbors are
@@ -46,6 +47,9 @@ pub fn lane_room(word_count: Size) -> Size {
 
 // A product may also be held as a factor from each lane, and each of those rounds up.
 fn product_size(size: Size) -> Size { 2 * size + 2 * lane_count }
+
+// This is for a wrapped product, which rounds its size up, and twice as much to work that out in.
+fn spare_size(size: Size) -> Size { 3 * (size + (1 << wrapping.max_halvings)) }
 
 fn rows_needed(size: Size) -> Int {
   room = lane_room(max_word_count(size))
