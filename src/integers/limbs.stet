@@ -1,7 +1,7 @@
 // One big integer is a slice of carried limbs, lowest first. It may have zeros at the top, and an
 // empty slice is zero. The arithmetic never allocates: callers pass in the room for each result,
 // which is how the search can keep to a budget.
-import ./lanes { after_carries, base, limb_bits, rounded_product }
+import ./lanes { after_carries, base, lane_count, limb_bits, rounded_product }
 
 // A carried limb is exact in the shorter float, which halves what a stored number takes.
 pub type Limb = F32
@@ -10,10 +10,21 @@ pub type Limb = F32
 pub fn room_for(bits: Size) -> Size { (bits + 2) / limb_bits + 1 }
 
 // Returns x without the zeros at its top.
-pub fn trimmed(x: [Limb]) -> [Limb] {
+pub simd fn trimmed(x: [Limb]) -> [Limb] {
   var size = x.size
+  while size >= 32 and is_zero(x[size - 32..size]) { size -= 32 }
   while size > 0 and x[size - 1] == 0.0 { size -= 1 }
   x[..size]
+}
+
+// This looks at every limb, so that it can be vectorized.
+inline fn is_zero(x: [Limb]) -> Bool {
+  var count = u32(0)
+  for limb in x {
+    count = count +% (if limb != 0.0 { 1 } else { 0 })
+  }
+
+  count == 0
 }
 
 // Sets x to `value`, with zeros above it.
@@ -69,24 +80,26 @@ simd fn add_evenly(
 ) -> F64 {
   require a.size == out.size, b.size == out.size
 
-  var carries = [0.0; 2 * lanes.lane_count], at = 0
-  carries[lanes.lane_count - 1] = coming
-  while at + 8 <= out.size {
+  // This has the carries out of the last row of limbs, and then out of this one.
+  var carries = [0.0; 2 * lane_count], at = 0
+  carries[lane_count - 1] = coming
+  while at + lane_count <= out.size {
     var loose = lanes.zeros
-    for k in 0..8 {
+    for k in 0..lane_count {
       loose[k] = F64(a[at + k]).mul_add(a_factor, F64(b[at + k]) * b_factor)
-      carries[8 + k] = rounded_product(loose[k], 1.0 / base)
+      carries[lane_count + k] = rounded_product(loose[k], 1.0 / base)
     }
 
-    for k in 0..8 {
-      out[at + k] = Limb(after_carries(loose[k], carries[8 + k], carries[7 + k]))
+    for k in 0..lane_count {
+      out[at + k] =
+        Limb(after_carries(loose[k], carries[lane_count + k], carries[lane_count - 1 + k]))
     }
 
-    for k in 0..8 { carries[k] = carries[8 + k] }
-    at += 8
+    for k in 0..lane_count { carries[k] = carries[lane_count + k] }
+    at += lane_count
   }
 
-  var carry = carries[7]
+  var carry = carries[lane_count - 1]
   for i in at..out.size {
     loose = F64(a[i]).mul_add(a_factor, F64(b[i]) * b_factor)
     going = rounded_product(loose, 1.0 / base)
