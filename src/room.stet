@@ -1,5 +1,4 @@
-// All of the memory that a core works in. It's allocated once, and used for one block after
-// another.
+// All of the memory that a core works in. It's allocated once, and used for block after block.
 import ./factors { Power }
 import ./integers/division { inverse_size, remainder_size }
 import ./integers/limbs { Limb }

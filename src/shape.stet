@@ -68,11 +68,11 @@ pub fn Shape.max_block_count(self, prime_count: Size) -> Size {
   prime_count.ceil_div(@block_primes()) + 2 * block_fraction * @height
 }
 
-// A node can't be divided by its children's squares without them, so one level is always built.
+// A node's remainder is divided by its children's squares, so one level of those is always kept.
 pub fn Shape.square_levels(self) -> Size { max(1, @levels) }
 
 // Returns the room for a leaf's factors. There are about 0.35 * prime_bits of them for each prime,
-// and their large primes have under half as many bits. A leaf that has more is recomputed.
+// and their large primes average under prime_bits / 2 bits. A leaf that has more is recomputed.
 pub fn Shape.leaf_factor_room(self) -> Size {
   bits_per_prime = @prime_bits * min(@prime_bits, 32) * 3 / 16
   piece_size(limbs.room_for(@leaf_primes * bits_per_prime))

@@ -9,8 +9,7 @@ import ./scheme { Interpolation }
 // Six pieces are quickest just above the schoolbook method, and eight above that.
 const max_size_in_six = 6 * (lane_schoolbook.max_size - 1)
 
-// A product is worked out as if all of the pieces were whole, which takes up to this much more
-// room.
+// A product is worked out as if all the pieces were whole, which takes up to this much more room.
 pub const spare_rows = 14
 
 // No limb of a product is further than this from zero.

@@ -12,8 +12,7 @@ pub const base = F64(1 << limb_bits)
 // Once a number is carried, each of its limbs is within this of zero. Until then it's loose.
 pub const max_limb = base / 2.0 + 64.0
 
-// A remainder is up to half the divisor, and that times the base has to leave room for a loose
-// limb.
+// A remainder is up to half of this, and that times the base has to leave room for a loose limb.
 pub const max_divisor = F64(15 << 26)
 
 // Floats of this size have no fraction, so adding it rounds a number that's within 2^51 of zero.

@@ -12,8 +12,7 @@ import ./scheme { Interpolation }
 
 const total_pieces = 2 * lane_count
 
-// The longer operand gets up to this many of the pieces, which suits one that's three times as
-// long.
+// The longer operand gets up to this many pieces, which suits one that's three times as long.
 const max_pieces = 12
 
 // The values are worked out this many rows at a time.

@@ -2,8 +2,7 @@
 // B for the base, that's arithmetic modulo B^n - 1.
 //
 // B^2h - 1 is (B^h + 1)(B^h - 1). So such a product can be found from an ordinary one of half the
-// size, and one that wraps at half the size. In all, that's about 0.6 of an ordinary product's
-// work.
+// size, and one that wraps at half the size. That's about 0.6 of an ordinary product's work.
 import ./lanes { Row }
 import ./limbs { Limb, Scaled, scaled }
 import ./multiplication
