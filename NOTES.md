@@ -2,7 +2,8 @@
 
 ## Open questions
 - **What is a near miss?** The spec doesn't say. Here it's a prime whose Wilson quotient, ((p-1)! + 1) / p, is within 10 of a multiple of p without being one. `--near` sets another distance.
-- **What does the budget cover?** Here it's all of the search's data: the sieve, the primes, their results, the tree levels and the arithmetic's workspace. The program's own code and stacks come on top of it.
+- **What does the budget cover?** Here it's all of the search's data: the sieve, the results, the tree levels and the arithmetic's workspace. The program's own code and stacks come on top of it.
+- **How literally is the spec's method meant?** It's still product trees, an accumulating remainder tree, schoolbook and Toom-Cook, with no FFT. But the trees carry only the large primes of the half factorial, their top levels are dropped under any budget, and a leaf is a few hundred primes. README.md says how the rest is made up.
 
 ## Rules that must always hold
 1. Every residue is the one that I'd get by multiplying out (p-1)! slowly, modulo p².
@@ -14,9 +15,10 @@
 
 ## Other rules
 - The limit is included, and a limit of 0 or 1 is a search of no primes.
-- A limit has to be below 2^56, so that a factor fits in a limb. Memory runs out long before that.
+- A limit has to be below 2^56. Memory runs out long before that.
 - Small primes are near misses like any others, though every prime up to 19 is within 10 of zero.
 - K, M and G are powers of 1,024, and a size with no unit is in bytes.
-- The least budget is worked out before the sieve, from a bound on the number of primes, so it's somewhat more than the search strictly needs.
+- The least budget is worked out before the sieve, from a bound on the number of primes, and has room to list them all. So without `--all` it's about twice what the search takes.
+- A tight budget drops levels first, and then uses fewer cores. `--verbose` reports the most that the search could take.
 - The budget isn't compared with the machine's memory. If the machine can't supply it, the program stops with exit code 102.
 - Nothing is printed until the whole search has finished.
