@@ -53,3 +53,20 @@ test "a tree that needs Toom-Cook agrees too, however many levels it keeps" {
 test "primes that are far apart" {
   check_block(31_600, 31_300 / 2, 2, each(0, 1, 9), slow_residues(31_300, 31_600))
 }
+
+// The slow factorials would take minutes here, so these were multiplied out beforehand, in Python.
+test "a block whose leaves are on both sides of what floats can hold" {
+  set_time_limit(120s)
+  expected: List<(Prime, i128)> = [
+    (33_554_341, 749_317_054_770_108),
+    (33_554_347, 708_927_317_959_697),
+    (33_554_371, 823_746_050_757_889),
+    (33_554_383, 553_578_533_014_849),
+    (33_554_393, 43_364_925_762_160),
+    (33_554_467, 628_139_454_467_664),
+    (33_554_473, 662_191_820_394_589),
+    (33_554_501, 258_666_581_479_348),
+  ]
+
+  check_block(33_554_501, 33_554_341 / 2, 2, 1, expected)
+}

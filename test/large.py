@@ -1,0 +1,78 @@
+#!/usr/bin/env python3
+"""Runs $PROGRAM past 2^25, where the leaves go over from floats to integers."""
+import bisect
+import math
+import os
+import resource
+import subprocess
+import sys
+
+LIMIT = 34_000_000
+
+# The known Wilson quotients within 100 of zero, from twenty million to the limit.
+KNOWN = {
+    20951477: 25, 20972977: 58, 21561013: -90, 23818681: 23, 27783521: -51, 27812887: 21,
+    29085907: 9, 29327513: 13, 30959321: 24, 33187157: 60, 33968041: 12,
+}
+
+
+def run(*arguments):
+    command = [os.environ["PROGRAM"], *map(str, arguments)]
+    environment = dict(os.environ, STET_CORES="4")
+    return subprocess.run(command, capture_output=True, text=True, check=True, env=environment)
+
+
+def slow_residue(prime):
+    product, square = 1, prime * prime
+    for first in range(1, prime, 16):
+        product = product * math.prod(range(first, min(first + 16, prime))) % square
+    return product
+
+
+def skip_if_unoptimized():
+    """Without --thorough, stet gives scripts a build that would take ten minutes over this.
+
+    That one takes about 10 seconds of processor time to reach a million, and the other takes 0.2.
+    """
+    run(1_000_000)
+    if resource.getrusage(resource.RUSAGE_CHILDREN).ru_utime > 3:
+        with open(os.environ["SKIP_FILE"], "w") as reason:
+            reason.write("it needs the optimized build of `stet test --thorough --scripts`")
+        sys.exit()
+
+
+def check_ten_million():
+    roomy = run(10_000_000, "--all").stdout
+    assert roomy.endswith("664,579 primes up to 10,000,000: 3 Wilson primes and 39 near misses.\n")
+    for budget, is_dropping in [("64M", False), ("40M", True), ("20M", True)]:
+        result = run(10_000_000, "--all", "--verbose", "--memory", budget)
+        assert result.stdout == roomy, budget
+        assert ("kept 6 of 6 levels" not in result.stderr) == is_dropping, budget
+
+
+def primes_up_to(limit):
+    is_prime = bytearray([0, 0]) + bytearray([1]) * (limit - 1)
+    for number in range(2, math.isqrt(limit) + 1):
+        if is_prime[number]:
+            is_prime[2 * number :: number] = bytes(limit // number - 1)
+    return [number for number, flag in enumerate(is_prime) if flag]
+
+
+def check_wide_squares():
+    lines = run(LIMIT, "--all", "--near", 100).stdout.splitlines()[1:-1]
+    primes = [int(line.split()[0]) for line in lines]
+    assert primes == primes_up_to(LIMIT)
+
+    misses = (line.split() for line in lines if line.endswith("near miss"))
+    assert {int(row[0]): int(row[2]) for row in misses if int(row[0]) > 20_000_000} == KNOWN
+
+    # A leaf has at most 512 primes. So these are in floats, in the leaf at the edge, and past it.
+    edge = bisect.bisect(primes, 2**25)
+    sample = [edge - 513, edge - 1, edge, edge + 512]
+    for index in [primes.index(8_315_831), primes.index(29_085_907), *sample, -1]:
+        assert int(lines[index].split()[1]) == slow_residue(primes[index]), primes[index]
+
+
+skip_if_unoptimized()
+check_ten_million()
+check_wide_squares()
