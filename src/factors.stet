@@ -4,9 +4,9 @@
 // to raise each to its power modulo p² at the very end. Only the large primes go through the trees.
 // "Large" is above a bound that's at least the square root of every factor, so no factor has two.
 import ./integers/product { Term }
-import ./sieve { Sieve, Span }
+import ./sieve { Prime, Sieve, Span }
 
-pub data Power { prime: Int, exponent: Size }
+pub data Power { prime: Prime, exponent: Size }
 
 // Returns the largest number that counts as small, for factors up to `end`.
 pub fn small_bound(end: Size) -> Size { max(2, 2 * end.isqrt()) }
@@ -47,7 +47,7 @@ pub fn list_small_powers(edit powers: List<Power>, table: Sieve, bound: Size, n:
 }
 
 // This is Legendre's formula.
-fn power_in_factorial(prime: Int, n: Size) -> Power {
+fn power_in_factorial(prime: Prime, n: Size) -> Power {
   var exponent = 0, multiples = n
   while multiples >= prime {
     multiples /= prime

@@ -1,6 +1,6 @@
 // Follows a recipe in floats, with a prime in each lane, for squares of up to 50 bits.
 import ./integers/lanes { Row, lane_count, repeated, rounded_product, zeros }
-import ./recipe { Recipe }
+import ./recipe { History, Recipe }
 
 pub const max_prime = 1 << (recipe.word_bits / 2)
 
@@ -26,7 +26,8 @@ pub simd fn find(edit residues: [i128], steps: Recipe) {
     for k in 0..lane_count { row.inverses[k] = 1.0 / row.squares[k] }
   }
 
-  steps.each_step(step => match step {
+  var taken: History = proof_only([])
+  steps.each_step(edit taken, step => match step {
     :square => for edit row in rows { row.values = row.times(row.values, row.values) }
     :scale(first, word) => scale(edit rows[first / lane_count..], first % lane_count, F64(word))
   })
@@ -60,12 +61,13 @@ inline fn multiply_by_large(edit rows: [Residues], steps: Recipe) {
     bases[i] = row.times(repeated(1.0), repeated(F64(recipe.digit_base)))
   }
 
-  steps.each_digit(digit => {
+  for place in reverse 0..steps.digit_count() {
+    digit = F64(steps.digit(place))
     for i, row in rows {
       shifted = row.times(bases[i], sums[i])
       for k in 0..lane_count { sums[i][k] = shifted[k] + digit }
     }
-  })
+  }
 
   for i in 0..rows.size { rows[i].values = rows[i].times(rows[i].values, sums[i]) }
 }

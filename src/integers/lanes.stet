@@ -10,7 +10,8 @@ pub const limb_bits = 24
 pub const base = F64(1 << limb_bits)
 
 // Once a number is carried, each of its limbs is within this of zero. Until then it's loose.
-pub const max_limb = base / 2.0 + 64.0
+pub const max_whole_limb = (1 << (limb_bits - 1)) + 64
+pub const max_limb = F64(max_whole_limb)
 
 // A remainder is up to half of this, and that times the base has to leave room for a loose limb.
 pub const max_divisor = F64(15 << 26)
