@@ -15,10 +15,8 @@ pub fn small_bound(end: Size) -> Size { max(2, 2 * end.isqrt()) }
 // and no higher than its end. Those take one factorial to the other.
 pub inline fn each_large_prime(table: Sieve, bound: Size, span: Span, use: fn(Term)) {
   for multiple in 1..=span.end / (bound + 1) {
-    table.each_prime(
-      sieve.between(max(span.start / multiple, bound), span.end / multiple),
-      prime => use(prime),
-    )
+    cofactors = sieve.between(max(span.start / multiple, bound), span.end / multiple)
+    for prime in table.primes(cofactors) { use(prime) }
   }
 }
 
@@ -29,10 +27,8 @@ pub fn exponent_bits(bound: Size, n: Size) -> Size { u64(n / (bound + 1)).bit_wi
 pub inline fn each_prime_with_bit(table: Sieve, bound: Size, n: Size, bit: Size, use: fn(Term)) {
   for exponent in 1..=n / (bound + 1) {
     if (exponent >> bit) & 1 == 0 { continue }
-    table.each_prime(
-      sieve.between(max(n / (exponent + 1), bound), n / exponent),
-      prime => use(prime),
-    )
+    span = sieve.between(max(n / (exponent + 1), bound), n / exponent)
+    for prime in table.primes(span) { use(prime) }
   }
 }
 
@@ -40,10 +36,9 @@ pub inline fn each_prime_with_bit(table: Sieve, bound: Size, n: Size, bit: Size,
 pub fn list_small_powers(edit powers: List<Power>, table: Sieve, bound: Size, n: Size) {
   powers.clear()
   powers.push(power_in_factorial(2, n))
-  table.each_prime(
-    sieve.between(0, min(bound, n)),
-    prime => powers.push(power_in_factorial(prime, n)),
-  )
+  for prime in table.primes(sieve.between(0, min(bound, n))) {
+    powers.push(power_in_factorial(prime, n))
+  }
 }
 
 // This is Legendre's formula.

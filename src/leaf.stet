@@ -21,10 +21,10 @@ pub fn finish(
   report: fn(Prime, i128),
 ) {
   var primes: [Prime; max_primes] = [2; max_primes], count = 0
-  table.each_prime(span, prime => {
+  for prime in table.primes(span) {
     primes[count] = prime
     count += 1
-  })
+  }
 
   // The shift and the recipe's 4^start are both powers of 2.
   factors.list_small_powers(edit powers, table, bound, span.start)

@@ -55,7 +55,7 @@ pub fn Shape.blocks(self, table: Sieve, prime_count: Size) -> List<Span> {
   while before < prime_count {
     var count = @leaf_primes
     while 2 * count <= min(@block_primes(), before / block_fraction) { count *= 2 }
-    end = table.skip(start, count)
+    end = table.skip(Span { ..table.span, start }, count)
     spans.push(Span { start, end })
     (start, before) = (end, before + count)
   }

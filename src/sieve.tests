@@ -1,16 +1,16 @@
-import ./slow { is_prime }
+import ./slow
 
 fn primes_up_to(limit: Limit) -> List<Prime> {
   var primes: List<Prime> = if limit >= 2 { [2] } else { [] }
   table = Sieve.new(limit)
-  table.each_prime(table.span, prime => primes.push(prime))
+  primes.extend(table.primes(table.span).list())
   primes
 }
 
 test "each small limit gives the primes that trial division does" {
   var expected = List<Prime>()
   for limit in 0..=1000 {
-    if is_prime(limit) { expected.push(limit) }
+    if slow.is_prime(limit) { expected.push(limit) }
     expect primes_up_to(limit) == expected
   }
 }
@@ -31,16 +31,17 @@ type Position = Int where 0 <= it <= 300
 
 test "any span has the primes that trial division finds" (start: Position, end: Position) {
   table = Sieve.new(600)
-  var expected = List<Prime>(), found = List<Prime>()
+  var expected = List<Prime>()
   for position in start..end {
-    if is_prime(2 * position + 1) { expected.push(2 * position + 1) }
+    if slow.is_prime(2 * position + 1) { expected.push(2 * position + 1) }
   }
 
-  table.each_prime(Span { start, end }, prime => found.push(prime))
-  expect found == expected
-  expect table.count(Span { start, end }) == expected.size
-  for count, prime in expected { expect table.skip(start, count) == prime / 2 }
-  expect table.skip(start, 108) == 300
+  span = between(2 * start, 2 * end)
+  expect table.primes(span).list() == expected
+  expect table.count(span) == expected.size
+  for count, prime in expected { expect table.skip(span, count) == prime / 2 }
+  expect table.skip(span, expected.size) == end
+  expect table.skip(Span { start, end: 300 }, 108) == 300
 }
 
 expect between(7, 11) == Span { start: 4, end: 6 } and between(8, 12) == between(7, 11)

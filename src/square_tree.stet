@@ -18,7 +18,7 @@ pub fn height_for(count: Size, leaf_count: Size) -> Size {
 // The children share the primes as evenly as they can.
 pub fn Node.children(self, table: Sieve) -> (Node, Node) {
   count = @count.ceil_div(2)
-  middle = table.skip(@span.start, count)
+  middle = table.skip(@span, count)
   left = Node { span: Span { ..@span, end: middle }, count, height: @height - 1 }
   (left, Node { ..left, span: Span { ..@span, start: middle }, count: @count - count })
 }
@@ -63,10 +63,10 @@ pub fn build(
 ) {
   start = room(node.count, prime_bits)
   if levels == 0 {
-    table.each_prime(node.span, prime => {
+    for prime in table.primes(node.span) {
       terms.add(prime)
       terms.add(prime)
-    })
+    }
 
     return terms.finish(edit out[..start], edit work)
   }

@@ -4,7 +4,7 @@ import ./integers/samples { junk, value_of }
 // Checks a node and those that are kept below it, by multiplying out one prime at a time.
 fn check_tree(tree: Tree, table: Sieve, node: Node) {
   var expected = Integer.from_int(1)
-  table.each_prime(node.span, prime => { expected = expected.mul_int(prime * prime) })
+  for prime in table.primes(node.span) { expected = expected.mul_int(prime * prime) }
   expect value_of(tree.value()) == expected
   expect table.count(node.span) == node.count
   if tree.levels == 0 { return }
