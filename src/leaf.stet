@@ -1,6 +1,7 @@
 // A leaf of the remainder tree has a few hundred primes. Below that size, it's quicker to work
 // modulo each square by itself than to go on halving.
 import ./factors { Power }
+import ./findings { Findings }
 import ./integers/limbs { Limb, trimmed }
 import ./narrow_residues
 import ./recipe { Recipe, max_primes }
@@ -10,18 +11,24 @@ import ./wide_residues
 // The number that this stands for is the value times 2 to the power of `shift`.
 pub data Remainder { value: [Limb], shift: Size }
 
-// Calls `report` with each prime in the span and its residue. `large` is the product of the primes
-// above `bound` in the factorial of the span's start, modulo the squares.
+// Adds each prime in the span to the findings, with its residue. `large` is the product of the
+// primes above `bound` in the factorial of the span's start, modulo the squares.
 pub fn finish(
   table: Sieve,
   bound: Size,
   span: Span,
   large: Remainder,
   edit powers: List<Power>,
-  report: fn(Prime, i128),
+  edit found: Findings,
 ) {
+  proved require found.span.end == span.start
+  claim found.extends(old found, span)
+
   var primes: [Prime; max_primes] = [2; max_primes], count = 0
   for prime in table.primes(span) {
+    invariant 0 <= count <= max_primes
+    invariant primes[..count].map(each => Int(each)) + _rest.remaining() == span.primes()
+
     primes[count] = prime
     count += 1
   }
@@ -38,5 +45,5 @@ pub fn finish(
     wide_residues.find(edit residues[..count], steps)
   }
 
-  for i in 0..count { report(primes[i], residues[i]) }
+  found.add(span, primes[..count], residues[..count])
 }

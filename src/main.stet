@@ -6,7 +6,8 @@ import cores
 import io
 import ./memory_size { MemorySize }
 import ./plan { Budget, Plan }
-import ./search { Listing, Results }
+import ./results { Results }
+import ./search
 import ./sieve { Limit }
 import ./wilson { Distance }
 
@@ -57,21 +58,26 @@ fn print_results(results: Results, options: Options) {
   digits = "{options.limit}".size
   print_row(digits, "prime", "residue", "quotient", "")
   var finds = 0, near_misses = 0
-  for listings in results.listings {
-    for Listing { prime, quotient } in listings {
-      residue = wilson.residue_for(prime, quotient)
-      verdict = wilson.verdict(prime, residue, options.near)
+  for part in results.parts {
+    for listing in part.listings {
+      verdict = listing.verdict(options.near)
       match verdict {
         :wilson_prime => finds += 1
         :near_miss => near_misses += 1
         :ordinary => {}
       }
 
-      print_row(digits, "{prime}", "{residue}", "{quotient}", verdict.label)
+      print_row(
+        digits,
+        "{listing.prime}",
+        "{listing.residue()}",
+        "{listing.quotient}",
+        verdict.label,
+      )
     }
   }
 
-  tested = results.prime_count.with_noun("prime", "primes")
+  tested = results.prime_count().with_noun("prime", "primes")
   found = finds.with_noun("Wilson prime", "Wilson primes")
   missed = near_misses.with_noun("near miss", "near misses")
   Console.print("Tested {tested} up to {options.limit.with_commas()}: {found} and {missed}.")

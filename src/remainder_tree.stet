@@ -4,12 +4,13 @@
 // child has the same factors to its left as its parent, and a right child also has its sibling's.
 // Those are only the factors' large primes, and each leaf makes up the rest.
 import ./factors
+import ./findings { Findings }
 import ./integers/division { Divisor, inverse_size, remainder_size }
 import ./integers/limbs { Limb, trimmed }
 import ./leaf { Remainder }
 import ./room { Frame, Reduction, Tools }
 import ./shape { Shape }
-import ./sieve { Prime, Sieve, Span }
+import ./sieve { Sieve, Span }
 import ./square_tree { Node, Tree }
 
 // What doesn't change in a block. Primes up to `bound` are small.
@@ -22,15 +23,18 @@ data Place { node: Node, squares: Tree, divisor: Divisor, remainder: Remainder }
 // was dropped.
 data Child { node: Node, squares: Tree, sibling_squares: [Limb], between: [Limb] }
 
-// Calls `report` with each prime in the span and its residue, in order.
-pub fn each_residue(
+// Adds each prime in the span to the findings, with its residue.
+pub fn search(
   table: Sieve,
   span: Span,
   shape: Shape,
   edit frames: [Frame],
   edit tools: Tools,
-  report: fn(Prime, i128),
+  edit found: Findings,
 ) {
+  proved require found.span.end == span.start
+  claim found.extends(old found, span)
+
   count = table.count(span)
   root = Node { span, count, height: square_tree.height_for(count, shape.leaf_primes) }
   block = Block { table, shape, bound: factors.small_bound(span.end) }
@@ -41,10 +45,10 @@ pub fn each_residue(
       span,
       Remainder { value: [1.0], shift: 0 },
       edit tools.powers,
-      report,
+      edit found,
     )
   } else {
-    block.visit_root(root, edit frames[0], edit frames[1..], edit tools, report)
+    block.visit_root(root, edit frames[0], edit frames[1..], edit tools, edit found)
   }
 }
 
@@ -55,8 +59,11 @@ fn Block.visit_root(
   edit frame: Frame,
   edit below: [Frame],
   edit tools: Tools,
-  report: fn(Prime, i128),
+  edit found: Findings,
 ) {
+  proved require found.span.end == node.span.start
+  claim found.extends(old found, node.span)
+
   levels = min(node.height, @shape.square_levels())
   @build(edit frame.left_squares, node, levels, edit tools)
   squares = Tree.of(frame.left_squares, node, levels, @shape.prime_bits)
@@ -79,10 +86,10 @@ fn Block.visit_root(
   }
 
   place = Place { node, squares, divisor, remainder: Remainder { value: remainder, shift } }
-  @descend(place, edit frame.left_factors, edit below, edit tools, report)
+  @descend(place, edit frame.left_factors, edit below, edit tools, edit found)
 }
 
-// Reports the primes below a node. On the way back up, it sets `product` to the node's factors, or
+// Finishes the primes below a node. On the way back up, it sets `product` to the node's factors, or
 // to zero if they didn't fit. It's empty if they aren't wanted.
 fn Block.descend(
   self,
@@ -90,8 +97,11 @@ fn Block.descend(
   edit product: [Limb],
   edit frames: [Frame],
   edit tools: Tools,
-  report: fn(Prime, i128),
+  edit found: Findings,
 ) {
+  proved require found.span.end == place.node.span.start
+  claim found.extends(old found, place.node.span)
+
   if place.node.height > 0 {
     return @visit_children(
       place,
@@ -99,11 +109,11 @@ fn Block.descend(
       edit frames[0],
       edit frames[1..],
       edit tools,
-      report,
+      edit found,
     )
   }
 
-  leaf.finish(@table, @bound, place.node.span, place.remainder, edit tools.powers, report)
+  leaf.finish(@table, @bound, place.node.span, place.remainder, edit tools.powers, edit found)
   if not product.is_empty() { @multiply_leaf(place.node.span, edit product, edit tools) }
 }
 
@@ -114,8 +124,11 @@ fn Block.visit_children(
   edit frame: Frame,
   edit below: [Frame],
   edit tools: Tools,
-  report: fn(Prime, i128),
+  edit found: Findings,
 ) {
+  proved require found.span.end == parent.node.span.start
+  claim found.extends(old found, parent.node.span)
+
   (left_node, right_node) = parent.node.children(@table)
   (levels, bits) = (min(parent.node.height, @shape.square_levels()) - 1, @shape.prime_bits)
   is_dropped = parent.squares.levels == 0
@@ -147,7 +160,7 @@ fn Block.visit_children(
     edit frame.reduction,
     edit below,
     edit tools,
-    report,
+    edit found,
   )
 
   right = Child {
@@ -158,7 +171,7 @@ fn Block.visit_children(
   }
 
   edit wanted = frame.right_factors[..if product.is_empty() { 0 } else { frame.right_factors.size }]
-  @visit(parent, right, edit wanted, edit frame.reduction, edit below, edit tools, report)
+  @visit(parent, right, edit wanted, edit frame.reduction, edit below, edit tools, edit found)
 
   if not product.is_empty() {
     size = tools.work.multiply(frame.left_factors, frame.right_factors)
@@ -175,8 +188,11 @@ fn Block.visit(
   edit reduction: Reduction,
   edit below: [Frame],
   edit tools: Tools,
-  report: fn(Prime, i128),
+  edit found: Findings,
 ) {
+  proved require found.span.end == child.node.span.start
+  claim found.extends(old found, child.node.span)
+
   value = child.squares.value()
   edit inverse = reduction.inverse[..inverse_size(value.size)]
   edit remainder = reduction.remainder[..remainder_size(value.size)]
@@ -205,7 +221,7 @@ fn Block.visit(
     remainder: Remainder { value: remainder, shift },
   }
 
-  @descend(place, edit product, edit below, edit tools, report)
+  @descend(place, edit product, edit below, edit tools, edit found)
 }
 
 fn Block.build(self, edit out: [Limb], node: Node, levels: Size, edit tools: Tools) {

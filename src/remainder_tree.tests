@@ -1,3 +1,4 @@
+import ./sieve { Prime }
 import ./slow
 
 // Searches the primes from a position on as one block, in just the room that its shape asks for.
@@ -19,12 +20,11 @@ fn check_block(
     levels: min(levels, height),
   }
 
-  var frames = room.frames(form), tools = Tools.new(form), found = List<(Prime, i128)>()
-  each_residue(table, span, form, edit frames, edit tools, (prime, residue) => {
-    found.push((prime, residue))
-  })
-
-  expect found == expected.filter(((prime, _)) => start <= prime / 2 and prime <= limit)
+  var frames = room.frames(form), tools = Tools.new(form), found = Findings.new(form.block_primes())
+  found.restart(start, Int.max_value())
+  search(table, span, form, edit frames, edit tools, edit found)
+  expect found.listings().map(listing => (listing.prime, listing.residue()))
+    == expected.filter(((prime, _)) => start <= prime / 2 and prime <= limit)
 }
 
 fn slow_residues(low: Int, high: Int) -> List<(Prime, i128)> {

@@ -1,22 +1,18 @@
 // A whole search, from the sieve to the primes that are listed.
 import parallel
+import ./findings { Findings }
 import ./plan { Plan }
 import ./remainder_tree
+import ./results { Results }
 import ./room { Frame, Tools }
 import ./shape { Shape }
-import ./sieve { Prime, Sieve, Span }
+import ./sieve { Sieve, Span }
 import ./wilson { Distance }
 
-// The quotient gives the residue back, in half the space.
-pub data Listing { prime: Prime, quotient: Int }
-
-// The listings are in order, in a list for each block.
-pub data Results { prime_count: Size, listings: List<List<Listing>> }
-
-type Worker { frames: List<Frame>, tools: Tools, found: List<Listing> }
+type Worker { frames: List<Frame>, tools: Tools, found: Findings }
 
 // The last blocks are the slowest, so they're handed out first.
-type Agenda { waiting: Size, idle: List<Worker>, listings: List<List<Listing>> }
+type Agenda { waiting: Size, idle: List<Worker>, results: Results }
 
 // A job has no worker if none was idle, and then makes one on its own core.
 type Job { block: Size, worker: Worker? }
@@ -24,16 +20,17 @@ type Finished { block: Size, worker: Worker }
 
 // Tests every prime, and lists those whose quotient is within `near` of zero.
 pub fn run(chosen: Plan, near: Distance) -> Results {
+  claim result.limit == chosen.limit and result.near == near
+
+  // Every prime up to the limit is tested, once, and nothing else is.
+  claim findings.primes_of(results.tested_in(result.parts)) == results.primes_up_to(chosen.limit)
+
   table = Sieve.new(chosen.limit)
   odd_count = table.count(table.span)
   spans = chosen.shape.blocks(table, odd_count)
 
-  // 2 is the only prime that isn't in a block, so it has a list of its own.
-  var listings = List<List<Listing>>.filled(1 + spans.size, [])
-  if chosen.limit >= 2 { list_if_near(edit listings[0], 2, 1, near) }
-
   var agenda = parallel.work_through(
-    Agenda { waiting: spans.size, idle: [], listings },
+    Agenda { waiting: spans.size, idle: [], results: Results.new(chosen.limit, near, spans.size) },
     at_once: chosen.workers,
     next: (edit plans) => plans.next(),
     run: (take job) => {
@@ -44,7 +41,13 @@ pub fn run(chosen: Plan, near: Distance) -> Results {
     finish: (edit plans, take finished) => plans.add(finished),
   )
 
-  Results { prime_count: odd_count + Int(chosen.limit >= 2), listings: take agenda.listings }
+  // Proofs don't follow the cores, so this checks that every block came back from them.
+  found = take agenda.results
+  if found.limit != chosen.limit or found.near != near or not found.is_complete() {
+    panic("a block wasn't searched")
+  }
+
+  found
 }
 
 fn Agenda.next(edit self) -> Job? {
@@ -55,26 +58,21 @@ fn Agenda.next(edit self) -> Job? {
 }
 
 fn Agenda.add(edit self, take finished: Finished) {
-  @listings[1 + finished.block] = copy finished.worker.found[..]
+  @results.put(finished.block, finished.worker.found)
   @idle.push(take finished.worker)
 }
 
 fn Worker.new(shape: Shape) -> Worker {
-  var found = List<Listing>()
-  found.reserve(shape.block_primes())
-  Worker { frames: room.frames(shape), tools: Tools.new(shape), found }
+  Worker {
+    frames: room.frames(shape),
+    tools: Tools.new(shape),
+    found: Findings.new(shape.block_primes()),
+  }
 }
 
 fn Worker.search(edit self, table: Sieve, span: Span, shape: Shape, near: Distance) {
-  @found.clear()
-  edit found = @found
-  remainder_tree.each_residue(table, span, shape, edit @frames, edit @tools, (prime, residue) => {
-    list_if_near(edit found, prime, residue, near)
-  })
-}
+  claim @found.span == span and @found.near == near
 
-fn list_if_near(edit listings: List<Listing>, prime: Prime, residue: i128, near: Distance) {
-  if wilson.verdict(prime, residue, near) is not :ordinary {
-    listings.push(Listing { prime, quotient: wilson.quotient(prime, residue) })
-  }
+  @found.restart(span.start, near)
+  remainder_tree.search(table, span, shape, edit @frames, edit @tools, edit @found)
 }

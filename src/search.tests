@@ -1,12 +1,13 @@
 import sim
 import ./plan { Budget }
+import ./sieve { Prime }
 import ./slow
 
 fn residues_for(chosen: Plan) -> List<(Prime, i128)> {
-  results = run(chosen, Int.max_value())
-  listings = results.listings.flatten()
-  expect results.prime_count == listings.size
-  listings.map(listing => (listing.prime, wilson.residue_for(listing.prime, listing.quotient)))
+  found = run(chosen, Int.max_value())
+  listings = found.parts.flat_map(part => part.listings)
+  expect found.prime_count() == listings.size
+  listings.map(listing => (listing.prime, listing.residue()))
 }
 
 fn slow_residues(limit: Int) -> List<(Prime, i128)> {
@@ -44,9 +45,10 @@ test "any limit and budget give the slow factorials' residues" (limit: SmallLimi
 }
 
 test "only the primes that are near enough are listed, though all are counted" {
-  results = run(Budget.new(600, 1 << 20).plan(1), 1)
-  expect results.prime_count == 109
-  expect results.listings.flatten().map(listing => listing.prime) == [2, 3, 5, 11, 13, 107, 563]
+  found = run(Budget.new(600, 1 << 20).plan(1), 1)
+  expect found.prime_count() == 109
+  expect found.parts.flat_map(part => part.listings).map(listing => listing.prime)
+    == [2, 3, 5, 11, 13, 107, 563]
 }
 
 // This counts memory that's freed again too, so it's stricter than the budget.
@@ -56,4 +58,18 @@ test "a search allocates no more than its budget" {
   chosen = budget.plan(1)
   expect sim.bytes_allocated(() => { _ = run(chosen, Int.max_value()) }) <= chosen.bytes()
   expect chosen.bytes() <= budget.bytes
+}
+
+test "results aren't complete while any block is missing" {
+  chosen = plan_with_small_leaves(300, 0)
+  table = Sieve.new(300)
+  spans = chosen.shape.blocks(table, table.count(table.span))
+  missing = each(0..=spans.size)
+  var found = Results.new(300, 1, spans.size), worker = Worker.new(chosen.shape)
+  for block, span in spans {
+    worker.search(table, span, chosen.shape, 1)
+    if block != missing { found.put(block, worker.found) }
+  }
+
+  expect found.is_complete() == (missing == spans.size)
 }

@@ -46,16 +46,49 @@ pub fn Shape.new(limit: Limit) -> Shape {
   }
 }
 
-pub fn Shape.block_primes(self) -> Size { @leaf_primes << @height }
+pub fn Shape.block_primes(self) -> Size {
+  claim result >= @leaf_primes
+
+  @leaf_primes << @height
+}
 
 // Cuts the sieve's odd primes into blocks.
 pub fn Shape.blocks(self, table: Sieve, prime_count: Size) -> List<Span> {
+  proved require prime_count == table.span.primes().size
+
+  // They join up, from the sieve's start to its end, and none has more primes than was planned.
+  claim every i in 0..result.size {
+    result[i].start == if i == 0 { 0 } else { result[i - 1].end }
+  }
+
+  claim if result.last() is some(last) { last.end == table.span.end } else { prime_count == 0 }
+  claim every span in result { span.primes().size <= @block_primes() }
+
   var spans = List<Span>(), start = 0, before = 0
   spans.reserve(@max_block_count(prime_count))
   while before < prime_count {
+    invariant 0 <= start <= table.span.end and before >= 0
+    invariant start == if spans.last() is some(last) { last.end } else { 0 }
+    invariant if spans.is_empty() {
+      before == 0
+    } else {
+      before < prime_count or start == table.span.end
+    }
+
+    invariant sieve.primes_at(0, start).size == min(before, prime_count)
+    invariant every span in spans { span.primes().size <= @block_primes() }
+
     var count = @leaf_primes
-    while 2 * count <= min(@block_primes(), before / block_fraction) { count *= 2 }
+    while 2 * count <= min(@block_primes(), before / block_fraction) {
+      invariant 0 <= count <= @block_primes()
+
+      count *= 2
+    }
+
     end = table.skip(Span { ..table.span, start }, count)
+    proof sieve.primes_join(0, start, end)
+    proof sieve.primes_join(0, start, table.span.end)
+    prove Span { start, end }.primes().size <= @block_primes()
     spans.push(Span { start, end })
     (start, before) = (end, before + count)
   }

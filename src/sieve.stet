@@ -153,6 +153,7 @@ pub fn Sieve.count(self, span: Span) -> Size {
 // Returns the position of the prime that comes after this many others in the span, or else its end.
 pub fn Sieve.skip(self, span: Span, count: Size) -> Size {
   claim span.start <= result <= span.end
+  claim if count >= span.primes().size { result == span.end }
   claim primes_at(span.start, result).size == min(count, span.primes().size)
 
   proof if count < span.primes().size { place_of_prime(span.start, span.end, count) }

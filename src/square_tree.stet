@@ -17,6 +17,9 @@ pub fn height_for(count: Size, leaf_count: Size) -> Size {
 
 // The children share the primes as evenly as they can.
 pub fn Node.children(self, table: Sieve) -> (Node, Node) {
+  claim result.0.span.start == @span.start and result.1.span.end == @span.end
+  claim result.0.span.end == result.1.span.start
+
   count = @count.ceil_div(2)
   middle = table.skip(@span, count)
   left = Node { span: Span { ..@span, end: middle }, count, height: @height - 1 }

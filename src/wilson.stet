@@ -9,9 +9,44 @@ pub table Verdict | label: Str {
   ordinary        | ""
 }
 
+pub spec fn is_wilson_prime(prime: Prime, residue: Int) -> Bool {
+  (residue + 1) % (prime * prime) == 0
+}
+
+// A prime is reported just when residue + 1 is within `near` times p of a multiple of p².
+pub spec fn is_near(prime: Prime, residue: Int, near: Int) -> Bool {
+  residue + 1 <= near * prime or prime * prime - (residue + 1) <= near * prime
+}
+
+// The quotient gives the residue back, in half the space.
+pub type Listing { pub readonly prime: Prime, pub readonly quotient: Int }
+  claim -@prime < 2 * @quotient <= @prime
+
+pub fn Listing.new(prime: Prime, residue: i128) -> Listing {
+  claim result.prime == prime and result.residue() == residue
+
+  Listing { prime, quotient: quotient(prime, residue) }
+}
+
+pub fn Listing.residue(self) -> i128 {
+  claim never panics
+  claim 0 <= result < @prime * @prime
+  claim result + 1 == @quotient * @prime or result + 1 == (@quotient + @prime) * @prime
+
+  residue_for(@prime, @quotient)
+}
+
+pub fn Listing.verdict(self, near: Distance) -> Verdict {
+  claim (result is :wilson_prime) == is_wilson_prime(@prime, @residue())
+  claim (result is not :ordinary) == is_near(@prime, @residue(), near)
+
+  distance = @quotient.abs()
+  if distance == 0 { :wilson_prime } else if distance <= near { :near_miss } else { :ordinary }
+}
+
 // Returns the Wilson quotient, ((p - 1)! + 1) / p, modulo p. Of the values that it could be written
 // as, this is the one that's closest to zero.
-pub fn quotient(prime: Prime, residue: i128) -> Int {
+fn quotient(prime: Prime, residue: i128) -> Int {
   require 0 <= residue < i128(prime) * prime
   claim -prime < 2 * result <= prime
   claim residue + 1 == result * prime or residue + 1 == (result + prime) * prime
@@ -25,43 +60,6 @@ pub fn quotient(prime: Prime, residue: i128) -> Int {
 }
 
 // Returns the residue that has this quotient.
-pub fn residue_for(prime: Prime, quotient: Int) -> i128 {
+fn residue_for(prime: Prime, quotient: Int) -> i128 {
   i128(if quotient > 0 { quotient } else { quotient + prime }) * prime - 1
-}
-
-pub fn verdict(prime: Prime, residue: i128, near: Distance) -> Verdict {
-  require 0 <= residue < i128(prime) * prime
-  claim (result is :wilson_prime) == ((residue + 1) % (prime * prime) == 0)
-
-  // A prime is reported just when residue + 1 is within `near` times p of a multiple of p².
-  claim (result is not :ordinary)
-    == (residue + 1 <= near * prime or prime * prime - (residue + 1) <= near * prime)
-
-  distance = quotient(prime, residue).abs()
-  if distance == 0 { :wilson_prime } else if distance <= near { :near_miss } else { :ordinary }
-}
-
-test quotient {
-  2, 1   => 1
-  5, 24  => 0
-  7, 34  => -2
-  11, 10 => 1
-}
-
-test residue_for {
-  2, 1  => 1
-  5, 0  => 24
-  7, -2 => 34
-}
-
-test verdict {
-  5, 24, 0 => :wilson_prime
-  7, 34, 1 => :ordinary
-  7, 34, 2 => :near_miss
-}
-
-test "the largest square doesn't overflow" {
-  prime = (1 << 56) - 5
-  expect verdict(prime, i128(prime) * prime - 1, 0) == :wilson_prime
-  expect quotient(prime, i128(prime) * (prime - 3) - 1) == -3
 }
