@@ -5,8 +5,8 @@ import cli
 import cores
 import io
 import ./memory_size { MemorySize }
+import ./output
 import ./plan { Budget, Plan }
-import ./results { Results }
 import ./search
 import ./sieve { Limit }
 import ./wilson { Distance }
@@ -29,6 +29,26 @@ Options is cli.Cli {
 }
 
 fn main() -> u8 {
+  // No work starts unless its plan is for the user's limit, and fits in the user's budget.
+  claim before search.run(chosen, _) {
+    any cli.read<Options>(_, _, _, _, _) returned options {
+      chosen.limit == options.limit and chosen.bytes() <= options.memory.bytes
+    }
+  }
+
+  // What's printed is what the user asked for.
+  claim before output.print(found, near) {
+    any cli.read<Options>(_, _, _, _, _) returned options {
+      found.limit == options.limit
+        and near == options.near
+        and found.near == if options.all { Int.max_value() } else { options.near }
+    }
+  }
+
+  claim after search.run(_, _) returned _ { output.print called }
+  claim output.print.calls.size <= 1
+  claim never uses Stdout except [output.print, cli.read, cli.report]
+
   options = cli.read<Options>("wilson") catch e { return cli.report(e) }
   budget = Budget.new(options.limit, options.memory.bytes) catch e {
     needed = MemorySize.at_least(e.needed_bytes)
@@ -41,7 +61,7 @@ fn main() -> u8 {
 
   chosen = budget.plan(cores.count())
   results = search.run(chosen, if options.all { Int.max_value() } else { options.near })
-  print_results(results, options)
+  output.print(results, options.near)
   if options.verbose { print_plan(chosen) }
   0
 }
@@ -52,44 +72,4 @@ fn print_plan(chosen: Plan) {
   workers = chosen.workers.with_noun("core", "cores")
   levels = "{chosen.shape.levels} of {chosen.shape.height.with_noun("level", "levels")}"
   io.print_error("Took up to {used} bytes on {workers}, and kept {levels} in each block.")
-}
-
-fn print_results(results: Results, options: Options) {
-  digits = "{options.limit}".size
-  print_row(digits, "prime", "residue", "quotient", "")
-  var finds = 0, near_misses = 0
-  for part in results.parts {
-    for listing in part.listings {
-      verdict = listing.verdict(options.near)
-      match verdict {
-        :wilson_prime => finds += 1
-        :near_miss => near_misses += 1
-        :ordinary => {}
-      }
-
-      print_row(
-        digits,
-        "{listing.prime}",
-        "{listing.residue()}",
-        "{listing.quotient}",
-        verdict.label,
-      )
-    }
-  }
-
-  tested = results.prime_count().with_noun("prime", "primes")
-  found = finds.with_noun("Wilson prime", "Wilson primes")
-  missed = near_misses.with_noun("near miss", "near misses")
-  Console.print("Tested {tested} up to {options.limit.with_commas()}: {found} and {missed}.")
-}
-
-// `digits` is the length of the limit, which sets how wide each column can get.
-fn print_row(digits: Size, prime: Str, residue: Str, quotient: Str, label: Str) {
-  cells = [
-    prime.pad_start(max(digits, "prime".size)),
-    residue.pad_start(max(2 * digits, "residue".size)),
-    quotient.pad_start(max(digits + 1, "quotient".size)),
-  ]
-
-  Console.print("{cells.join("  ")}  {label}".trim_end())
 }

@@ -91,3 +91,42 @@ test "a bad command line is refused" with scenarios {
     }
   })
 }
+
+type SmallLimit = Int where 0 <= it <= 700
+
+// Returns the words of each line after the heading, by the spec and the slow factorials.
+fn expected_words(limit: Int, near: Int, all: Bool) -> List<Text> {
+  var lines = List<Text>(), finds = 0, near_misses = 0
+  primes = slow.primes_up_to(limit)
+  for prime in primes {
+    residue = slow.residue(prime)
+    multiple = Int((residue + 1) / prime) % prime
+    quotient = if multiple <= prime - multiple { multiple } else { multiple - prime }
+    if quotient == 0 {
+      lines.push("{prime} {residue} 0 Wilson prime")
+      finds += 1
+    } else if quotient.abs() <= near {
+      lines.push("{prime} {residue} {quotient} near miss")
+      near_misses += 1
+    } else if all {
+      lines.push("{prime} {residue} {quotient}")
+    }
+  }
+
+  tested = primes.size.with_noun("prime", "primes")
+  found = finds.with_noun("Wilson prime", "Wilson primes")
+  missed = near_misses.with_noun("near miss", "near misses")
+  lines + ["Tested {tested} up to {limit}: {found} and {missed}."]
+}
+
+test "any options print what the slow factorials give" (
+  limit: SmallLimit,
+  near: Distance,
+  all: Bool,
+) with scenarios {
+  with_tool(() => {
+    printed = run_command("{limit} --near {near}{if all { " --all" } else { "" }}").stdout
+    words = printed.lines()[1..].map(line => line.words().list().join(" "))
+    expect words == expected_words(limit, near, all)
+  })
+}

@@ -24,6 +24,7 @@ pub type Budget {
   min_worker_bytes: Int,
 } where min_worker_bytes > 0
   claim @table_bytes + @min_worker_bytes <= @bytes
+  claim @table_bytes == table_bytes(@limit) and @min_worker_bytes == worker_bytes(Shape.new(@limit))
 
 pub data Plan { limit: Limit, shape: Shape, table_bytes: Size, workers: Int, worker_bytes: Int }
 
@@ -46,7 +47,10 @@ pub fn Budget.new(limit: Limit, bytes: Int) -> Budget {
 // Another core gains far more than keeping levels does, so the cores come first.
 pub fn Budget.plan(self, cores: Int) -> Plan {
   require cores > 0
-  claim result.bytes() <= @bytes
+  claim result.limit == @limit and result.bytes() <= @bytes
+  claim 1 <= result.workers <= cores
+  claim result.table_bytes == table_bytes(@limit)
+    and result.worker_bytes == worker_bytes(result.shape)
 
   lean = Shape.new(@limit)
   available = @bytes - @table_bytes

@@ -63,3 +63,15 @@ fn quotient(prime: Prime, residue: i128) -> Int {
 fn residue_for(prime: Prime, quotient: Int) -> i128 {
   i128(if quotient > 0 { quotient } else { quotient + prime }) * prime - 1
 }
+
+// A Wilson prime is listed at any distance, a near miss at any greater one, and every prime at the
+// greatest.
+pub proof fn nearness_grows(listing: Listing, near: Distance, further: Distance) {
+  require near <= further
+
+  spec prime = listing.prime
+  spec residue = listing.residue()
+  claim if is_wilson_prime(prime, residue) { is_near(prime, residue, near) }
+  claim if is_near(prime, residue, near) { is_near(prime, residue, further) }
+  claim is_near(prime, residue, Int.max_value())
+}

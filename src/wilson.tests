@@ -1,3 +1,6 @@
+import sim
+import tasks
+
 test quotient {
   2, 1   => 1
   5, 24  => 0
@@ -25,4 +28,9 @@ test "the largest square doesn't overflow" {
   prime = (1 << 56) - 5
   expect verdict(prime, i128(prime) * prime - 1, 0) == :wilson_prime
   expect quotient(prime, i128(prime) * (prime - 3) - 1) == -3
+}
+
+test "a residue that breaks Wilson's theorem stops the search" {
+  sim.allow_panics(1)
+  expect tasks.isolated(() => Listing.new(7, 35).quotient) fails tasks.StopReport { .. }
 }
