@@ -32,13 +32,21 @@ pub inline fn each_prime_with_bit(table: Sieve, bound: Size, n: Size, bit: Size,
   }
 }
 
-// Lists the small primes' powers in n!, from 2 up. So the exponents never rise.
-pub fn list_small_powers(edit powers: List<Power>, table: Sieve, bound: Size, n: Size) {
-  powers.clear()
-  powers.push(power_in_factorial(2, n))
+// Lists the small primes' powers in n!, from 2 up, so the exponents never rise. Returns how many
+// there are.
+pub fn list_small_powers(edit powers: [Power], table: Sieve, bound: Size, n: Size) -> Size {
+  powers[0] = power_in_factorial(2, n)
+  var count = 1
   for prime in table.primes(sieve.between(0, min(bound, n))) {
-    powers.push(power_in_factorial(prime, n))
+    powers[count] = power_in_factorial(prime, n)
+    count += 1
   }
+
+  count
+}
+
+pub fn blank_powers(count: Size) -> List<Power> {
+  List.filled(count, Power { prime: 2, exponent: 0 })
 }
 
 // This is Legendre's formula.

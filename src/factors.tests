@@ -9,8 +9,8 @@ fn factorial(n: Int) -> Integer {
 }
 
 fn times_small_powers(take product: Integer, table: Sieve, bound: Size, n: Size) -> Integer {
-  var powers = List<Power>()
-  list_small_powers(edit powers, table, bound, n)
+  var powers = blank_powers(bound)
+  powers.truncate(list_small_powers(edit powers, table, bound, n))
   expect powers.map(power => -power.exponent).is_sorted()
   for power in powers {
     product = product.mul(Integer.from_int(power.prime).pow(power.exponent))

@@ -18,7 +18,7 @@ pub fn finish(
   bound: Size,
   span: Span,
   large: Remainder,
-  edit powers: List<Power>,
+  edit powers: [Power],
   edit found: Findings,
 ) {
   proved require found.span.end == span.start
@@ -34,10 +34,16 @@ pub fn finish(
   }
 
   // The shift and the recipe's 4^start are both powers of 2.
-  factors.list_small_powers(edit powers, table, bound, span.start)
+  power_count = factors.list_small_powers(edit powers, table, bound, span.start)
   powers[0].exponent += large.shift + 2 * span.start
 
-  steps = Recipe { primes: primes[..count], start: span.start, large: trimmed(large.value), powers }
+  steps = Recipe {
+    primes: primes[..count],
+    start: span.start,
+    large: trimmed(large.value),
+    powers: powers[..power_count],
+  }
+
   var residues = [i128(0); max_primes]
   if 2 * span.end <= narrow_residues.max_prime {
     narrow_residues.find(edit residues[..count], steps)

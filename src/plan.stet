@@ -76,10 +76,19 @@ pub fn Budget.plan(self, cores: Int) -> Plan {
 
 pub fn Plan.bytes(self) -> Int { @table_bytes + @workers * @worker_bytes }
 
+// Returns whether the plan has room for the results of this many primes, in this many blocks.
+pub fn Plan.has_room_for(self, prime_count: Size, block_count: Size) -> Bool {
+  table_bytes_for(@limit, prime_count, block_count) <= @table_bytes
+}
+
 fn table_bytes(limit: Limit) -> Size {
   count = sieve.max_prime_count(limit)
-  blocks = block_bytes * (Shape.new(limit).max_block_count(count) + 1)
-  bookkeeping_bytes + sieve.table_bytes(limit) + listing_bytes * count + blocks
+  table_bytes_for(limit, count, Shape.new(limit).max_block_count(count))
+}
+
+fn table_bytes_for(limit: Limit, prime_count: Size, block_count: Size) -> Size {
+  results = listing_bytes * prime_count + block_bytes * (block_count + 1)
+  bookkeeping_bytes + sieve.table_bytes(limit) + results
 }
 
 fn worker_bytes(shape: Shape) -> Int {

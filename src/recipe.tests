@@ -24,8 +24,8 @@ test "starting from nothing gives the slow factorials' residues" {
 }
 
 test "so does starting from a factorial's powers" {
-  var powers = List<Power>()
-  factors.list_small_powers(edit powers, Sieve.new(500), 500, 500)
+  var powers = factors.blank_powers(500)
+  powers.truncate(factors.list_small_powers(edit powers, Sieve.new(500), 500, 500))
   powers[0].exponent += 2 * 500
   primes = slow.primes_up_to(1500).filter(prime => prime > 1000)
   expect residues_of(Recipe { primes, start: 500, large: [1.0], powers })

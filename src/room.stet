@@ -36,8 +36,7 @@ data FrameSizes {
 }
 
 pub fn Tools.new(shape: Shape) -> Tools {
-  var powers = List<Power>()
-  powers.reserve(shape.small_prime_count)
+  powers = factors.blank_powers(shape.small_prime_count)
   size = shape.operand_size()
   Tools { terms: Product.new(size), work: Workspace.new(size), piece: zeros(size), powers }
 }
@@ -86,12 +85,17 @@ fn sizes_at(shape: Shape, depth: Size) -> FrameSizes {
     0
   }
 
-  factors = if height < shape.levels and depth > 0 { shape.leaf_factor_room() << height } else { 0 }
+  products = if height < shape.levels and depth > 0 {
+    shape.leaf_factor_room() << height
+  } else {
+    0
+  }
+
   FrameSizes {
     left_squares: squares,
     right_squares: if depth > 0 { squares } else { 0 },
-    left_factors: factors,
-    right_factors: if depth > 1 and height + 1 < shape.levels { factors } else { 0 },
+    left_factors: products,
+    right_factors: if depth > 1 and height + 1 < shape.levels { products } else { 0 },
     divisor: square_tree.room(count, shape.prime_bits),
   }
 }

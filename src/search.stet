@@ -29,6 +29,11 @@ pub fn run(chosen: Plan, near: Distance) -> Results {
   odd_count = table.count(table.span)
   spans = chosen.shape.blocks(table, odd_count)
 
+  // The budget was planned before the sieve, from bounds that aren't proved here.
+  if not chosen.has_room_for(odd_count + Int(chosen.limit >= 2), spans.size) {
+    panic("there are more primes or blocks than the budget allowed for")
+  }
+
   var agenda = parallel.work_through(
     Agenda { waiting: spans.size, idle: [], results: Results.new(chosen.limit, near, spans.size) },
     at_once: chosen.workers,
@@ -72,6 +77,7 @@ fn Worker.new(shape: Shape) -> Worker {
 
 fn Worker.search(edit self, table: Sieve, span: Span, shape: Shape, near: Distance) {
   claim @found.span == span and @found.near == near
+  claim never allocates
 
   @found.restart(span.start, near)
   remainder_tree.search(table, span, shape, edit @frames, edit @tools, edit @found)

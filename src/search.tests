@@ -1,4 +1,5 @@
 import sim
+import tasks
 import ./plan { Budget }
 import ./sieve { Prime }
 import ./slow
@@ -14,11 +15,13 @@ fn slow_residues(limit: Int) -> List<(Prime, i128)> {
   slow.primes_up_to(limit).map(prime => (prime, slow.residue(prime)))
 }
 
-// Real blocks have no levels until the limit is too high for the slow factorials.
+// Real blocks have no levels until the limit is too high for the slow factorials. Small leaves make
+// many more blocks than were planned for, so the table gets more room.
 fn plan_with_small_leaves(limit: Int, levels: Size) -> Plan {
   chosen = Budget.new(limit, 1 << 30).plan(4)
   Plan {
     ..chosen,
+    table_bytes: 1 << 20,
     shape: Shape { ..chosen.shape, leaf_primes: 4, height: 4, has_trees: true, levels },
   }
 }
@@ -72,4 +75,13 @@ test "results aren't complete while any block is missing" {
   }
 
   expect found.is_complete() == (missing == spans.size)
+}
+
+test "a search stops if its results mightn't fit in the plan" {
+  chosen = Budget.new(600, 1 << 20).plan(1)
+  expect chosen.has_room_for(109, 1) and not chosen.has_room_for(1000, 1)
+  sim.allow_panics(1)
+  expect tasks.isolated(
+    () => run(Plan { ..chosen, table_bytes: 1000 }, 1).prime_count()
+  ) fails tasks.StopReport { .. }
 }

@@ -8,14 +8,12 @@ import ./workspace { Workspace, word_bits }
 
 pub type Term = Int where 1 <= it < 1 << word_bits
 
-// The terms so far. The last word is kept apart until it's full.
-pub type Product { words: List<Term>, bits: Size = 0, last: Term = 1 }
+// The terms so far, in `count` words. The last word is kept apart until it's full.
+pub type Product { words: List<Term>, count: Size = 0, bits: Size = 0, last: Term = 1 }
 
 // Makes a product with no terms, which can grow to this many limbs.
 pub fn Product.new(size: Size) -> Product {
-  var words = List<Term>()
-  words.reserve(workspace.max_word_count(size))
-  Product { words }
+  Product { words: List.filled(workspace.max_word_count(size), 1) }
 }
 
 pub fn bytes_needed(size: Size) -> Int { 8 * workspace.max_word_count(size) }
@@ -30,21 +28,18 @@ pub inline fn Product.add(edit self, term: Term) {
   if last_bits + u64(term).bit_width() <= word_bits {
     @last *= term
   } else {
-    @words.push(@last)
-    (@bits, @last) = (@bits + last_bits, term)
+    @words[@count] = @last
+    (@count, @bits, @last) = (@count + 1, @bits + last_bits, term)
   }
 }
 
-pub fn Product.clear(edit self) {
-  @words.clear()
-  (@bits, @last) = (0, 1)
-}
+pub fn Product.clear(edit self) { (@count, @bits, @last) = (0, 0, 1) }
 
 // Sets `out` to the product, and starts again with no terms.
 pub fn Product.finish(edit self, edit out: [Limb], edit work: Workspace) {
-  @words.push(@last)
-  room = workspace.lane_room(@words.size)
-  size = multiply_in_lanes(edit work.rows[..room], @words, edit work.rows[room..])
+  @words[@count] = @last
+  room = workspace.lane_room(@count + 1)
+  size = multiply_in_lanes(edit work.rows[..room], @words[..=@count], edit work.rows[room..])
   var ends = [0; lane_count + 1]
   for k in 0..lane_count {
     ends[k + 1] = ends[k] + extract(edit work.result[ends[k]..], work.rows[..size], k)

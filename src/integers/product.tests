@@ -13,7 +13,7 @@ fn check_full_product(size: Size, term_at: fn(Int) -> Term) {
     count += 1
   }
 
-  expect product.words.size < workspace.max_word_count(size)
+  expect product.count < workspace.max_word_count(size)
   var out = junk(size)
   product.finish(edit out, edit work)
   expect value_of(out) == expected
