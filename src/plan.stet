@@ -91,6 +91,6 @@ fn table_bytes_for(limit: Limit, prime_count: Size, block_count: Size) -> Size {
   bookkeeping_bytes + sieve.table_bytes(limit) + results
 }
 
-fn worker_bytes(shape: Shape) -> Int {
+pub fn worker_bytes(shape: Shape) -> Int {
   bookkeeping_bytes + room.bytes_needed(shape) + listing_bytes * shape.block_primes()
 }

@@ -38,11 +38,7 @@ pub fn run(chosen: Plan, near: Distance) -> Results {
     Agenda { waiting: spans.size, idle: [], results: Results.new(chosen.limit, near, spans.size) },
     at_once: chosen.workers,
     next: (edit plans) => plans.next(),
-    run: (take job) => {
-      var worker = take job.worker else Worker.new(chosen.shape)
-      worker.search(table, spans[job.block], chosen.shape, near)
-      Finished { block: job.block, worker }
-    },
+    run: (take job) => job.run(table, spans, chosen.shape, near),
     finish: (edit plans, take finished) => plans.add(finished),
   )
 
@@ -65,6 +61,12 @@ fn Agenda.next(edit self) -> Job? {
 fn Agenda.add(edit self, take finished: Finished) {
   @results.put(finished.block, finished.worker.found)
   @idle.push(take finished.worker)
+}
+
+fn Job.run(take self, table: Sieve, spans: [Span], shape: Shape, near: Distance) -> Finished {
+  var worker = take @worker else Worker.new(shape)
+  worker.search(table, spans[@block], shape, near)
+  Finished { block: @block, worker }
 }
 
 fn Worker.new(shape: Shape) -> Worker {

@@ -4,8 +4,9 @@ import ./plan { Budget }
 import ./sieve { Prime }
 import ./slow
 
-fn residues_for(chosen: Plan) -> List<(Prime, i128)> {
-  found = run(chosen, Int.max_value())
+fn residues_for(chosen: Plan) -> List<(Prime, i128)> { residues_in(run(chosen, Int.max_value())) }
+
+fn residues_in(found: Results) -> List<(Prime, i128)> {
   listings = found.parts.flat_map(part => part.listings)
   expect found.prime_count() == listings.size
   listings.map(listing => (listing.prime, listing.residue()))
@@ -63,6 +64,11 @@ test "a search allocates no more than its budget" {
   expect chosen.bytes() <= budget.bytes
 }
 
+test "nor does one for any small limit, where rounding counts the most" (limit: SmallLimit) {
+  chosen = Budget.new(limit, plan.min_bytes(limit)).plan(1)
+  expect sim.bytes_allocated(() => { _ = run(chosen, Int.max_value()) }) <= chosen.bytes()
+}
+
 test "results aren't complete while any block is missing" {
   chosen = plan_with_small_leaves(300, 0)
   table = Sieve.new(300)
@@ -84,4 +90,51 @@ test "a search stops if its results mightn't fit in the plan" {
   expect tasks.isolated(
     () => run(Plan { ..chosen, table_bytes: 1000 }, 1).prime_count()
   ) fails tasks.StopReport { .. }
+}
+
+fn check_worker_bytes(limit: Int) {
+  lean = Shape.new(limit)
+  for levels in 0..=lean.height {
+    shape = Shape { ..lean, levels }
+    expect sim.bytes_allocated(() => { _ = Worker.new(shape) }) <= plan.worker_bytes(shape)
+  }
+}
+
+test "a core allocates no more than its share, however many levels it keeps" {
+  check_worker_bytes(each(0, 2, 6709, 6710, 1_000_000, (1 << 25) - 1, 1 << 25, 100_000_000))
+}
+
+type LargeLimit = Int where 0 <= it <= 5_000_000
+
+test "nor does it for any other limit" (limit: LargeLimit) { check_worker_bytes(limit) }
+
+type Cores = Int where 1 <= it <= 5
+
+// A test's `work_through` finishes each job before it takes the next, so this plays its part. At
+// each turn it takes a job if there's a free core and the choice is even, or else finishes any one.
+test "cores that finish in any order need one worker each, and give the same results" (
+  cores: Cores,
+  choices: List<u8>,
+) {
+  shape = plan_with_small_leaves(400, 1).shape
+  table = Sieve.new(400)
+  spans = shape.blocks(table, table.count(table.span))
+  near = Int.max_value()
+  var agenda = Agenda { waiting: spans.size, idle: [], results: Results.new(400, near, spans.size) }
+  var running = List<Job>(), made = 0
+  for turn in 0..2 * spans.size {
+    choice = choices.get(turn) else 0
+    can_take = running.size < cores and (running.is_empty() or choice % 2 == 0)
+    if can_take and agenda.waiting > 0 {
+      running.push(agenda.next() else panic("a block is waiting"))
+      continue
+    }
+
+    job = running.remove(Int(choice / 2) % running.size)
+    made += Int(job.worker is none)
+    agenda.add(job.run(table, spans, shape, near))
+  }
+
+  expect made <= cores and agenda.next() is none
+  expect residues_in(agenda.results) == slow_residues(400)
 }

@@ -1,3 +1,4 @@
+import sim
 import ./slow
 
 fn primes_up_to(limit: Limit) -> List<Prime> {
@@ -45,3 +46,19 @@ test "any span has the primes that trial division finds" (start: Position, end: 
 }
 
 expect between(7, 11) == Span { start: 4, end: 6 } and between(8, 12) == between(7, 11)
+
+test "the bound holds for the published counts of primes, up to 10^16" {
+  counts = [
+    664_579, 5_761_455, 50_847_534, 455_052_511, 4_118_054_813, 37_607_912_018, 346_065_536_839,
+    3_204_941_750_802, 29_844_570_422_669, 279_238_341_033_925,
+  ]
+
+  for i, count in counts { expect count <= max_prime_count(Int(10).pow(7 + i)) }
+}
+
+// A list has room for at least four words, which rounds up to three of the nested sieves: 6,561
+// needs those for 81, 9 and 3. The plan's bookkeeping covers that.
+test "a sieve allocates no more than it says, but for that rounding" {
+  limit = each(0, 8, 9, 81, 6561, 16_383, 16_384, 1_000_000, 10_000_000)
+  expect sim.bytes_allocated(() => { _ = Sieve.new(limit) }) <= table_bytes(limit) + 3 * 24
+}

@@ -2,10 +2,8 @@
 """Runs $PROGRAM past 2^25, where the leaves go over from floats to integers."""
 import bisect
 import math
-import os
-import resource
-import subprocess
-import sys
+
+from program import run, skip_if_unoptimized
 
 LIMIT = 34_000_000
 
@@ -16,12 +14,6 @@ KNOWN = {
 }
 
 
-def run(*arguments):
-    command = [os.environ["PROGRAM"], *map(str, arguments)]
-    environment = dict(os.environ, STET_CORES="4")
-    return subprocess.run(command, capture_output=True, text=True, check=True, env=environment)
-
-
 def slow_residue(prime):
     product, square = 1, prime * prime
     for first in range(1, prime, 16):
@@ -29,23 +21,11 @@ def slow_residue(prime):
     return product
 
 
-def skip_if_unoptimized():
-    """Without --thorough, stet gives scripts a build that would take ten minutes over this.
-
-    That one takes about 10 seconds of processor time to reach a million, and the other takes 0.2.
-    """
-    run(1_000_000)
-    if resource.getrusage(resource.RUSAGE_CHILDREN).ru_utime > 3:
-        with open(os.environ["SKIP_FILE"], "w") as reason:
-            reason.write("it needs the optimized build of `stet test --thorough --scripts`")
-        sys.exit()
-
-
 def check_ten_million():
     roomy = run(10_000_000, "--all").stdout
     assert roomy.endswith("664,579 primes up to 10,000,000: 3 Wilson primes and 39 near misses.\n")
     for budget, is_dropping in [("64M", False), ("40M", True), ("20M", True)]:
-        result = run(10_000_000, "--all", "--verbose", "--memory", budget)
+        result = run(10_000_000, "--all", "--verbose", "--memory", budget, cores=4)
         assert result.stdout == roomy, budget
         assert ("kept 6 of 6 levels" not in result.stderr) == is_dropping, budget
 

@@ -1,10 +1,9 @@
 #!/usr/bin/env python3
 """Runs the built program, $PROGRAM, at real sizes and on real threads."""
 import math
-import os
 import random
-import re
-import subprocess
+
+from program import least_budget, run
 
 # The known Wilson quotients within 100 of zero, for primes between one and two million.
 KNOWN = {
@@ -13,24 +12,10 @@ KNOWN = {
 }
 
 
-def run(*arguments, exit_code=0, cores=None):
-    environment = dict(os.environ, STET_CORES=str(cores)) if cores else None
-    command = [os.environ["PROGRAM"], *map(str, arguments)]
-    result = subprocess.run(command, capture_output=True, text=True, env=environment)
-    assert result.returncode == exit_code, (command, result.returncode, result.stderr)
-    return result
-
-
 def rows(output):
     """Maps each listed prime to its residue, its quotient and its label."""
     cells = [line.split() for line in output.splitlines()[1:-1]]
     return {int(row[0]): (int(row[1]), int(row[2]), " ".join(row[3:])) for row in cells}
-
-
-def least_budget(limit):
-    refusal = run(limit, "--memory", 0, exit_code=1)
-    assert refusal.stdout == ""
-    return re.search(r"needs --memory (\w+)", refusal.stderr)[1]
 
 
 def slow_residue(prime):

@@ -1,0 +1,40 @@
+#!/usr/bin/env python3
+"""Checks that $PROGRAM keeps to its budget on real cores, and that the least budget is enough."""
+import os
+import re
+import subprocess
+import sys
+
+from program import least_budget, run, skip_if_unoptimized, start
+
+# The program's own code and stacks aren't part of the budget.
+OWN_BYTES = 2 << 20
+
+
+def check_peak_memory():
+    """A child's peak starts at this script's own, so this has to run before the script grows."""
+    for megabytes, cores, used in [(20, 4, 1), (30, 4, 2), (40, 4, 4), (64, 4, 4), (64, 8, 7)]:
+        arguments = [10_000_000, "--all", "--verbose", "--memory", f"{megabytes}M"]
+        child = start(arguments, cores, stdout=subprocess.DEVNULL)
+        report = child.stderr.read()
+        _, status, usage = os.wait4(child.pid, 0)
+        assert status == 0 and f"on {used} core" in report, report
+
+        planned = int(re.search(r"Took up to ([\d,]+) bytes", report)[1].replace(",", ""))
+        peak = usage.ru_maxrss * (1 if sys.platform == "darwin" else 1024)
+        assert planned <= megabytes << 20 and peak <= planned + OWN_BYTES, (report, peak)
+
+
+def check_every_level_has_room():
+    """Room is tightest just below a power of two, and just below where the blocks gain a level."""
+    for limit in [151_900, 321_700, 679_200, 1_429_800, *(2**bits - 1 for bits in range(18, 22))]:
+        expected = run(limit, "--all").stdout
+        least = int(least_budget(limit).removesuffix("K")) << 10
+        for budget in range(least, least * 17 // 16, least // 128):
+            output = run(limit, "--all", "--memory", budget, cores=1).stdout
+            assert output == expected, (limit, budget)
+
+
+skip_if_unoptimized()
+check_peak_memory()
+check_every_level_has_room()

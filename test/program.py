@@ -1,0 +1,37 @@
+"""How the scripts run the built program, $PROGRAM."""
+import os
+import re
+import resource
+import subprocess
+import sys
+
+
+def start(arguments, cores, **streams):
+    environment = dict(os.environ, STET_CORES=str(cores)) if cores else None
+    command = [os.environ["PROGRAM"], *map(str, arguments)]
+    return subprocess.Popen(command, text=True, env=environment, stderr=subprocess.PIPE, **streams)
+
+
+def run(*arguments, exit_code=0, cores=None):
+    child = start(arguments, cores, stdout=subprocess.PIPE)
+    stdout, stderr = child.communicate()
+    assert child.returncode == exit_code, (arguments, child.returncode, stderr)
+    return subprocess.CompletedProcess(arguments, exit_code, stdout, stderr)
+
+
+def least_budget(limit):
+    refusal = run(limit, "--memory", 0, exit_code=1)
+    assert refusal.stdout == ""
+    return re.search(r"needs --memory (\w+)", refusal.stderr)[1]
+
+
+def skip_if_unoptimized():
+    """Without --thorough, stet gives scripts a build that's too slow for a large search.
+
+    That one takes about 10 seconds of processor time to reach a million, and the other takes 0.2.
+    """
+    start([1_000_000], None, stdout=subprocess.DEVNULL).communicate()
+    if resource.getrusage(resource.RUSAGE_CHILDREN).ru_utime > 3:
+        with open(os.environ["SKIP_FILE"], "w") as reason:
+            reason.write("it needs the optimized build of `stet test --thorough --scripts`")
+        sys.exit()
