@@ -10,13 +10,22 @@ const max_width = 14
 // Replaces the numbers in the two halves of `x` by their products, with limbs within 2^29 of zero.
 pub simd fn multiply(edit x: [Row], edit columns: [Row]) {
   require 2 <= x.size <= 2 * max_size, x.size % 2 == 0, columns.size == x.size
+  claim never panics
 
   size = x.size / 2
   strip_count = size.ceil_div(max_width)
   var at = size / strip_count
+  prove 1 <= at <= max_width by { cases strip_count }
   add_any_strip(edit columns[..at + size], x[..at], x[size..], is_first: true)
   for strips_left in reverse 1..strip_count {
+    invariant 0 <= at and strips_left - 1 <= size - at <= max_width * (strips_left - 1)
+
     end = at + (size - at) / strips_left
+    prove 1 <= end - at <= max_width
+        and strips_left - 1 <= size - end <= max_width * (strips_left - 1) by {
+      cases strips_left
+    }
+
     add_any_strip(edit columns[at..end + size], x[at..end], x[size..], is_first: false)
     at = end
   }
@@ -34,6 +43,9 @@ pub simd fn multiply(edit x: [Row], edit columns: [Row]) {
 
 // Each width has its own loop, so that the strip can stay in registers.
 inline fn add_any_strip(edit columns: [Row], strip: [Row], other: [Row], is_first: Bool) {
+  proved require 1 <= strip.size <= max_width, columns.size == other.size + strip.size
+  claim never panics
+
   match strip.size {
     1 => add_strip<1>(edit columns, strip, other, is_first)
     2 => add_strip<2>(edit columns, strip, other, is_first)

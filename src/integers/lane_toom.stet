@@ -2,6 +2,8 @@
 //
 // Each point has a slot in the workspace, which holds the operands' two values there, and then
 // their product. Zero's slot is first, and then come x and -x for each pair.
+part proofs/lane_toom
+
 import ./lane_schoolbook
 import ./lanes { Row, add_product, base, carry_on, divide_on, lane_count, repeated, zeros }
 import ./scheme { Interpolation }
@@ -22,20 +24,28 @@ const eight = tables_for(8)
 
 // Returns how many rows of workspace `multiply` needs, for operands of up to this size.
 pub fn work_needed(size: Size) -> Int {
+  claim result == rows_for(size) and result <= 16 * size
+  claim never panics except ["deep recursion"]
+  decreases size
+
   if size <= lane_schoolbook.max_size { return 2 * size }
 
-  in_six = slots_needed(min(size, max_size_in_six), 6)
-  if size <= max_size_in_six { in_six } else { max(in_six, slots_needed(size, 8)) }
+  sixth = min(size, max_size_in_six).ceil_div(6) + 1
+  in_six = slots_needed(6, sixth) + work_needed(sixth)
+  if size <= max_size_in_six { return in_six }
+
+  eighth = size.ceil_div(8) + 1
+  max(in_six, slots_needed(8, eighth) + work_needed(eighth))
 }
 
-fn slots_needed(size: Size, piece_count: Size) -> Int {
-  value_size = size.ceil_div(piece_count) + 1
-  (2 * piece_count - 1) * (2 * value_size + spare_rows) + work_needed(value_size)
+inline fn slots_needed(piece_count: Size, value_size: Size) -> Int {
+  (2 * piece_count - 1) * (2 * value_size + spare_rows)
 }
 
 // Replaces the two carried numbers of this size at the start of `x` by their loose product.
 pub fn multiply(edit x: [Row], size: Size, edit work: [Row]) {
-  require size > 0, x.size >= 2 * size + spare_rows
+  require size > 0, x.size >= 2 * size + spare_rows, work.size >= work_needed(size)
+  claim never panics except ["deep recursion"]
 
   if size <= lane_schoolbook.max_size {
     lane_schoolbook.multiply(edit x[..2 * size], edit work[..2 * size])
@@ -49,13 +59,19 @@ pub fn multiply(edit x: [Row], size: Size, edit work: [Row]) {
 }
 
 fn multiply_in_pieces<count>(edit x: [Row], size: Size, edit work: [Row]) {
+  spec value_rows = (size + count - 1) / count + 1
+  proved require size > lane_schoolbook.max_size, x.size >= 2 * size + spare_rows
+  proved require work.size >= (2 * count - 1) * (2 * value_rows + spare_rows) + rows_for(value_rows)
+  claim never panics except ["deep recursion"]
+
   piece_size = size.ceil_div(count)
   value_size = piece_size + 1
   slot_size = 2 * value_size + spare_rows
   end = (2 * count - 1) * slot_size
   evaluate<count>(edit work[..end], slot_size, x[..size])
   evaluate<count>(edit work[value_size..end], slot_size, x[size..2 * size])
-  for at in 0..end by slot_size {
+  for slot in 0..2 * count - 1 {
+    at = slot * slot_size
     multiply(edit work[..end][at..at + slot_size], value_size, edit work[end..])
   }
 
@@ -64,6 +80,10 @@ fn multiply_in_pieces<count>(edit x: [Row], size: Size, edit work: [Row]) {
 
 // Writes the number's value at each point to the start of that point's slot.
 simd fn evaluate<count>(edit slots: [Row], slot_size: Size, number: [Row]) {
+  proved require number.size > lane_schoolbook.max_size
+  proved require slots.size > (2 * count - 2) * slot_size + number.size.ceil_div(count)
+  claim never panics
+
   piece_size = number.size.ceil_div(count)
   var plus_carries = [zeros; count], minus_carries = [zeros; count]
   for at in 0..piece_size {
@@ -106,6 +126,10 @@ simd fn evaluate<count>(edit slots: [Row], slot_size: Size, number: [Row]) {
 
 // Works out a product of `size` limbs from its values in the slots.
 simd fn interpolate<count>(edit product: [Row], size: Size, slots: [Row], slot_size: Size) {
+  proved require 0 < size <= product.size, product.size % (2 * count) == 0
+  proved require slot_size >= product.size / count + 2, slots.size == (2 * count - 1) * slot_size
+  claim never panics
+
   interpolate_half<count>(edit product, slots, slot_size, 0)
   interpolate_half<count>(edit product, slots, slot_size, 1)
   product[size - 1] = lanes.collapse(product[size - 1..])

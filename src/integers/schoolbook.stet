@@ -10,6 +10,7 @@ const block_size = block_rows * lane_count
 
 pub simd fn multiply(edit product: [Limb], long: [Limb], short: [Limb]) {
   require 1 <= short.size <= max_size, product.size == long.size + short.size
+  claim never panics
 
   var factors = [0.0; max_size], window = [0.0; max_size + block_size]
   limbs.widen(edit factors[..short.size], short, 0)

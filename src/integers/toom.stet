@@ -40,10 +40,13 @@ pub fn work_needed(size: Size) -> Int {
 
 pub fn multiply(edit product: [Limb], long: [Limb], short: [Limb], edit work: [Row]) {
   require 1 <= short.size <= long.size, product.size == long.size + short.size
+  require work.size >= work_needed(long.size)
+  claim never panics except ["deep recursion"]
 
   (piece_count, piece_size) = pieces_for(long.size, short.size)
   size = piece_size + 1
   slot_size = 2 * size + spare_rows
+  proof lane_toom.rows_grow(size, long.size.ceil_div(lane_count) + 1)
   multiply_values(edit work[..2 * slot_size], long, short, piece_count, edit work[2 * slot_size..])
   interpolate(edit work[..slot_size], edit work[slot_size..], 2 * piece_size)
   add_up(edit product, work[..2 * piece_size], work[slot_size..][..2 * piece_size])
@@ -51,6 +54,11 @@ pub fn multiply(edit product: [Limb], long: [Limb], short: [Limb], edit work: [R
 
 // Returns how many pieces the longer operand should have, and how long that makes them all.
 fn pieces_for(long_size: Size, short_size: Size) -> (Size, Size) {
+  proved require 1 <= short_size <= long_size <= 1 << 48
+  claim lane_count <= result.0 <= max_pieces and 1 <= result.1 <= long_size.ceil_div(lane_count)
+  claim result.0 * result.1 >= long_size and (total_pieces - result.0) * result.1 >= short_size
+  claim never panics
+
   var best = (lane_count, long_size)
   for count in lane_count..=max_pieces {
     size = max(long_size.ceil_div(count), short_size.ceil_div(total_pieces - count))
@@ -61,6 +69,11 @@ fn pieces_for(long_size: Size, short_size: Size) -> (Size, Size) {
 }
 
 fn multiply_values(edit slots: [Row], a: [Limb], b: [Limb], a_pieces: Size, edit work: [Row]) {
+  spec value_rows = (old slots.size / 2 - spare_rows) / 2
+  proved require slots.size == 2 * (2 * value_rows + spare_rows), value_rows > 0
+  proved require lane_count <= a_pieces <= max_pieces, work.size >= lane_toom.rows_for(value_rows)
+  claim never panics except ["deep recursion"]
+
   half = slots.size / 2
   size = (half - spare_rows) / 2
   evaluate(edit slots[..half][..size], edit slots[half..][..size], a, a_pieces)
@@ -72,6 +85,9 @@ fn multiply_values(edit slots: [Row], a: [Limb], b: [Limb], a_pieces: Size, edit
 
 // Writes the number's values at the positive and the negative points, a row longer than a piece.
 simd fn evaluate(edit plus: [Row], edit minus: [Row], number: [Limb], piece_count: Size) {
+  proved require plus.size == minus.size > 0, piece_count <= max_pieces
+  claim never panics
+
   if piece_count <= lane_count {
     evaluate_up_to<lane_count>(edit plus, edit minus, number, piece_count)
   } else {
@@ -124,6 +140,7 @@ inline fn evaluate_up_to<most>(
 // the odd ones in `minus`. The top half of each odd one is moved up a lane, to where it's added.
 simd fn interpolate(edit plus: [Row], edit minus: [Row], size: Size) {
   require plus.size >= size + 2, minus.size >= size + 2
+  claim never panics
 
   top_plus = add_product(plus[size + 1], repeated(base), plus[size])
   top_minus = add_product(minus[size + 1], repeated(base), minus[size])
@@ -194,6 +211,7 @@ inline fn divide_row(edit row: Row, divisors: Row, edit remainders: Row) {
 // Adds up the coefficients and carries. Each lane has an eighth of the product, two pieces long.
 simd fn add_up(edit product: [Limb], even: [Row], odd: [Row]) {
   require even.size == odd.size >= 2
+  claim never panics
 
   size = even.size
 

@@ -25,8 +25,9 @@ pub fn Workspace.new(size: Size) -> Workspace {
 
 // Puts a times b at the start of `result`, and returns its size without any zeros at the top.
 pub fn Workspace.multiply(edit self, a: [Limb], b: [Limb]) -> Size {
-  size = trimmed(a).size + trimmed(b).size
-  multiplication.multiply(edit @result[..size], a, b, edit @rows)
+  (left, right) = (trimmed(a), trimmed(b))
+  size = left.size + right.size
+  multiplication.multiply(edit @result[..size], left, right, edit @rows)
   trimmed(@result[..size]).size
 }
 
