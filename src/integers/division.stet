@@ -50,9 +50,16 @@ fn Divisor.reduce_result(
   result_size: Size,
   edit work: Workspace,
 ) -> Size {
+  require work.suits(@inverse.size), result_size <= work.result.size
+  require remainder.size >= remainder_size(@value.size)
+  claim never panics except ["deep recursion"]
+
   var size = result_size, shift = 0
   while size > remainder_size(@value.size) {
+    invariant 0 <= size <= result_size and 0 <= shift <= 2 * lanes.limb_bits * (result_size - size)
+
     dropped = min(size - @value.size, @inverse.size)
+    proof multiplication.rows_grow(dropped, work.quotient.size)
     edit quotient = work.quotient[..dropped]
     low_product(edit quotient, work.result, @inverse, edit work.spare, edit work.rows)
 
@@ -60,11 +67,19 @@ fn Divisor.reduce_result(
     left = size - dropped + 1
     halvings = if 2 * dropped < @value.size { 0 } else { wrapping.halvings_for(@inverse.size) }
     if halvings == 0 {
+      proof multiplication.rows_grow(max(dropped, @value.size), work.quotient.size)
       edit room = work.spare[..left + dropped + @value.size]
       multiply(edit room[left..], quotient, @value, edit work.rows)
       subtract_whole(edit room[..left], work.result[..size], room[left..], dropped)
     } else {
       wrap_size = @inverse.size.round_up(1 << halvings)
+      prove @inverse.size <= wrap_size < @inverse.size + 16
+          and wrap_size % (1 << halvings) == 0 by {
+        cases halvings
+      }
+
+      prove @value.size >= 398
+      proof multiplication.rows_grow(wrap_size / 2, work.quotient.size)
       start = max(left, wrap_size)
       wrapping.multiply(
         edit work.spare[..start][..wrap_size],
@@ -117,7 +132,8 @@ fn subtract_wrapped(edit out: [Limb], edit high: [Limb], x: [Limb], dropped: Siz
 
 // Finds the inverse of an odd number, to as many limbs as there's room for, by Newton's method.
 pub fn invert(edit inverse: [Limb], value: [Limb], edit work: Workspace) {
-  require inverse.size > 0
+  require inverse.size > 0, value.size > 0, work.suits(inverse.size)
+  claim never panics except [invert_limb, "deep recursion"]
 
   if inverse.size == 1 {
     inverse[0] = invert_limb(value[0])
@@ -127,6 +143,8 @@ pub fn invert(edit inverse: [Limb], value: [Limb], edit work: Workspace) {
   // The value times a rough inverse is 1 in its low limbs, so the rest is the error.
   half = inverse.size.ceil_div(2)
   invert(edit inverse[..half], value, edit work)
+  proof multiplication.rows_grow(inverse.size, work.quotient.size)
+  proof multiplication.rows_grow(inverse.size - half, work.quotient.size)
   edit error = work.quotient[..inverse.size]
   low_product(edit error, value, inverse[..half], edit work.spare, edit work.rows)
   for edit limb in error { limb = -limb }
@@ -135,13 +153,19 @@ pub fn invert(edit inverse: [Limb], value: [Limb], edit work: Workspace) {
 
 // Finds the inverse of one factor from that of a product, which is quicker than Newton's method.
 pub fn invert_factor(edit inverse: [Limb], product: Divisor, other: [Limb], edit work: Workspace) {
-  require inverse.size <= product.inverse.size
+  require inverse.size <= product.inverse.size, work.suits(inverse.size)
+  claim never panics except ["deep recursion"]
 
+  proof multiplication.rows_grow(inverse.size, work.quotient.size)
   low_product(edit inverse, product.inverse, other, edit work.spare, edit work.rows)
 }
 
 // Sets `out` to the low limbs of a times b.
 fn low_product(edit out: [Limb], a: [Limb], b: [Limb], edit room: [Limb], edit rows: [Row]) {
+  proved require room.size >= 2 * out.size, rows.size >= multiplication.rows_for(out.size)
+  claim never panics except ["deep recursion"]
+
+  proof multiplication.rows_grow(max(min(a.size, out.size), min(b.size, out.size)), out.size)
   multiply(edit room[..2 * out.size], a.first_items(out.size), b.first_items(out.size), edit rows)
   out.copy_from(room[..out.size])
 }

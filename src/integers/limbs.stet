@@ -52,6 +52,8 @@ pub fn scaled(limbs: [Limb], factor: F64) -> Scaled { Scaled { limbs, factor } }
 // Sets `out` to the low limbs of a + b, plus a carry into the first, and returns the carry out of
 // the last. The factors' sizes can add up to 64 at most, so that one round of carrying is enough.
 pub fn add(edit out: [Limb], a: Scaled, b: Scaled, coming: F64 = 0.0) -> F64 {
+  claim never panics
+
   (long, short) = if a.limbs.size >= b.limbs.size { (a, b) } else { (b, a) }
   (both, end) = (min(short.limbs.size, out.size), min(long.limbs.size, out.size))
   var carry = add_evenly(
@@ -79,6 +81,7 @@ simd fn add_evenly(
   coming: F64,
 ) -> F64 {
   require a.size == out.size, b.size == out.size
+  claim never panics
 
   // This has the carries out of the last row of limbs, and then out of this one.
   var carries = [0.0; 2 * lane_count], at = 0

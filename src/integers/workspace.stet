@@ -15,12 +15,22 @@ pub data Workspace { rows: List<Row>, result: List<Limb>, spare: List<Limb>, quo
 
 // Makes a workspace that suits operands of up to this many limbs.
 pub fn Workspace.new(size: Size) -> Workspace {
+  claim result.suits(size)
+
   Workspace {
     rows: List.filled(rows_needed(size), lanes.zeros),
     result: List.filled(product_size(size), 0.0),
     spare: List.filled(spare_size(size), 0.0),
     quotient: List.filled(size, 0.0),
   }
+}
+
+// Returns whether this is a whole workspace, for operands of at least this many limbs.
+pub inline fn Workspace.suits(self, size: Size) -> Bool {
+  size <= @quotient.size
+    and @result.size == product_size(@quotient.size)
+    and @spare.size == spare_size(@quotient.size)
+    and @rows.size >= multiplication.work_needed(@quotient.size)
 }
 
 // Puts a times b at the start of `result`, and returns its size without any zeros at the top.

@@ -31,15 +31,21 @@ pub fn multiply(
   edit rows: [Row],
 ) {
   require halvings <= max_halvings, out.size % (1 << halvings) == 0, room.size >= 2 * out.size
+  proved require out.size > 0, a.size <= out.size, b.size <= out.size
+  proved require rows.size >= multiplication.rows_for(out.size >> min(halvings, 1))
+  claim never panics except ["deep recursion"]
 
   size = out.size
   if halvings == 0 {
+    proof multiplication.rows_grow(max(a.size, b.size), size)
     multiplication.multiply(edit room[..2 * size], a, b, edit rows)
     return fold(edit out, room[..2 * size], 1.0)
   }
 
   // The bottom half of `out` gets the product modulo B^h + 1, and the top half modulo B^h - 1.
   half = size / 2
+  prove size == 2 * half and half % (1 << (halvings - 1)) == 0 by { cases halvings }
+  proof multiplication.rows_grow(half / 2, half)
   fold(edit out[..half], a, -1.0)
   fold(edit out[half..], b, -1.0)
   multiplication.multiply(edit room[..size], out[..half], out[half..], edit rows)
