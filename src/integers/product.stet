@@ -10,9 +10,24 @@ pub type Term = Int where 1 <= it < 1 << word_bits
 
 // The terms so far, in `count` words. The last word is kept apart until it's full.
 pub type Product { words: List<Term>, count: Size = 0, bits: Size = 0, last: Term = 1 }
+  claim @count <= @words.size and product_of(@words[..@count]) <= 1 << @bits
+  // Any two neighbors are too long to share a word.
+  claim (word_bits + 1) * (@count / 2) <= @bits
+  claim @count % 2 == 0 or (word_bits + 1) * (@count / 2 + 1) <= @bits + u64(@last).bit_width()
+
+pub spec fn Product.value(self) -> Int { product_of(@words[..@count]) * @last }
+
+spec fn product_of(words: [Term]) -> Int {
+  claim result >= 1
+
+  last = words.last() else return 1
+  product_of(words[..words.size - 1]) * last
+}
 
 // Makes a product with no terms, which can grow to this many limbs.
 pub fn Product.new(size: Size) -> Product {
+  claim result.value() == 1
+
   Product { words: List.filled(workspace.max_word_count(size), 1) }
 }
 
@@ -20,20 +35,44 @@ pub fn bytes_needed(size: Size) -> Int { 8 * workspace.max_word_count(size) }
 
 // Returns whether the product is sure to fit in this many limbs, even with one more term.
 pub inline fn Product.has_room(self, size: Size) -> Bool {
+  claim if result {
+    size > 0 and @value() * (1 << word_bits) < 1 << (size * limb_bits - 2)
+  }
+
+  claim if result { @count + 1 < workspace.max_word_count(size) }
+
+  proof if @bits + 2 * word_bits + 2 < size * limb_bits {
+    prove @value() < (1 << @bits) * (1 << word_bits)
+    shift_of_sum(@bits, 2 * word_bits)
+    shift_of_sum(@bits + 2 * word_bits, size * limb_bits - 2 - (@bits + 2 * word_bits))
+  }
+
   @bits + 2 * word_bits + 2 < size * limb_bits
 }
 
 pub inline fn Product.add(edit self, term: Term) {
+  claim @value() == (old self).value() * term
+
   last_bits = u64(@last).bit_width()
   if last_bits + u64(term).bit_width() <= word_bits {
+    prove @last * term >= @last
     @last *= term
+    prove u64(@last).bit_width() >= last_bits
   } else {
+    proof shift_of_sum(@bits, last_bits)
+    prove @last < 1 << last_bits
+    spec earlier = product_of(@words[..@count])
     @words[@count] = @last
+    prove product_of(@words[..@count + 1]) == earlier * @last
     (@count, @bits, @last) = (@count + 1, @bits + last_bits, term)
   }
 }
 
-pub fn Product.clear(edit self) { (@count, @bits, @last) = (0, 0, 1) }
+pub fn Product.clear(edit self) {
+  claim @value() == 1
+
+  (@count, @bits, @last) = (0, 0, 1)
+}
 
 // Sets `out` to the product, and starts again with no terms.
 pub fn Product.finish(edit self, edit out: [Limb], edit work: Workspace) {
@@ -74,24 +113,30 @@ fn multiply_in_lanes(edit x: [Row], words: [Term], edit work: [Row]) -> Size {
 simd fn split_words(edit x: [Row], words: [Term]) -> Size {
   require x.size >= 3, words.size <= lane_count
 
-  var padded = [1; lane_count]
+  var padded: [Term; lane_count] = [1; lane_count]
   if words.size == lane_count {
     for k in 0..lane_count { padded[k] = words[k] }
   } else {
     padded[..words.size].copy_from(words)
   }
 
-  // Adding half the base to each digit, and taking it off afterward, gives the limbs their signs.
-  half = 1 << (limb_bits - 1)
-  mask = (1 << limb_bits) - 1
   for k in 0..lane_count {
-    biased = padded[k] + half + (half << limb_bits)
-    x[0][k] = F64((biased & mask) - half)
-    x[1][k] = F64(((biased >> limb_bits) & mask) - half)
-    x[2][k] = F64(biased >> (2 * limb_bits))
+    (low, middle, high) = limbs_of(padded[k])
+    (x[0][k], x[1][k], x[2][k]) = (F64(low), F64(middle), F64(high))
   }
 
   trimmed_size(x[..3])
+}
+
+// Adding half the base to each digit, and taking it off afterward, gives the limbs their signs.
+inline fn limbs_of(word: Term) -> (Int, Int, Int) {
+  claim result.0 + result.1 * (1 << limb_bits) + result.2 * (1 << (2 * limb_bits)) == word
+  claim max(result.0.abs(), max(result.1.abs(), result.2.abs())) <= lanes.max_whole_limb
+
+  half = 1 << (limb_bits - 1)
+  mask = (1 << limb_bits) - 1
+  biased = word + half + (half << limb_bits)
+  ((biased & mask) - half, ((biased >> limb_bits) & mask) - half, biased >> (2 * limb_bits))
 }
 
 simd fn carry_and_trim(edit x: [Row]) -> Size {
