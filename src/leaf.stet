@@ -46,6 +46,8 @@ pub fn finish(
 
   var residues = [i128(0); max_primes]
   if 2 * span.end <= narrow_residues.max_prime {
+    proof sieve.primes_rise(span.start, span.end)
+    prove every i in 0..count { primes[i] == span.primes()[i] }
     narrow_residues.find(edit residues[..count], steps)
   } else {
     wide_residues.find(edit residues[..count], steps)

@@ -1,8 +1,14 @@
 // Follows a recipe in floats, with a prime in each lane, for squares of up to 50 bits.
+part proofs/narrow_residues
+
 import ./integers/lanes { Row, lane_count, repeated, rounded_product, zeros }
+import ./integers/rounding
 import ./recipe { History, Recipe }
 
 pub const max_prime = 1 << (recipe.word_bits / 2)
+
+// The most that a residue can be multiplied by.
+const max_factor = 1 << recipe.word_bits
 
 const max_rows = recipe.max_primes / lane_count
 const lane_numbers: Row = [0.0, 1.0, 2.0, 3.0, 4.0, 5.0, 6.0, 7.0]
@@ -13,6 +19,7 @@ data Residues { values: Row, squares: Row, inverses: Row }
 // Sets each residue to (p - 1)! modulo p², for the recipe's prime at the same index.
 pub simd fn find(edit residues: [i128], steps: Recipe) {
   require residues.size == steps.primes.size
+  proved require every prime in steps.primes { prime <= max_prime }
 
   // Spare lanes work modulo 9.
   blank = Residues { values: repeated(1.0), squares: repeated(9.0), inverses: zeros }
@@ -29,7 +36,7 @@ pub simd fn find(edit residues: [i128], steps: Recipe) {
   var taken: History = proof_only([])
   steps.each_step(edit taken, step => match step {
     :square => for edit row in rows { row.values = row.times(row.values, row.values) }
-    :scale(first, word) => scale(edit rows[first / lane_count..], first % lane_count, F64(word))
+    :scale(first, word) => scale(edit rows[first / lane_count..], first % lane_count, word)
   })
 
   multiply_by_large(edit rows, steps)
@@ -42,15 +49,17 @@ pub simd fn find(edit residues: [i128], steps: Recipe) {
 }
 
 // Multiplies all but the first row's first few lanes by a word.
-inline fn scale(edit rows: [Residues], skipped: Size, word: F64) {
+inline fn scale(edit rows: [Residues], skipped: Size, word: Int) {
+  require 0 < word <= max_factor
+
   var words = zeros
   for k in 0..lane_count {
-    words[k] = if lane_numbers[k] < F64(skipped) { 1.0 } else { word }
+    words[k] = if lane_numbers[k] < F64(skipped) { 1.0 } else { F64(word) }
   }
 
   for edit row in rows {
     row.values = row.times(row.values, words)
-    words = repeated(word)
+    words = repeated(F64(word))
   }
 }
 

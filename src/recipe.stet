@@ -17,6 +17,7 @@ pub const word_bits = 50
 
 // A digit is two limbs.
 pub const digit_base = 1 << (2 * lanes.limb_bits)
+pub const max_digit = lanes.max_whole_limb * ((1 << lanes.limb_bits) + 1)
 
 // For some neighboring odd primes, whose positions are from `start` on. 4^start start! is `large`
 // times the powers, modulo each of their squares. The primes rise, and the exponents fall.
@@ -117,7 +118,7 @@ pub inline fn Recipe.digit_count(self) -> Size { @large.size.ceil_div(2) }
 // Returns a digit of `large`, for Horner's rule.
 pub inline fn Recipe.digit(self, place: Size) -> Int {
   claim @large_part(place) == @large_part(place + 1) * digit_base + result
-  claim result.abs() < digit_base
+  claim result.abs() <= max_digit
 
   high = if 2 * place + 1 < @large.size { carried(@large[2 * place + 1]) } else { 0 }
   high * (1 << lanes.limb_bits) + carried(@large[2 * place])

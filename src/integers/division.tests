@@ -91,3 +91,10 @@ type Length = Int where 1 <= it <= 300
 test "any two numbers" (a: Length, b: Length, a_pattern: Pattern, b_pattern: Pattern, seed: u32) {
   check_remainders(number(a + b, a_pattern, seed), odd_number(b, b_pattern, Int(seed) + 1))
 }
+
+test "every odd limb's inverse is right, and is carried" {
+  for odd in -lanes.max_whole_limb + 1..lanes.max_whole_limb by 2 {
+    inverse = F64(invert_limb(Limb(odd))).to_int() else panic("a limb isn't a number")
+    expect (odd * inverse - 1) % (1 << limb_bits) == 0 and inverse.abs() <= lanes.max_whole_limb
+  }
+}

@@ -15,7 +15,7 @@ const max_size_in_six = 6 * (lane_schoolbook.max_size - 1)
 pub const spare_rows = 14
 
 // No limb of a product is further than this from zero.
-pub const max_loose_limb = F64(1 << 37)
+pub const max_loose_limb = 1 << 37
 
 data Tables { powers: [Row; lane_count], halves: [Interpolation; 2] }
 

@@ -8,7 +8,7 @@ fn check_products(size: Size, seed: Int) {
   multiply(edit x, size, edit work)
   (left, right) = (lane_values(a), lane_values(b))
   expect lane_values(x[..2 * size]) == List.filled_by(lane_count, k => left[k].mul(right[k]))
-  expect largest_limb(x[..2 * size]) <= max_loose_limb
+  expect largest_limb(x[..2 * size]) <= F64(max_loose_limb)
 }
 
 test "every width of schoolbook strip, and the longest columns" { check_products(each(1..30), 1) }
@@ -54,9 +54,9 @@ fn worst_limb(halves: [Interpolation; 2], loose: F64) -> F64 {
 test "no operands can make a limb too large for a float" {
   column = F64(lane_schoolbook.max_size) * max_limb * max_limb
   expect column < F64(1 << 53)
-  expect worst_limb(six.halves, column / base + max_limb) <= max_loose_limb
-  expect worst_limb(eight.halves, max_loose_limb) < F64(1 << 53)
+  expect worst_limb(six.halves, column / base + max_limb) <= F64(max_loose_limb)
+  expect worst_limb(eight.halves, F64(max_loose_limb)) < F64(1 << 53)
   for half in eight.halves {
-    expect largest_limb([half.second_divisors]) <= lanes.max_divisor
+    expect largest_limb([half.second_divisors]) <= F64(lanes.max_divisor)
   }
 }

@@ -3,18 +3,22 @@
 //
 // A limb is a whole number in a float, since a fused multiply-add is the quickest way that a
 // processor has to multiply and add up. That's exact as long as each result is within 2^53 of zero.
-// Limbs have either sign, which halves their size and lets a number be negative.
+// Limbs have either sign, which halves their size and lets a number be negative. rounding.stet
+// has the argument that the bounds here are enough.
 
 pub const lane_count = 8
 pub const limb_bits = 24
 pub const base = F64(1 << limb_bits)
+
+// Every whole number within this of zero is a float.
+pub const max_exact = 1 << 53
 
 // Once a number is carried, each of its limbs is within this of zero. Until then it's loose.
 pub const max_whole_limb = (1 << (limb_bits - 1)) + 64
 pub const max_limb = F64(max_whole_limb)
 
 // A remainder is up to half of this, and that times the base has to leave room for a loose limb.
-pub const max_divisor = F64(15 << 26)
+pub const max_divisor = 15 << 26
 
 // Floats of this size have no fraction, so adding it rounds a number that's within 2^51 of zero.
 const rounder = F64(3 << 51)

@@ -88,3 +88,14 @@ pub fn value_of(number: [Limb]) -> Integer {
   expect number.all(limb => F64(limb).abs() <= max_limb)
   value(number.map(limb => F64(limb)))
 }
+
+// Returns a number within the bound, which is often at one end of that range or near it.
+pub fn within(bound: Int, edit rng: random.Rng) -> Int {
+  size = match rng.below(3) {
+    0 => bound - rng.below(3)
+    1 => bound - rng.below(bound / 8 + 1)
+    else => rng.below(bound + 1)
+  }
+
+  if rng.below(2) == 0 { size } else { -size }
+}

@@ -64,7 +64,7 @@ fn lagrange(first: Size, end: Size) -> Interpolation {
 }
 
 fn Interpolation.divide_by(edit self, pair: Size, factor: Int) {
-  if (@first_divisors[pair] * F64(factor)).abs() <= lanes.max_divisor {
+  if (@first_divisors[pair] * F64(factor)).abs() <= F64(lanes.max_divisor) {
     @first_divisors[pair] *= F64(factor)
   } else {
     @second_divisors[pair] *= F64(factor)

@@ -29,3 +29,28 @@ test "the pieces cover both operands" (short: u16, extra: u16) {
   expect count * size >= long_size and (total_pieces - count) * size >= short_size
   expect size <= long_size.ceil_div(lane_count)
 }
+
+// Returns a bound on what an operand's value carries out of its last row, at a pair of points.
+fn worst_top(piece_count: Size, pair: Size) -> F64 {
+  var sum = 0.0
+  for piece in 0..piece_count { sum += powers[piece_count][piece][pair] }
+  expect sum * lanes.max_limb < F64(lanes.max_exact / 2)
+  sum * lanes.max_limb / (base - 1.0) + 1.0
+}
+
+// Samples don't come near these bounds, so they're worked out from the constants. The lanes' own
+// Toom-Cook shares its pieces evenly, and has no more of them, so this covers that too.
+test "no operands can make a value or a first dividend too large for a float" {
+  (count, pair) = (each(lane_count..=max_pieces), each(0..lane_count))
+  (long, short) = (worst_top(count, pair), worst_top(total_pieces - count, pair))
+  expect max(long, short) <= lanes.max_limb
+
+  // A division starts from the sum of two products' top rows, which their loose limbs can add to.
+  top = 2.0 * (long * short + F64(lane_toom.max_loose_limb) / (base - 1.0))
+  expect top <= F64(lanes.max_divisor / 2)
+  for half in halves {
+    // `rounded_product` only rounds a quotient that's within 2^51.
+    dividend = top * base + 2.0 * F64(lane_toom.max_loose_limb)
+    expect dividend / half.first_divisors[pair].abs() < F64(1 << 51)
+  }
+}
