@@ -53,10 +53,7 @@ pub fn Findings.add(edit self, span: Span, primes: [Prime], residues: [i128]) {
   claim every i, residue in residues { @tested[old @count + i].residue() == residue }
 
   for i, prime in primes {
-    invariant @tested.size == old @count + i
     invariant primes_of(@tested) == old @span.primes() + span.primes()[..i]
-    invariant every j in 0..i { @tested[old @count + j].residue() == residues[j] }
-    invariant @listed <= @room.size and @room[..@listed] == those_near(@tested, @near)
 
     listing = Listing.new(prime, residues[i])
     @tested = proof_only(@tested + [listing])

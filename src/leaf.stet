@@ -26,7 +26,6 @@ pub fn finish(
 
   var primes: [Prime; max_primes] = [2; max_primes], count = 0
   for prime in table.primes(span) {
-    invariant 0 <= count <= max_primes
     invariant primes[..count].map(each => Int(each)) + _rest.remaining() == span.primes()
 
     primes[count] = prime
@@ -47,7 +46,6 @@ pub fn finish(
   var residues = [i128(0); max_primes]
   if 2 * span.end <= narrow_residues.max_prime {
     proof sieve.primes_rise(span.start, span.end)
-    prove every i in 0..count { primes[i] == span.primes()[i] }
     narrow_residues.find(edit residues[..count], steps)
   } else {
     wide_residues.find(edit residues[..count], steps)

@@ -39,7 +39,6 @@ pub inline fn Recipe.each_step(self, edit taken: History, take_step: fn(Step)) {
   proved require taken.is_empty()
   claim every i, prime in @primes { outcome(taken, i) == @small_part(prime) }
 
-  proof exponents_fall(@powers)
   each_step_of_powers(@powers, edit taken, take_step)
   var done = @start
   for index, prime in @primes {
@@ -56,7 +55,6 @@ pub inline fn Recipe.each_step(self, edit taken: History, take_step: fn(Step)) {
         outcome(taken, i) * word == product_of(@powers) * quadrupled(@start, factor - 1)
       }
 
-      prove quadrupled(@start, factor) == quadrupled(@start, factor - 1) * (4 * factor)
       if pack(edit word, 4 * factor) is some(full) {
         give(:scale(index, full), edit taken, take_step)
       }
@@ -94,13 +92,10 @@ inline fn each_step_of_powers(powers: [Power], edit taken: History, take_step: f
       prove primes_with_bit(powers[..at + 1], bit) == primes_with_bit(powers[..at], bit) * factor
       spec before = outcome(taken, 0) * word
       if pack(edit word, factor) is some(full) { give(:scale(0, full), edit taken, take_step) }
-      prove is_shared(taken)
       prove word >= 1
       prove outcome(taken, 0) * word == before * factor
-      prove outcome(taken, 0) * word == squared * primes_with_bit(powers[..at + 1], bit)
     }
 
-    prove outcome(taken, 0) * word == squared * primes_with_bit(powers, bit)
     proof square_and_multiply(powers, bit)
     if word > 1 { give(:scale(0, word), edit taken, take_step) }
   }

@@ -54,14 +54,12 @@ pub fn Results.is_complete(self) -> Bool {
 
   var end = 0
   for i in 1..@parts.size {
-    invariant end >= 0
     invariant primes_of(tested_in(@parts[..i]))
       == primes_up_to(min(@limit, 2)) + sieve.primes_at(0, end)
 
     span = @parts[i].span
     if span.start != end { return false }
     proof sieve.primes_join(0, end, span.end)
-    prove tested_in(@parts[..i + 1]) == tested_in(@parts[..i]) + @parts[i].tested
     end = span.end
   }
 
@@ -79,10 +77,7 @@ proof fn odd_primes_follow_two(limit: Size) {
   claim primes_up_to(min(limit, 2)) == if limit < 2 { [] } else { [2] }
   claim primes_up_to(limit) == primes_up_to(min(limit, 2)) + sieve.primes_at(0, (limit + 1) / 2)
 
-  sieve.first_primes()
   prove primes_up_to(limit) == primes_up_to(limit - 1) + if is_prime(limit) { [limit] } else { [] }
+
   if limit > 0 { odd_primes_follow_two(limit - 1) }
-  if limit % 2 == 0 and limit != 2 {
-    prove not is_prime(limit) by { unfold is_prime(limit) }
-  }
 }

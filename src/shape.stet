@@ -67,7 +67,6 @@ pub fn Shape.blocks(self, table: Sieve, prime_count: Size) -> List<Span> {
   var spans = List<Span>(), start = 0, before = 0
   spans.reserve(@max_block_count(prime_count))
   while before < prime_count {
-    invariant 0 <= start <= table.span.end and before >= 0
     invariant start == if spans.last() is some(last) { last.end } else { 0 }
     invariant if spans.is_empty() {
       before == 0
@@ -76,7 +75,6 @@ pub fn Shape.blocks(self, table: Sieve, prime_count: Size) -> List<Span> {
     }
 
     invariant sieve.primes_at(0, start).size == min(before, prime_count)
-    invariant every span in spans { span.primes().size <= @block_primes() }
 
     var count = @leaf_primes
     while 2 * count <= min(@block_primes(), before / block_fraction) {
@@ -88,7 +86,6 @@ pub fn Shape.blocks(self, table: Sieve, prime_count: Size) -> List<Span> {
     end = table.skip(Span { ..table.span, start }, count)
     proof sieve.primes_join(0, start, end)
     proof sieve.primes_join(0, start, table.span.end)
-    prove Span { start, end }.primes().size <= @block_primes()
     spans.push(Span { start, end })
     (start, before) = (end, before + count)
   }

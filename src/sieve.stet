@@ -42,12 +42,10 @@ pub fn Sieve.new(limit: Limit) -> Sieve {
 
   var words = List.filled(word_count(limit), u64.max_value())
   words[0] -= 1  // The number 1 isn't a prime.
-  prove every at in 0..64 * words.size { is_set(words, at) == (at > 0) }
   if limit >= 9 {
     small = Sieve.new(limit.isqrt())
     spec blank = words
     words.parallel_chunks(segment_words, (first, edit segment) => {
-      invariant words.size == blank.size
       invariant every i in first..words.size { words[i] == blank[i] }
       invariant every i in 0..min(first, words.size) {
         is_sieved(words[i], blank[i], 64 * i, small.span.primes())
@@ -58,10 +56,7 @@ pub fn Sieve.new(limit: Limit) -> Sieve {
 
     prove every at in 0..(limit + 1) / 2 { is_set(words, at) == is_prime(2 * at + 1) } by {
       composites_are_crossed(at, limit.isqrt())
-      prove is_sieved(words[at / 64], blank[at / 64], 64 * (at / 64), small.span.primes())
     }
-  } else {
-    proof first_primes()
   }
 
   Sieve { words, span: Span { start: 0, end: (limit + 1) / 2 } }
@@ -182,15 +177,6 @@ fn sieve_segment(edit segment: [u64], start: Size, small: Sieve) {
 
     cross_out(edit segment, start, prime)
   }
-
-  prove every i in 0..segment.size {
-    is_sieved(segment[i], (old segment)[i], start + 64 * i, all)
-  } by {
-    prove every k in 0..64 {
-      has_bit(segment[i], k) == is_set(segment, 64 * i + k)
-        and has_bit((old segment)[i], k) == is_set(old segment, 64 * i + k)
-    }
-  }
 }
 
 // Clears the prime's odd multiples from its square on, in a segment that starts at this position.
@@ -201,9 +187,7 @@ fn cross_out(edit segment: [u64], start: Size, prime: Prime) {
 
   square = prime * prime / 2
   var next = if square >= start { square - start } else { (square - start).floor_mod(prime) }
-  proof first_crossing(prime, start, next)
   while next < 64 * segment.size {
-    invariant next >= 0 and crosses(prime, start + next)
     invariant every at in 0..64 * segment.size {
       is_set(segment, at)
         == (is_set(old segment, at) and not (at < next and crosses(prime, start + at)))

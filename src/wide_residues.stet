@@ -25,13 +25,7 @@ pub fn find(edit residues: [i128], steps: Recipe) {
   var values = [Residue.new(2, 0); max_primes], sums = [Residue.new(2, 0); max_primes]
   follow(edit values[..residues.size], steps)
   reduce_large(edit sums[..residues.size], steps)
-  for i in 0..residues.size {
-    invariant every j in 0..i {
-      recipe.is_residue(residues[j], steps.primes[j], steps.root(steps.primes[j]))
-    }
-
-    residues[i] = values[i].times(sums[i]).finish()
-  }
+  for i in 0..residues.size { residues[i] = values[i].times(sums[i]).finish() }
 }
 
 fn follow(edit values: [Residue], steps: Recipe) {
@@ -41,7 +35,6 @@ fn follow(edit values: [Residue], steps: Recipe) {
   for i, prime in steps.primes { values[i] = Residue.new(prime, 1) }
   var taken: History = proof_only([])
   steps.each_step(edit taken, step => {
-    invariant values.size == steps.primes.size
     invariant every i, prime in steps.primes { values[i].stands_for(outcome(taken, i), prime) }
 
     take_step(edit values, step)
@@ -83,7 +76,6 @@ fn Residue.new(prime: Prime, low: Int) -> Residue {
   require 0 <= low < prime
   claim result.stands_for(low, prime)
 
-  proof differ_by_a_multiple(low, low, prime * prime, 0)
   Residue { prime, low, high: 0, whole: proof_only(Whole { value: low }) }
 }
 
@@ -93,14 +85,7 @@ inline fn Residue.scaled(self, word: Int, addend: Int) -> Residue {
   claim result.stands_for(@whole.value * word + addend, @prime)
 
   (carry, low) = divide(i128(@low + @prime) * word + addend, @prime)
-  (_dropped, high) = divide(i128(@high + @prime - 1) * word + carry, @prime)
-  proof {
-    (before, after, square) = (@high * @prime + @low, high * @prime + low, @prime * @prime)
-    differ_by_a_multiple(after, before * word + addend, square, word - _dropped)
-    differ_by_a_multiple(word, word, square, 0)
-    substitute(after, before, word, addend, @whole.value, word, square)
-  }
-
+  (_, high) = divide(i128(@high + @prime - 1) * word + carry, @prime)
   spec whole = Whole { value: @whole.value * word + addend }
   Residue { prime: @prime, low, high, whole: proof_only(whole) }
 }
@@ -110,12 +95,11 @@ fn Residue.times(self, other: Residue) -> Residue {
   claim result.stands_for(@whole.value * other.whole.value, @prime)
 
   (carry, low) = divide(i128(@low) * other.low, @prime)
-  (_dropped, high) = divide(i128(@low) * other.high + i128(@high) * other.low + carry, @prime)
+  (_, high) = divide(i128(@low) * other.high + i128(@high) * other.low + carry, @prime)
   proof {
     (a, b) = (@high * @prime + @low, other.high * @prime + other.low)
     (product, square) = (high * @prime + low, @prime * @prime)
-    differ_by_a_multiple(product, a * b + 0, square, -_dropped - @high * other.high)
-    substitute(product, a, b, 0, @whole.value, other.whole.value, square)
+    substitute(product, a, b, @whole.value, other.whole.value, square)
   }
 
   spec whole = Whole { value: @whole.value * other.whole.value }
@@ -131,9 +115,7 @@ fn Residue.finish(self) -> i128 {
   residue = recipe.residue(@prime, value)
   proof {
     (sign, modulus) = (recipe.sign(@prime), @prime * @prime)
-    differ_by_a_multiple(residue, value * sign + 0, modulus, Int(residue != value * sign))
-    differ_by_a_multiple(sign, sign, modulus, 0)
-    substitute(residue, value, sign, 0, square.whole.value, sign, modulus)
+    differ_by_a_multiple(residue, value * sign, modulus, Int(residue != value * sign))
   }
 
   residue

@@ -15,17 +15,11 @@ pub simd fn multiply(edit x: [Row], edit columns: [Row]) {
   size = x.size / 2
   strip_count = size.ceil_div(max_width)
   var at = size / strip_count
-  prove 1 <= at <= max_width by { cases strip_count }
   add_any_strip(edit columns[..at + size], x[..at], x[size..], is_first: true)
   for strips_left in reverse 1..strip_count {
     invariant 0 <= at and strips_left - 1 <= size - at <= max_width * (strips_left - 1)
 
     end = at + (size - at) / strips_left
-    prove 1 <= end - at <= max_width
-        and strips_left - 1 <= size - end <= max_width * (strips_left - 1) by {
-      cases strips_left
-    }
-
     add_any_strip(edit columns[at..end + size], x[at..end], x[size..], is_first: false)
     at = end
   }

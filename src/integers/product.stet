@@ -55,9 +55,7 @@ pub inline fn Product.add(edit self, term: Term) {
 
   last_bits = u64(@last).bit_width()
   if last_bits + u64(term).bit_width() <= word_bits {
-    prove @last * term >= @last
     @last *= term
-    prove u64(@last).bit_width() >= last_bits
   } else {
     proof shift_of_sum(@bits, last_bits)
     prove @last < 1 << last_bits

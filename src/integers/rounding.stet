@@ -59,14 +59,10 @@ pub proof fn estimate_is_close(
   claim 2 * max_exact * (dividend - quotient * divisor).abs()
     <= max_exact * divisor.abs() + 2 * dividend.abs()
 
+  // What's left, times the scale, is -(slip * divisor) - error * dividend.
   (slip, error) = (quotient * scale - dividend * inverse, inverse * divisor - scale)
-  left = dividend - quotient * divisor
-  prove left * scale == -(slip * divisor) - dividend * error
   product_is_within(2 * slip, divisor, scale)
   product_is_within(max_exact * error, dividend, scale)
-  prove (left * scale).abs() == left.abs() * scale
-  prove 2 * max_exact * left.abs() * scale
-    <= (max_exact * divisor.abs() + 2 * dividend.abs()) * scale
 }
 
 pub proof fn product_is_within(a: Int, b: Int, bound: Int) {

@@ -44,7 +44,6 @@ pub fn multiply(
 
   // The bottom half of `out` gets the product modulo B^h + 1, and the top half modulo B^h - 1.
   half = size / 2
-  prove size == 2 * half and half % (1 << (halvings - 1)) == 0 by { cases halvings }
   proof multiplication.rows_grow(half / 2, half)
   fold(edit out[..half], a, -1.0)
   fold(edit out[half..], b, -1.0)

@@ -22,6 +22,5 @@ pub proof fn times_stays_exact(
   claim remainder.abs() + recipe.max_digit <= max_factor
 
   rounding.product_is_within(a, b, square)
-  prove (a * b).abs() <= square * max_factor
   rounding.estimate_is_close(quotient, high, square, inverse, scale)
 }

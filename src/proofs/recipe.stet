@@ -25,33 +25,17 @@ spec fn is_falling(powers: [Power]) -> Bool {
   }
 }
 
-proof fn exponents_fall(powers: [Power]) {
-  require every i in 1..powers.size { powers[i].exponent <= powers[i - 1].exponent }
-  claim is_falling(powers)
-
-  if powers.size > 1 { exponents_fall(powers[..powers.size - 1]) }
-}
-
-proof fn shift_keeps_zero(low: Size, high: Size, bit: Size) {
-  require low <= high, bit < 64, high >> bit == 0
-  claim low >> bit == 0
-}
-
 proof fn no_bits_are_left(powers: [Power], bit: Size) {
   require is_falling(powers), bit < 64, powers.is_empty() or powers[0].exponent >> bit == 0
   claim high_powers(powers, bit) == 1
 
-  if powers.last() is some(last) {
-    shift_keeps_zero(last.exponent, powers[0].exponent, bit)
-    no_bits_are_left(powers[..powers.size - 1], bit)
-  }
+  if powers.last() is some(last) { no_bits_are_left(powers[..powers.size - 1], bit) }
 }
 
 proof fn the_rest_lack_the_bit(powers: [Power], at: Size, bit: Size) {
   require is_falling(powers), at < powers.size, bit < 64, powers[at].exponent >> bit == 0
   claim primes_with_bit(powers[..at], bit) == primes_with_bit(powers, bit)
 
-  shift_keeps_zero(powers[powers.size - 1].exponent, powers[at].exponent, bit)
   if at < powers.size - 1 { the_rest_lack_the_bit(powers[..powers.size - 1], at, bit) }
 }
 
@@ -63,7 +47,6 @@ proof fn square_and_multiply(powers: [Power], bit: Size) {
   if powers.last() is some(last) {
     square_and_multiply(powers[..powers.size - 1], bit)
     (whole, half) = (last.exponent >> bit, last.exponent >> (bit + 1))
-    prove half == whole / 2
     power_of_sum(last.prime, half, half)
     prove last.prime.power(whole)
       == last.prime.power(half) * last.prime.power(half)

@@ -49,43 +49,7 @@ spec fn is_sieved(word: u64, before: u64, start: Int, primes: [Int]) -> Bool {
 proof fn next_crossing(prime: Int, position: Int) {
   require crosses(prime, position)
   claim crosses(prime, position + prime)
-  claim every at in position + 1..position + prime { not crosses(prime, at) } by {
-    division_is_unique(
-      at - prime * prime / 2,
-      prime,
-      (position - prime * prime / 2) / prime,
-      at - position,
-    )
-  }
-
-  unfold crosses(prime, position)
-  division_is_unique(
-    position + prime - prime * prime / 2,
-    prime,
-    (position - prime * prime / 2) / prime + 1,
-    0,
-  )
-}
-
-proof fn first_crossing(prime: Prime, start: Size, offset: Int) {
-  spec square = prime * prime / 2
-
-  require offset
-    == if square >= start { square - start } else { floor_remainder(square - start, prime) }
-
-  claim offset >= 0 and crosses(prime, start + offset)
-  claim every at in start..start + offset { not crosses(prime, at) }
-
-  if square < start {
-    (steps, past) = ((start - square) / prime, (start - square) % prime)
-    division_is_unique(steps * prime, prime, steps, 0)
-    prove crosses(prime, start - past)
-    next_crossing(prime, start - past)
-  }
-}
-
-spec fn floor_remainder(number: Int, divisor: Prime) -> Int {
-  if (-number) % divisor == 0 { 0 } else { divisor - (-number) % divisor }
+  claim every at in position + 1..position + prime { not crosses(prime, at) }
 }
 
 proof fn crossing_is_dividing(prime: Int, position: Int) {
@@ -94,9 +58,7 @@ proof fn crossing_is_dividing(prime: Int, position: Int) {
   spec number = 2 * position + 1
   claim crosses(prime, position) == (prime * prime <= number and number % prime == 0)
 
-  unfold crosses(prime, position)
   half = prime / 2
-  prove prime * prime == 2 * (2 * half * half + 2 * half) + 1
   distance = position - prime * prime / 2
   if distance >= 0 and distance % prime == 0 {
     division_is_unique(number, prime, prime + 2 * (distance / prime), 0)
@@ -104,11 +66,7 @@ proof fn crossing_is_dividing(prime: Int, position: Int) {
 
   if distance >= 0 and number % prime == 0 {
     other = number / prime
-    prove number == 2 * (other * half) + other
-    prove other % 2 == 1
-    prove other == 2 * (other / 2) + 1
     prove distance == (other / 2 - half) * prime
-    division_is_unique(distance, prime, other / 2 - half, 0)
   }
 }
 
@@ -128,18 +86,9 @@ proof fn composite_has_a_small_prime(number: Int) {
   spec least = least_divisor(number, 2)
   claim is_prime(least) and least % 2 == 1 and least * least <= number
 
-  unfold is_prime(number)
+  // The other factor divides the number too, so it's no smaller.
   other = number / least
-  prove least < number
-  prove number == other * least and other >= 2
   division_is_unique(number, other, least, 0)
-  prove least <= other
-  prove every divisor in 2..least { least % divisor != 0 } by {
-    prove number == (other * (least / divisor)) * divisor
-    division_is_unique(number, divisor, other * (least / divisor), 0)
-  }
-
-  prove is_prime(least) by { unfold is_prime(least) }
 }
 
 proof fn crossed_by_any(position: Int, primes: [Int]) {
@@ -168,12 +117,9 @@ proof fn composites_are_crossed(position: Int, root: Int) {
 
   crossed_by_any(position, small)
   if is_prime(number) {
-    unfold is_prime(number)
     prove every prime in small { not crosses(prime, position) } by {
       members_are_the_primes(0, (root + 1) / 2, prime)
-      unfold is_prime(prime)
       crossing_is_dividing(prime, position)
-      prove 2 <= prime < prime * prime
     }
   }
 
@@ -182,12 +128,12 @@ proof fn composites_are_crossed(position: Int, root: Int) {
     least = least_divisor(number, 2)
     prove least <= root
     members_are_the_primes(0, (root + 1) / 2, least)
-    crossing_is_dividing(least, position)
   }
 }
 
+// This checks the definition itself.
 pub proof fn first_primes() {
-  claim not is_prime(1) and is_prime(2) and is_prime(3) and is_prime(5) and is_prime(7)
+  claim every number in 0..10 { is_prime(number) == (number is 2 | 3 | 5 | 7) }
 }
 
 // No prime is in the list twice.
