@@ -21,4 +21,5 @@
 - The least budget is worked out before the sieve, from a bound on the number of primes, and has room to list them all. So without `--all` it's about twice what the search takes.
 - A tight budget drops levels first, and then uses fewer cores. `--verbose` reports the most that the search could take.
 - The budget isn't compared with the machine's memory. If the machine can't supply it, the program stops with exit code 102.
+- If one of its own checks fails, the program stops with exit code 101 and prints no results.
 - Nothing is printed until the whole search has finished.
