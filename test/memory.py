@@ -11,18 +11,25 @@ from program import least_budget, run, skip_if_unoptimized, start
 OWN_BYTES = 2 << 20
 
 
-def check_peak_memory():
+def check_peak(limit, megabytes, cores, used):
     """A child's peak starts at this script's own, so this has to run before the script grows."""
-    for megabytes, cores, used in [(20, 4, 1), (30, 4, 2), (40, 4, 4), (64, 4, 4), (64, 8, 7)]:
-        arguments = [10_000_000, "--all", "--verbose", "--memory", f"{megabytes}M"]
-        child = start(arguments, cores, stdout=subprocess.DEVNULL)
-        report = child.stderr.read()
-        _, status, usage = os.wait4(child.pid, 0)
-        assert status == 0 and f"on {used} core" in report, report
+    arguments = [limit, "--all", "--verbose", "--memory", f"{megabytes}M"]
+    child = start(arguments, cores, stdout=subprocess.DEVNULL)
+    report = child.stderr.read()
+    _, status, usage = os.wait4(child.pid, 0)
+    assert status == 0 and f"on {used} core" in report, report
 
-        planned = int(re.search(r"Took up to ([\d,]+) bytes", report)[1].replace(",", ""))
-        peak = usage.ru_maxrss * (1 if sys.platform == "darwin" else 1024)
-        assert planned <= megabytes << 20 and peak <= planned + OWN_BYTES, (report, peak)
+    planned = int(re.search(r"Took up to ([\d,]+) bytes", report)[1].replace(",", ""))
+    peak = usage.ru_maxrss * (1 if sys.platform == "darwin" else 1024)
+    assert planned <= megabytes << 20 and peak <= planned + OWN_BYTES, (limit, report, peak)
+
+
+def check_peak_memory():
+    for megabytes, cores, used in [(20, 4, 1), (30, 4, 2), (40, 4, 4), (64, 4, 4), (64, 8, 7)]:
+        check_peak(10_000_000, megabytes, cores, used)
+
+    # Here each core's longest list ends halfway through a huge page.
+    check_peak(16_000_000, 229, cores=16, used=16)
 
 
 def check_every_level_has_room():
