@@ -32,6 +32,16 @@ def check_peak_memory():
     check_peak(16_000_000, 229, cores=16, used=16)
 
 
+def check_lists_of_many_lengths():
+    """The plan has to cover what the machine hands over, which may be more than was asked for.
+
+    In this range, each core's longest list grows by more than a huge page, so it ends in every part
+    of one. Many cores multiply any error in one core's share.
+    """
+    for limit in range(11_000_000, 18_000_000, 700_000):
+        check_peak(limit, 1024, cores=16, used=16)
+
+
 def check_every_level_has_room():
     """Room is tightest just below a power of two, and just below where the blocks gain a level."""
     for limit in [151_900, 321_700, 679_200, 1_429_800, *(2**bits - 1 for bits in range(18, 22))]:
@@ -43,5 +53,6 @@ def check_every_level_has_room():
 
 
 skip_if_unoptimized()
+check_lists_of_many_lengths()
 check_peak_memory()
 check_every_level_has_room()
