@@ -1,5 +1,6 @@
 // Shares out the memory budget. A search allocates its sieve, its results and some room for each
 // core that it uses, and nothing else of any size.
+import ./pages
 import ./room
 import ./shape { Shape }
 import ./sieve { Limit }
@@ -87,10 +88,16 @@ fn table_bytes(limit: Limit) -> Size {
 }
 
 fn table_bytes_for(limit: Limit, prime_count: Size, block_count: Size) -> Size {
-  results = listing_bytes * prime_count + block_bytes * (block_count + 1)
+  // Each block's results are a list of their own.
+  long_lists =
+    Shape.new(limit).max_large_block_count(prime_count, pages.long_list_bytes / listing_bytes)
+  results =
+    listing_bytes * prime_count + pages.unused_bytes * long_lists + block_bytes * (block_count + 1)
   bookkeeping_bytes + sieve.table_bytes(limit) + results
 }
 
 pub fn worker_bytes(shape: Shape) -> Int {
-  bookkeeping_bytes + room.bytes_needed(shape) + listing_bytes * shape.block_primes()
+  bookkeeping_bytes
+    + room.bytes_needed(shape)
+    + pages.taken_by(listing_bytes * shape.block_primes())
 }

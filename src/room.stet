@@ -4,6 +4,7 @@ import ./integers/division { inverse_size, remainder_size }
 import ./integers/limbs { Limb }
 import ./integers/product { Product }
 import ./integers/workspace { Workspace }
+import ./pages
 import ./shape { Shape }
 import ./square_tree
 
@@ -62,13 +63,20 @@ pub fn bytes_needed(shape: Shape) -> Int {
   size = shape.operand_size()
   var bytes = product.bytes_needed(size)
     + workspace.bytes_needed(size)
-    + limb_bytes * size
-    + power_bytes * shape.small_prime_count
+    + pages.taken_by(limb_bytes * size)
+    + pages.taken_by(power_bytes * shape.small_prime_count)
   for depth in 0..depth_count(shape) {
     sizes = sizes_at(shape, depth)
-    kept = sizes.left_squares + sizes.right_squares + sizes.left_factors + sizes.right_factors
-    bytes += frame_bytes
-      + limb_bytes * (kept + inverse_size(sizes.divisor) + remainder_size(sizes.divisor))
+    lists = [
+      sizes.left_squares,
+      sizes.right_squares,
+      sizes.left_factors,
+      sizes.right_factors,
+      inverse_size(sizes.divisor),
+      remainder_size(sizes.divisor),
+    ]
+
+    bytes += frame_bytes + pages.taken_by_lists(limb_bytes, lists)
   }
 
   bytes

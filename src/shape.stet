@@ -98,6 +98,18 @@ pub fn Shape.max_block_count(self, prime_count: Size) -> Size {
   prime_count.ceil_div(@block_primes()) + 2 * block_fraction * @height
 }
 
+// Returns the most blocks that have at least `least` primes each. Each size is half of the next.
+pub fn Shape.max_large_block_count(self, prime_count: Size, least: Size) -> Size {
+  require least > 0
+
+  sizes = u64(@block_primes() / least).bit_width()
+  if sizes == 0 {
+    0
+  } else {
+    prime_count.ceil_div(@block_primes()) + 2 * block_fraction * (sizes - 1)
+  }
+}
+
 // A node's remainder is divided by its children's squares, so one level of those is always kept.
 pub fn Shape.square_levels(self) -> Size { max(1, @levels) }
 

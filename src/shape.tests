@@ -5,6 +5,10 @@ test "the blocks cover every odd prime, and there are no more of them than was p
   spans = shape.blocks(table, prime_count)
   expect spans.size <= shape.max_block_count(prime_count)
   expect spans.sum(span => table.count(span)) == prime_count
+  for least in [1, 100, 400, 1000, 3000, 100_000] {
+    expect spans.count(span => table.count(span) >= least)
+      <= shape.max_large_block_count(prime_count, least)
+  }
 
   var start = 0
   for span in spans {

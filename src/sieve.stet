@@ -5,6 +5,7 @@
 part proofs/sieve
 
 import masks
+import ./pages
 
 // No machine has the memory for a search that comes near this.
 const max_limit = (1 << 56) - 1
@@ -64,7 +65,7 @@ pub fn Sieve.new(limit: Limit) -> Sieve {
 
 // This counts the smaller sieves that it's made with.
 pub fn table_bytes(limit: Limit) -> Size {
-  8 * (word_count(limit) + 2 * word_count(limit.isqrt())) + 24
+  pages.taken_by(8 * word_count(limit)) + pages.taken_by(16 * word_count(limit.isqrt())) + 24
 }
 
 // Lets memory be planned before any is taken. Rosser and Schoenfeld showed that there are fewer

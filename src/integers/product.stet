@@ -1,5 +1,6 @@
 // The product of many small terms, by a tree. They're packed into words, and each lane multiplies
 // out an eighth of those, so only the top three levels are ordinary multiplications.
+import /src/pages
 import ./lane_toom
 import ./lanes { Row, lane_count, limb_bits, zeros }
 import ./limbs { Limb, trimmed }
@@ -31,7 +32,7 @@ pub fn Product.new(size: Size) -> Product {
   Product { words: List.filled(workspace.max_word_count(size), 1) }
 }
 
-pub fn bytes_needed(size: Size) -> Int { 8 * workspace.max_word_count(size) }
+pub fn bytes_needed(size: Size) -> Int { pages.taken_by(8 * workspace.max_word_count(size)) }
 
 // Returns whether the product is sure to fit in this many limbs, even with one more term.
 pub inline fn Product.has_room(self, size: Size) -> Bool {

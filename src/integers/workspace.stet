@@ -1,4 +1,5 @@
 // The room that the arithmetic works in. Nothing is kept there from one call to the next.
+import /src/pages
 import ./lane_toom
 import ./lanes { Row, lane_count }
 import ./limbs { Limb, trimmed }
@@ -42,7 +43,8 @@ pub fn Workspace.multiply(edit self, a: [Limb], b: [Limb]) -> Size {
 }
 
 pub fn bytes_needed(size: Size) -> Int {
-  row_bytes * rows_needed(size) + limb_bytes * (product_size(size) + spare_size(size) + size)
+  pages.taken_by(row_bytes * rows_needed(size))
+    + pages.taken_by_lists(limb_bytes, [product_size(size), spare_size(size), size])
 }
 
 // Returns the most words that a product of this many limbs is packed into. Any two neighbors are
