@@ -29,7 +29,12 @@ def skip_if_unoptimized():
     """Without --thorough, stet gives scripts a build that's too slow for a large search.
 
     That one takes about 10 seconds of processor time to reach a million, and the other takes 0.2.
+    Time alone would also skip a program that had become slow. So a build that has a .needs file
+    beside it, as only an optimized one does, is never skipped.
     """
+    if os.path.exists(os.environ["PROGRAM"] + ".needs"):
+        return
+
     start([1_000_000], None, stdout=subprocess.DEVNULL).communicate()
     if resource.getrusage(resource.RUSAGE_CHILDREN).ru_utime > 3:
         with open(os.environ["SKIP_FILE"], "w") as reason:
