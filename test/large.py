@@ -1,6 +1,7 @@
 #!/usr/bin/env python3
 """Runs $PROGRAM past 2^25, where the leaves go over from floats to integers."""
 import bisect
+import hashlib
 import math
 
 from program import run, skip_if_unoptimized
@@ -12,6 +13,10 @@ KNOWN = {
     20951477: 25, 20972977: 58, 21561013: -90, 23818681: 23, 27783521: -51, 27812887: 21,
     29085907: 9, 29327513: 13, 30959321: 24, 33187157: 60, 33968041: 12,
 }
+
+# The SHA-256 of a line "prime residue" for every prime up to the limit. They were worked out with
+# GMP, by one plain remainder tree over the whole of (p-1)!, so without Morley's congruence.
+ALL_RESIDUES = "87106c33eb778b450f6ff327f981f57ac76474ca270a7f305a304a85e7a9d46e"
 
 
 def slow_residue(prime):
@@ -42,6 +47,9 @@ def check_wide_squares():
     lines = run(LIMIT, "--all", "--near", 100).stdout.splitlines()[1:-1]
     primes = [int(line.split()[0]) for line in lines]
     assert primes == primes_up_to(LIMIT)
+
+    residues = "".join("{} {}\n".format(*line.split()) for line in lines)
+    assert hashlib.sha256(residues.encode()).hexdigest() == ALL_RESIDUES
 
     misses = (line.split() for line in lines if line.endswith("near miss"))
     assert {int(row[0]): int(row[2]) for row in misses if int(row[0]) > 20_000_000} == KNOWN
