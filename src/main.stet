@@ -36,6 +36,16 @@ fn main() -> u8 {
     }
   }
 
+  // A search is only refused for the user's own limit and budget, and the exit code says so.
+  claim after cli.read<Options>(_, _, _, _, _) returned options {
+    Budget.new(options.limit, options.memory.bytes) called
+  }
+
+  claim after Budget.new(_, _) returned _ { search.run called }
+  claim if Budget.new called {
+    result == if search.run called { 0 } else { 1 }
+  }
+
   // What's printed is what the user asked for.
   claim before output.print(found, near) {
     any cli.read<Options>(_, _, _, _, _) returned options {
