@@ -12,11 +12,13 @@ import ./wide_residues
 pub data Remainder { value: [Limb], shift: Size }
 
 // Adds each prime in the span to the findings, with its residue. `large` is the product of the
-// primes above `bound` in the factorial of the span's start, modulo the squares.
+// primes above `bound` in the factorial of `start`, modulo the squares. That's the span's start, or
+// an earlier position.
 pub fn finish(
   table: Sieve,
   bound: Size,
   span: Span,
+  start: Size,
   large: Remainder,
   edit powers: [Power],
   edit found: Findings,
@@ -33,12 +35,12 @@ pub fn finish(
   }
 
   // The shift and the recipe's 4^start are both powers of 2.
-  power_count = factors.list_small_powers(edit powers, table, bound, span.start)
-  powers[0].exponent += large.shift + 2 * span.start
+  power_count = factors.list_small_powers(edit powers, table, bound, start)
+  powers[0].exponent += large.shift + 2 * start
 
   steps = Recipe {
     primes: primes[..count],
-    start: span.start,
+    start,
     large: trimmed(large.value),
     powers: powers[..power_count],
   }

@@ -7,6 +7,7 @@ import io
 import ./memory_size { MemorySize }
 import ./output
 import ./plan { Budget, Plan }
+import ./range { Range }
 import ./search
 import ./sieve { Limit }
 import ./wilson { Distance }
@@ -32,13 +33,13 @@ fn main() -> u8 {
   // No work starts unless its plan is for the user's limit, and fits in the user's budget.
   claim before search.run(chosen, _) {
     any cli.read<Options>(_, _, _, _, _) returned options {
-      chosen.limit == options.limit and chosen.bytes() <= options.memory.bytes
+      chosen.range == Range.up_to(options.limit) and chosen.bytes() <= options.memory.bytes
     }
   }
 
   // A search is only refused for the user's own limit and budget, and the exit code says so.
   claim after cli.read<Options>(_, _, _, _, _) returned options {
-    Budget.new(options.limit, options.memory.bytes) called
+    Budget.new(Range.up_to(options.limit), options.memory.bytes) called
   }
 
   claim after Budget.new(_, _) returned _ { search.run called }
@@ -49,7 +50,7 @@ fn main() -> u8 {
   // What's printed is what the user asked for.
   claim before output.print(found, near) {
     any cli.read<Options>(_, _, _, _, _) returned options {
-      found.limit == options.limit
+      found.range == Range.up_to(options.limit)
         and near == options.near
         and found.near == if options.all { Int.max_value() } else { options.near }
     }
@@ -60,7 +61,7 @@ fn main() -> u8 {
   claim never uses Stdout except [output.print, cli.read, cli.report]
 
   options = cli.read<Options>("wilson") catch e { return cli.report(e) }
-  budget = Budget.new(options.limit, options.memory.bytes) catch e {
+  budget = Budget.new(Range.up_to(options.limit), options.memory.bytes) catch e {
     needed = MemorySize.at_least(e.needed_bytes)
     io.print_error(
       "wilson: a budget of {options.memory} is too small for this limit, which needs --memory {needed}"

@@ -73,7 +73,7 @@ test "a budget that's too small is refused, and the one that it asks for works" 
 
 test "the budget changes the levels that are kept, and not the output" with scenarios {
   with_tool(() => {
-    least = plan.min_bytes(160_000)
+    least = plan.min_bytes(Range.up_to(160_000))
     tight = run_command("160000 --all --verbose --memory {least}")
     roomy = run_command("160000 --all --verbose")
     expect tight.stdout == roomy.stdout

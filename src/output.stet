@@ -1,6 +1,6 @@
 // The table of primes, and the line that sums it up.
 import ./findings { primes_of, those_near }
-import ./results { Results, primes_up_to, tested_in }
+import ./results { Results, tested_in }
 import ./sieve { Limit }
 import ./wilson { Distance, Listing, is_near, is_wilson_prime }
 
@@ -32,27 +32,27 @@ spec fn are_rows(
 pub fn print(found: Results, near: Distance) {
   spec tested = tested_in(found.parts)
   spec listed = those_near(tested, found.near)
-  proved require primes_of(tested) == primes_up_to(found.limit) and near <= found.near
+  proved require primes_of(tested) == found.range.primes() and near <= found.near
   claim Console.print.calls.size == listed.size + 2
-    and are_rows(Console.print.calls[1..listed.size + 1], listed, found.limit, near)
+    and are_rows(Console.print.calls[1..listed.size + 1], listed, found.range.limit, near)
     and Console.print.calls[listed.size + 1].args.t
-      == summary(found.limit, tested.size, finds_in(tested), near_misses_in(tested, near))
+      == summary(found.range.limit, tested.size, finds_in(tested), near_misses_in(tested, near))
 
-  Console.print(columns(found.limit, "prime", "residue", "quotient", ""))
+  Console.print(columns(found.range.limit, "prime", "residue", "quotient", ""))
   var tally = Tally {}
   for at, part in found.parts {
     spec done = those_near(tested_in(found.parts[..at]), found.near)
 
     invariant tally.finds == finds_in(done) and tally.near_misses == near_misses_in(done, near)
     invariant Console.print.calls.size == done.size + 1
-      and are_rows(Console.print.calls[1..], done, found.limit, near)
+      and are_rows(Console.print.calls[1..], done, found.range.limit, near)
 
     prove tested_in(found.parts[..at + 1]) == tested_in(found.parts[..at]) + part.tested
-    print_rows(part.listings, found.limit, near, edit tally)
+    print_rows(part.listings, found.range.limit, near, edit tally)
   }
 
   proof none_is_left_out(tested, near, found.near)
-  Console.print(summary(found.limit, found.prime_count(), tally.finds, tally.near_misses))
+  Console.print(summary(found.range.limit, found.prime_count(), tally.finds, tally.near_misses))
 }
 
 fn print_rows(listings: [Listing], limit: Limit, near: Distance, edit tally: Tally) {

@@ -1,9 +1,10 @@
 // Shares out the memory budget. A search allocates its sieve, its results and some room for each
 // core that it uses, and nothing else of any size.
 import ./pages
+import ./range { Range }
 import ./room
 import ./shape { Shape }
-import ./sieve { Limit }
+import ./sieve
 
 // Every prime might be listed, with its quotient.
 const listing_bytes = 16
@@ -16,49 +17,49 @@ const bookkeeping_bytes = 384
 
 pub data TooSmall { needed_bytes: Int }
 
-// A budget that's enough for its limit. It's settled before the sieve, so it goes by a bound on the
+// A budget that's enough for its range. It's settled before the sieve, so it goes by a bound on the
 // number of primes.
 pub type Budget {
-  pub readonly limit: Limit,
+  pub readonly range: Range,
   pub readonly bytes: Int,
   table_bytes: Size,
   min_worker_bytes: Int,
 } where min_worker_bytes > 0
   claim @table_bytes + @min_worker_bytes <= @bytes
-  claim @table_bytes == table_bytes(@limit) and @min_worker_bytes == worker_bytes(Shape.new(@limit))
+  claim @table_bytes == table_bytes(@range) and @min_worker_bytes == worker_bytes(Shape.new(@range))
 
-pub data Plan { limit: Limit, shape: Shape, table_bytes: Size, workers: Int, worker_bytes: Int }
+pub data Plan { range: Range, shape: Shape, table_bytes: Size, workers: Int, worker_bytes: Int }
 
 // Returns the least that a search can work in, which is on one core with every level dropped.
-pub fn min_bytes(limit: Limit) -> Int { table_bytes(limit) + worker_bytes(Shape.new(limit)) }
+pub fn min_bytes(range: Range) -> Int { table_bytes(range) + worker_bytes(Shape.new(range)) }
 
-pub fn Budget.new(limit: Limit, bytes: Int) -> Budget {
-  claim fails == (bytes < min_bytes(limit))
-  claim if succeeds { result.limit == limit and result.bytes == bytes }
+pub fn Budget.new(range: Range, bytes: Int) -> Budget {
+  claim fails == (bytes < min_bytes(range))
+  claim if succeeds { result.range == range and result.bytes == bytes }
 
-  if bytes < min_bytes(limit) { fail TooSmall { needed_bytes: min_bytes(limit) } }
+  if bytes < min_bytes(range) { fail TooSmall { needed_bytes: min_bytes(range) } }
   Budget {
-    limit,
+    range,
     bytes,
-    table_bytes: table_bytes(limit),
-    min_worker_bytes: worker_bytes(Shape.new(limit)),
+    table_bytes: table_bytes(range),
+    min_worker_bytes: worker_bytes(Shape.new(range)),
   }
 }
 
 // Another core gains far more than keeping levels does, so the cores come first.
 pub fn Budget.plan(self, cores: Int) -> Plan {
   require cores > 0
-  claim result.limit == @limit and result.bytes() <= @bytes
+  claim result.range == @range and result.bytes() <= @bytes
   claim 1 <= result.workers <= cores
-  claim result.table_bytes == table_bytes(@limit)
+  claim result.table_bytes == table_bytes(@range)
     and result.worker_bytes == worker_bytes(result.shape)
 
-  lean = Shape.new(@limit)
+  lean = Shape.new(@range)
   available = @bytes - @table_bytes
-  block_count = lean.max_block_count(sieve.max_prime_count(@limit))
+  block_count = lean.max_block_count(@range.max_prime_count())
   workers = min(block_count.clamp(1, cores), available / @min_worker_bytes)
   least = Plan {
-    limit: @limit,
+    range: @range,
     shape: lean,
     table_bytes: @table_bytes,
     workers,
@@ -79,21 +80,21 @@ pub fn Plan.bytes(self) -> Int { @table_bytes + @workers * @worker_bytes }
 
 // Returns whether the plan has room for the results of this many primes, in this many blocks.
 pub fn Plan.has_room_for(self, prime_count: Size, block_count: Size) -> Bool {
-  table_bytes_for(@limit, prime_count, block_count) <= @table_bytes
+  table_bytes_for(@range, prime_count, block_count) <= @table_bytes
 }
 
-fn table_bytes(limit: Limit) -> Size {
-  count = sieve.max_prime_count(limit)
-  table_bytes_for(limit, count, Shape.new(limit).max_block_count(count))
+fn table_bytes(range: Range) -> Size {
+  count = range.max_prime_count()
+  table_bytes_for(range, count, Shape.new(range).max_block_count(count))
 }
 
-fn table_bytes_for(limit: Limit, prime_count: Size, block_count: Size) -> Size {
+fn table_bytes_for(range: Range, prime_count: Size, block_count: Size) -> Size {
   // Each block's results are a list of their own.
   long_lists =
-    Shape.new(limit).max_large_block_count(prime_count, pages.long_list_bytes / listing_bytes)
+    Shape.new(range).max_large_block_count(prime_count, pages.long_list_bytes / listing_bytes)
   results =
     listing_bytes * prime_count + pages.unused_bytes * long_lists + block_bytes * (block_count + 1)
-  bookkeeping_bytes + sieve.table_bytes(limit) + results
+  bookkeeping_bytes + sieve.table_bytes(range.limit) + results
 }
 
 pub fn worker_bytes(shape: Shape) -> Int {

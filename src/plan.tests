@@ -1,17 +1,17 @@
-test "the budget that a refusal asks for is accepted, and a byte less isn't" (limit: Limit) {
-  needed_bytes = min_bytes(limit)
-  expect Budget.new(limit, needed_bytes - 1) fails TooSmall { needed_bytes }
-  expect Budget.new(limit, needed_bytes).plan(4).bytes() == needed_bytes
+test "the budget that a refusal asks for is accepted, and a byte less isn't" (limit: sieve.Limit) {
+  needed_bytes = min_bytes(Range.up_to(limit))
+  expect Budget.new(Range.up_to(limit), needed_bytes - 1) fails TooSmall { needed_bytes }
+  expect Budget.new(Range.up_to(limit), needed_bytes).plan(4).bytes() == needed_bytes
 }
 
 test "the largest budget keeps levels for the largest limit" {
-  expect Budget.new((1 << 56) - 1, Int.max_value()).plan(4).shape.levels > 0
+  expect Budget.new(Range.up_to((1 << 56) - 1), Int.max_value()).plan(4).shape.levels > 0
 }
 
 test "a larger budget uses more cores, and then keeps more levels until all are kept" {
   var workers = List<Int>(), levels = List<Size>()
-  for bytes in min_bytes(10_000_000)..64 << 20 by 10_000 {
-    chosen = Budget.new(10_000_000, bytes).plan(4)
+  for bytes in min_bytes(Range.up_to(10_000_000))..64 << 20 by 10_000 {
+    chosen = Budget.new(Range.up_to(10_000_000), bytes).plan(4)
     workers.push(chosen.workers)
     if chosen.workers == 4 { levels.push(chosen.shape.levels) }
   }

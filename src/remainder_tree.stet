@@ -38,11 +38,14 @@ pub fn search(
   count = table.count(span)
   root = Node { span, count, height: square_tree.height_for(count, shape.leaf_primes) }
   block = Block { table, shape, bound: factors.small_bound(span.end) }
-  if root.height == 0 and span.start == 0 {
+
+  // These leaves take in every factor from 1 on, so they need no remainder.
+  if not shape.has_trees or (root.height == 0 and span.start == 0) {
     leaf.finish(
       table,
       block.bound,
       span,
+      0,
       Remainder { value: [1.0], shift: 0 },
       edit tools.powers,
       edit found,
@@ -113,8 +116,9 @@ fn Block.descend(
     )
   }
 
-  leaf.finish(@table, @bound, place.node.span, place.remainder, edit tools.powers, edit found)
-  if not product.is_empty() { @multiply_leaf(place.node.span, edit product, edit tools) }
+  span = place.node.span
+  leaf.finish(@table, @bound, span, span.start, place.remainder, edit tools.powers, edit found)
+  if not product.is_empty() { @multiply_leaf(span, edit product, edit tools) }
 }
 
 fn Block.visit_children(

@@ -1,3 +1,4 @@
+import ./range { Range }
 import ./sieve { Prime }
 import ./slow
 
@@ -13,7 +14,7 @@ fn check_block(
   span = Span { ..table.span, start }
   height = square_tree.height_for(table.count(span), leaf_primes)
   form = Shape {
-    ..Shape.new(limit),
+    ..Shape.new(Range.up_to(limit)),
     leaf_primes,
     height,
     has_trees: true,

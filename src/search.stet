@@ -20,22 +20,22 @@ type Finished { block: Size, worker: Worker }
 
 // Tests every prime, and lists those whose quotient is within `near` of zero.
 pub fn run(chosen: Plan, near: Distance) -> Results {
-  claim result.limit == chosen.limit and result.near == near
+  claim result.range == chosen.range and result.near == near
 
-  // Every prime up to the limit is tested, once, and nothing else is.
-  claim findings.primes_of(results.tested_in(result.parts)) == results.primes_up_to(chosen.limit)
+  // Every prime in the range is tested, once, and nothing else is.
+  claim findings.primes_of(results.tested_in(result.parts)) == chosen.range.primes()
 
-  table = Sieve.new(chosen.limit)
-  odd_count = table.count(table.span)
-  spans = chosen.shape.blocks(table, odd_count)
+  table = Sieve.new(chosen.range.limit)
+  odd_count = table.count(chosen.range.span())
+  spans = chosen.shape.blocks(table, chosen.range.span(), odd_count)
 
   // The budget was planned before the sieve, from bounds that aren't proved here.
-  if not chosen.has_room_for(odd_count + Int(chosen.limit >= 2), spans.size) {
+  if not chosen.has_room_for(odd_count + Int(chosen.range.has(2)), spans.size) {
     panic("there are more primes or blocks than the budget allowed for")
   }
 
   var agenda = parallel.work_through(
-    Agenda { waiting: spans.size, idle: [], results: Results.new(chosen.limit, near, spans.size) },
+    Agenda { waiting: spans.size, idle: [], results: Results.new(chosen.range, near, spans.size) },
     at_once: chosen.workers,
     next: (edit plans) => plans.next(),
     run: (take job) => job.run(table, spans, chosen.shape, near),
@@ -44,7 +44,7 @@ pub fn run(chosen: Plan, near: Distance) -> Results {
 
   // Proofs don't follow the cores, so this checks that every block came back from them.
   found = take agenda.results
-  if found.limit != chosen.limit or found.near != near or not found.is_complete() {
+  if found.range != chosen.range or found.near != near or not found.is_complete(table) {
     panic("a block wasn't searched")
   }
 

@@ -1,6 +1,7 @@
 import sim
 import tasks
 import ./plan { Budget }
+import ./range { Range }
 import ./sieve { Prime }
 import ./slow
 
@@ -18,8 +19,8 @@ fn slow_residues(limit: Int) -> List<(Prime, i128)> {
 
 // Real blocks have no levels until the limit is too high for the slow factorials. Small leaves make
 // many more blocks than were planned for, so the table gets more room.
-fn plan_with_small_leaves(limit: Int, levels: Size) -> Plan {
-  chosen = Budget.new(limit, 1 << 30).plan(4)
+fn plan_with_small_leaves(range: Range, levels: Size) -> Plan {
+  chosen = Budget.new(range, 1 << 30).plan(4)
   Plan {
     ..chosen,
     table_bytes: 1 << 20,
@@ -30,26 +31,50 @@ fn plan_with_small_leaves(limit: Int, levels: Size) -> Plan {
 test "every choice of levels gives the slow factorials' residues" {
   expected = slow_residues(4000)
   for levels in 0..=4 {
-    expect residues_for(plan_with_small_leaves(4000, levels)) == expected
+    expect residues_for(plan_with_small_leaves(Range.up_to(4000), levels)) == expected
   }
 }
 
 test "so do the limits on both sides of a single leaf" {
-  expect not Shape.new(6709).has_trees and Shape.new(6710).has_trees
+  expect not Shape.new(Range.up_to(6709)).has_trees and Shape.new(Range.up_to(6710)).has_trees
   limit = each(6709, 6710)
-  expect residues_for(Budget.new(limit, plan.min_bytes(limit)).plan(4)) == slow_residues(limit)
+  expect residues_for(Budget.new(Range.up_to(limit), plan.min_bytes(Range.up_to(limit))).plan(4))
+    == slow_residues(limit)
 }
 
 type SmallLimit = Int where 0 <= it <= 2500
 
 test "any limit and budget give the slow factorials' residues" (limit: SmallLimit, extra: u16) {
   expected = slow_residues(limit)
-  expect residues_for(Budget.new(limit, plan.min_bytes(limit) + extra).plan(4)) == expected
-  expect residues_for(plan_with_small_leaves(limit, extra % 5)) == expected
+  expect residues_for(
+    Budget.new(Range.up_to(limit), plan.min_bytes(Range.up_to(limit)) + extra).plan(4)
+  ) == expected
+  expect residues_for(plan_with_small_leaves(Range.up_to(limit), extra % 5)) == expected
+}
+
+fn check_range(range: Range) {
+  expected = slow.primes_up_to(range.limit)
+    .filter(prime => prime >= range.from)
+    .map(prime => (prime, slow.residue(prime)))
+  least = Budget.new(range, plan.min_bytes(range)).plan(4)
+  expect residues_for(least) == expected
+  expect residues_for(plan_with_small_leaves(range, range.limit % 5)) == expected
+  expect sim.bytes_allocated(() => { _ = run(least, Int.max_value()) }) <= least.bytes()
+}
+
+test "every range up to 14 has just its own primes" {
+  for limit in 0..=14 {
+    for from in 0..=limit { check_range(Range { from, limit }) }
+  }
+}
+
+test "so does any other, with or without trees" (start: SmallLimit, width: u8) {
+  from = 5 * start
+  check_range(Range { from, limit: from + width })
 }
 
 test "only the primes that are near enough are listed, though all are counted" {
-  found = run(Budget.new(600, 1 << 20).plan(1), 1)
+  found = run(Budget.new(Range.up_to(600), 1 << 20).plan(1), 1)
   expect found.prime_count() == 109
   expect found.parts.flat_map(part => part.listings).map(listing => listing.prime)
     == [2, 3, 5, 11, 13, 107, 563]
@@ -58,33 +83,34 @@ test "only the primes that are near enough are listed, though all are counted" {
 // This counts memory that's freed again too, so it's stricter than the budget.
 test "a search allocates no more than its budget" {
   limit = each(0, 2, 100, 3000, 10_000, 160_000)
-  budget = Budget.new(limit, plan.min_bytes(limit) + each(0, 30_000, 300_000))
+  budget =
+    Budget.new(Range.up_to(limit), plan.min_bytes(Range.up_to(limit)) + each(0, 30_000, 300_000))
   chosen = budget.plan(1)
   expect sim.bytes_allocated(() => { _ = run(chosen, Int.max_value()) }) <= chosen.bytes()
   expect chosen.bytes() <= budget.bytes
 }
 
 test "nor does one for any small limit, where rounding counts the most" (limit: SmallLimit) {
-  chosen = Budget.new(limit, plan.min_bytes(limit)).plan(1)
+  chosen = Budget.new(Range.up_to(limit), plan.min_bytes(Range.up_to(limit))).plan(1)
   expect sim.bytes_allocated(() => { _ = run(chosen, Int.max_value()) }) <= chosen.bytes()
 }
 
 test "results aren't complete while any block is missing" {
-  chosen = plan_with_small_leaves(300, 0)
+  chosen = plan_with_small_leaves(Range.up_to(300), 0)
   table = Sieve.new(300)
-  spans = chosen.shape.blocks(table, table.count(table.span))
+  spans = chosen.shape.blocks(table, table.span, table.count(table.span))
   missing = each(0..=spans.size)
-  var found = Results.new(300, 1, spans.size), worker = Worker.new(chosen.shape)
+  var found = Results.new(Range.up_to(300), 1, spans.size), worker = Worker.new(chosen.shape)
   for block, span in spans {
     worker.search(table, span, chosen.shape, 1)
     if block != missing { found.put(block, worker.found) }
   }
 
-  expect found.is_complete() == (missing == spans.size)
+  expect found.is_complete(table) == (missing == spans.size)
 }
 
 test "a search stops if its results mightn't fit in the plan" {
-  chosen = Budget.new(600, 1 << 20).plan(1)
+  chosen = Budget.new(Range.up_to(600), 1 << 20).plan(1)
   expect chosen.has_room_for(109, 1) and not chosen.has_room_for(1000, 1)
   sim.allow_panics(1)
   expect tasks.isolated(
@@ -93,7 +119,7 @@ test "a search stops if its results mightn't fit in the plan" {
 }
 
 fn check_worker_bytes(limit: Int) {
-  lean = Shape.new(limit)
+  lean = Shape.new(Range.up_to(limit))
   for levels in 0..=lean.height {
     shape = Shape { ..lean, levels }
     expect sim.bytes_allocated(() => { _ = Worker.new(shape) }) <= plan.worker_bytes(shape)
@@ -116,11 +142,16 @@ test "cores that finish in any order need one worker each, and give the same res
   cores: Cores,
   choices: List<u8>,
 ) {
-  shape = plan_with_small_leaves(400, 1).shape
+  shape = plan_with_small_leaves(Range.up_to(400), 1).shape
   table = Sieve.new(400)
-  spans = shape.blocks(table, table.count(table.span))
+  spans = shape.blocks(table, table.span, table.count(table.span))
   near = Int.max_value()
-  var agenda = Agenda { waiting: spans.size, idle: [], results: Results.new(400, near, spans.size) }
+  var agenda = Agenda {
+    waiting: spans.size,
+    idle: [],
+    results: Results.new(Range.up_to(400), near, spans.size),
+  }
+
   var running = List<Job>(), made = 0
   for turn in 0..2 * spans.size {
     choice = choices.get(turn) else 0

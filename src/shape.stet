@@ -6,8 +6,9 @@ import ./factors
 import ./integers/division { inverse_size }
 import ./integers/lanes { lane_count }
 import ./integers/limbs
+import ./range { Range }
 import ./recipe
-import ./sieve { Limit, Sieve, Span }
+import ./sieve { Sieve, Span }
 import ./square_tree
 
 // These were chosen by timing. A block has at most a 32nd of the primes, and a leaf at most 512.
@@ -24,16 +25,16 @@ const min_piece_size = 8
 pub data Shape {
   leaf_primes: Size,  // The most primes in a leaf.
   height: Size,       // The most levels below the root of a block.
-  has_trees: Bool,    // This is false if the whole search is one leaf.
+  has_trees: Bool,    // This is false if all the primes up to the limit fit in a leaf.
   prime_bits: Size,
   small_prime_count: Size,
   levels: Size = 0,  // How many levels of each tree are kept at a time.
 }
 
 // Returns the shape that keeps no levels.
-pub fn Shape.new(limit: Limit) -> Shape {
-  count = sieve.max_prime_count(limit)
-  has_trees = count > recipe.max_primes
+pub fn Shape.new(range: Range) -> Shape {
+  (limit, count) = (range.limit, range.max_prime_count())
+  has_trees = sieve.max_prime_count(limit) > recipe.max_primes
   block_primes = count.ceil_div(min_block_count)
   height = square_tree.height_for(block_primes, max_leaf_primes)
   leaf_primes = if has_trees { block_primes.ceil_div(1 << height) } else { max(count, 1) }
@@ -52,40 +53,42 @@ pub fn Shape.block_primes(self) -> Size {
   @leaf_primes << @height
 }
 
-// Cuts the sieve's odd primes into blocks.
-pub fn Shape.blocks(self, table: Sieve, prime_count: Size) -> List<Span> {
-  proved require prime_count == table.span.primes().size
+// Cuts a span's primes into blocks.
+pub fn Shape.blocks(self, table: Sieve, whole: Span, prime_count: Size) -> List<Span> {
+  proved require prime_count == whole.primes().size
 
-  // They join up, from the sieve's start to its end, and none has more primes than was planned.
+  // They join up, from the whole span's start to its end, and none has more primes than was
+  // planned.
   claim every i in 0..result.size {
-    result[i].start == if i == 0 { 0 } else { result[i - 1].end }
+    result[i].start == if i == 0 { whole.start } else { result[i - 1].end }
   }
 
-  claim if result.last() is some(last) { last.end == table.span.end } else { prime_count == 0 }
+  claim if result.last() is some(last) { last.end == whole.end } else { prime_count == 0 }
   claim every span in result { span.primes().size <= @block_primes() }
 
-  var spans = List<Span>(), start = 0, before = 0
+  below = sieve.max_prime_count(2 * whole.start)
+  var spans = List<Span>(), start = whole.start, before = 0
   spans.reserve(@max_block_count(prime_count))
   while before < prime_count {
-    invariant start == if spans.last() is some(last) { last.end } else { 0 }
+    invariant start == if spans.last() is some(last) { last.end } else { whole.start }
     invariant if spans.is_empty() {
       before == 0
     } else {
-      before < prime_count or start == table.span.end
+      before < prime_count or start == whole.end
     }
 
-    invariant sieve.primes_at(0, start).size == min(before, prime_count)
+    invariant sieve.primes_at(whole.start, start).size == min(before, prime_count)
 
     var count = @leaf_primes
-    while 2 * count <= min(@block_primes(), before / block_fraction) {
+    while 2 * count <= min(@block_primes(), (below + before) / block_fraction) {
       invariant 0 <= count <= @block_primes()
 
       count *= 2
     }
 
-    end = table.skip(Span { ..table.span, start }, count)
-    proof sieve.primes_join(0, start, end)
-    proof sieve.primes_join(0, start, table.span.end)
+    end = table.skip(Span { ..whole, start }, count)
+    proof sieve.primes_join(whole.start, start, end)
+    proof sieve.primes_join(whole.start, start, whole.end)
     spans.push(Span { start, end })
     (start, before) = (end, before + count)
   }
