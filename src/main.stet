@@ -15,31 +15,35 @@ import ./wilson { Distance }
 // Searches for Wilson primes, which are the primes p whose square divides (p-1)! + 1.
 data Options {
   limit: Limit,  // test every prime up to this number
+  from: Limit?,  // test only the primes from N on
   memory: MemorySize = MemorySize { bytes: 1 << 30 },  // the memory budget, such as 64M
   near: Distance = 10,  // a near miss has a Wilson quotient within N of zero
   all: Bool,  // list every prime
   verbose: Bool,  // say how the budget was spent
-}
+} where (from else 0) <= limit, "--from is above LIMIT"
 
 Options is cli.Cli {
   limit as "LIMIT",
+  from as "-f --from",
   memory as "-m --memory SIZE",
   near as "-n --near",
   all as "-a --all",
   verbose as "-v --verbose"
 }
 
+fn Options.range(self) -> Range { Range { from: @from else 0, limit: @limit } }
+
 fn main() -> u8 {
-  // No work starts unless its plan is for the user's limit, and fits in the user's budget.
+  // No work starts unless its plan is for the user's range, and fits in the user's budget.
   claim before search.run(chosen, _) {
     any cli.read<Options>(_, _, _, _, _) returned options {
-      chosen.range == Range.up_to(options.limit) and chosen.bytes() <= options.memory.bytes
+      chosen.range == options.range() and chosen.bytes() <= options.memory.bytes
     }
   }
 
-  // A search is only refused for the user's own limit and budget, and the exit code says so.
+  // A search is only refused for the user's own range and budget, and the exit code says so.
   claim after cli.read<Options>(_, _, _, _, _) returned options {
-    Budget.new(Range.up_to(options.limit), options.memory.bytes) called
+    Budget.new(options.range(), options.memory.bytes) called
   }
 
   claim after Budget.new(_, _) returned _ { search.run called }
@@ -48,10 +52,11 @@ fn main() -> u8 {
   }
 
   // What's printed is what the user asked for.
-  claim before output.print(found, near) {
+  claim before output.print(found, near, shows_from) {
     any cli.read<Options>(_, _, _, _, _) returned options {
-      found.range == Range.up_to(options.limit)
+      found.range == options.range()
         and near == options.near
+        and shows_from == (options.from is not none)
         and found.near == if options.all { Int.max_value() } else { options.near }
     }
   }
@@ -61,7 +66,7 @@ fn main() -> u8 {
   claim never uses Stdout except [output.print, cli.read, cli.report]
 
   options = cli.read<Options>("wilson") catch e { return cli.report(e) }
-  budget = Budget.new(Range.up_to(options.limit), options.memory.bytes) catch e {
+  budget = Budget.new(options.range(), options.memory.bytes) catch e {
     needed = MemorySize.at_least(e.needed_bytes)
     io.print_error(
       "wilson: a budget of {options.memory} is too small for this limit, which needs --memory {needed}"
@@ -72,7 +77,7 @@ fn main() -> u8 {
 
   chosen = budget.plan(cores.count())
   results = search.run(chosen, if options.all { Int.max_value() } else { options.near })
-  output.print(results, options.near)
+  output.print(results, options.near, shows_from: options.from is not none)
   if options.verbose { print_plan(chosen) }
   0
 }

@@ -57,6 +57,29 @@ test "a limit may have no primes under it, or be the only one" with scenarios {
   })
 }
 
+test "--from tests a range, with both of its ends" with scenarios {
+  with_tool(() => {
+    expect run_command("577 --from 563 --all") == CommandResult {
+      stdout: """
+        prime  residue  quotient
+          563   316968         0  Wilson prime
+          569   187200      -240
+          571   237535      -155
+          577   248686      -146
+        Tested 4 primes from 563 to 577: 1 Wilson prime and 0 near misses.
+
+        """,
+    }
+
+    expect run_command("1000 -f 0").stdout.contains("Tested 168 primes from 0 to 1,000:")
+    expect run_command("1000 -f 1000").stdout.contains("Tested 0 primes from 1,000 to 1,000:")
+    for from in ["101", "-1", "many"] {
+      result = run_command("100 --from {from}")
+      expect result.exit_code == 2 and result.stdout == "" and result.stderr.contains("--from")
+    }
+  })
+}
+
 test "a budget that's too small is refused, and the one that it asks for works" with scenarios {
   with_tool(() => {
     expect run_command("3000 --memory 10K") == CommandResult {
@@ -95,9 +118,9 @@ test "a bad command line is refused" with scenarios {
 type SmallLimit = Int where 0 <= it <= 700
 
 // Returns the words of each line after the heading, by the spec and the slow factorials.
-fn expected_words(limit: Int, near: Int, all: Bool) -> List<Text> {
+fn expected_words(from: Int?, limit: Int, near: Int, all: Bool) -> List<Text> {
   var lines = List<Text>(), finds = 0, near_misses = 0
-  primes = slow.primes_up_to(limit)
+  primes = slow.primes_up_to(limit).filter(prime => prime >= (from else 0))
   for prime in primes {
     residue = slow.residue(prime)
     multiple = Int((residue + 1) / prime) % prime
@@ -116,17 +139,24 @@ fn expected_words(limit: Int, near: Int, all: Bool) -> List<Text> {
   tested = primes.size.with_noun("prime", "primes")
   found = finds.with_noun("Wilson prime", "Wilson primes")
   missed = near_misses.with_noun("near miss", "near misses")
-  lines + ["Tested {tested} up to {limit}: {found} and {missed}."]
+  start = if from is some(number) { "from {number}" } else { "up" }
+  lines + ["Tested {tested} {start} to {limit}: {found} and {missed}."]
+}
+
+fn printed_words(arguments: Str) -> List<Text> {
+  run_command(arguments).stdout.lines()[1..].map(line => line.words().list().join(" "))
 }
 
 test "any options print what the slow factorials give" (
   limit: SmallLimit,
+  start: SmallLimit,
   near: Distance,
   all: Bool,
 ) with scenarios {
   with_tool(() => {
-    printed = run_command("{limit} --near {near}{if all { " --all" } else { "" }}").stdout
-    words = printed.lines()[1..].map(line => line.words().list().join(" "))
-    expect words == expected_words(limit, near, all)
+    arguments = "{limit} --near {near}{if all { " --all" } else { "" }}"
+    expect printed_words(arguments) == expected_words(none, limit, near, all)
+    from = start % (limit + 1)
+    expect printed_words("{arguments} --from {from}") == expected_words(from, limit, near, all)
   })
 }

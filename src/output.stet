@@ -1,5 +1,6 @@
 // The table of primes, and the line that sums it up.
 import ./findings { primes_of, those_near }
+import ./range { Range }
 import ./results { Results, tested_in }
 import ./sieve { Limit }
 import ./wilson { Distance, Listing, is_near, is_wilson_prime }
@@ -29,14 +30,19 @@ spec fn are_rows(
 }
 
 // Prints a heading, a row for each prime that's listed, and the counts for all that were tested.
-pub fn print(found: Results, near: Distance) {
+pub fn print(found: Results, near: Distance, shows_from: Bool) {
   spec tested = tested_in(found.parts)
   spec listed = those_near(tested, found.near)
   proved require primes_of(tested) == found.range.primes() and near <= found.near
   claim Console.print.calls.size == listed.size + 2
     and are_rows(Console.print.calls[1..listed.size + 1], listed, found.range.limit, near)
-    and Console.print.calls[listed.size + 1].args.t
-      == summary(found.range.limit, tested.size, finds_in(tested), near_misses_in(tested, near))
+    and Console.print.calls[listed.size + 1].args.t == summary(
+      found.range,
+      shows_from,
+      tested.size,
+      finds_in(tested),
+      near_misses_in(tested, near),
+    )
 
   Console.print(columns(found.range.limit, "prime", "residue", "quotient", ""))
   var tally = Tally {}
@@ -52,7 +58,9 @@ pub fn print(found: Results, near: Distance) {
   }
 
   proof none_is_left_out(tested, near, found.near)
-  Console.print(summary(found.range.limit, found.prime_count(), tally.finds, tally.near_misses))
+  Console.print(
+    summary(found.range, shows_from, found.prime_count(), tally.finds, tally.near_misses)
+  )
 }
 
 fn print_rows(listings: [Listing], limit: Limit, near: Distance, edit tally: Tally) {
@@ -88,11 +96,12 @@ fn columns(limit: Limit, prime: Str, residue: Str, quotient: Str, label: Str) ->
   "{cells.join("  ")}  {label}".trim_end()
 }
 
-fn summary(limit: Limit, prime_count: Int, finds: Int, near_misses: Int) -> Text {
+fn summary(range: Range, shows_from: Bool, prime_count: Int, finds: Int, near_misses: Int) -> Text {
   tested = prime_count.with_noun("prime", "primes")
   found = finds.with_noun("Wilson prime", "Wilson primes")
   missed = near_misses.with_noun("near miss", "near misses")
-  "Tested {tested} up to {limit.with_commas()}: {found} and {missed}."
+  start = if shows_from { "from {range.from.with_commas()}" } else { "up" }
+  "Tested {tested} {start} to {range.limit.with_commas()}: {found} and {missed}."
 }
 
 proof fn none_is_left_out(tested: [Listing], near: Distance, listed_within: Distance) {
