@@ -19,6 +19,7 @@ data Options {
   memory: MemorySize = MemorySize { bytes: 1 << 30 },  // the memory budget, such as 64M
   near: Distance = 10,  // a near miss has a Wilson quotient within N of zero
   all: Bool,  // list every prime
+  progress: Bool,  // say how many primes are done, as the search goes
   verbose: Bool,  // say how the budget was spent
 } where (from else 0) <= limit, "--from is above LIMIT"
 
@@ -28,6 +29,7 @@ Options is cli.Cli {
   memory as "-m --memory SIZE",
   near as "-n --near",
   all as "-a --all",
+  progress as "-p --progress",
   verbose as "-v --verbose"
 }
 
@@ -35,7 +37,7 @@ fn Options.range(self) -> Range { Range { from: @from else 0, limit: @limit } }
 
 fn main() -> u8 {
   // No work starts unless its plan is for the user's range, and fits in the user's budget.
-  claim before search.run(chosen, _) {
+  claim before search.run(chosen, _, _) {
     any cli.read<Options>(_, _, _, _, _) returned options {
       chosen.range == options.range() and chosen.bytes() <= options.memory.bytes
     }
@@ -61,7 +63,7 @@ fn main() -> u8 {
     }
   }
 
-  claim after search.run(_, _) returned _ { output.print called }
+  claim after search.run(_, _, _) returned _ { output.print called }
   claim output.print.calls.size <= 1
   claim never uses Stdout except [output.print, cli.read, cli.report]
 
@@ -76,7 +78,8 @@ fn main() -> u8 {
   }
 
   chosen = budget.plan(cores.count())
-  results = search.run(chosen, if options.all { Int.max_value() } else { options.near })
+  results =
+    search.run(chosen, if options.all { Int.max_value() } else { options.near }, options.progress)
   output.print(results, options.near, shows_from: options.from is not none)
   if options.verbose { print_plan(chosen) }
   0

@@ -80,6 +80,22 @@ test "--from tests a range, with both of its ends" with scenarios {
   })
 }
 
+test "--progress counts the range's primes, piece by piece" with scenarios {
+  with_tool(() => {
+    expect run_command("600 --progress") == CommandResult {
+      stdout: run_command("600").stdout,
+      stderr: "Done 0 of 109 primes.\nDone 1 of 109 primes.\nDone 109 of 109 primes.\n",
+    }
+
+    expect run_command("577 -f 563 -p").stderr == "Done 0 of 4 primes.\nDone 4 of 4 primes.\n"
+    expect run_command("28 -f 24 -p").stderr == "Done 0 of 0 primes.\n"
+
+    // The 1,228 odd primes make 26 blocks of up to 48.
+    shown = run_command("10000 -p").stderr
+    expect shown.lines().size == 2 + 26 and shown.ends_with("\nDone 1,229 of 1,229 primes.\n")
+  })
+}
+
 test "a budget that's too small is refused, and the one that it asks for works" with scenarios {
   with_tool(() => {
     expect run_command("3000 --memory 10K") == CommandResult {

@@ -1,7 +1,8 @@
 // A whole search, from the sieve to the primes that are listed.
-import parallel
+import cores
 import ./findings { Findings }
 import ./plan { Plan }
+import ./progress { Progress }
 import ./remainder_tree
 import ./results { Results }
 import ./room { Frame, Tools }
@@ -9,67 +10,79 @@ import ./shape { Shape }
 import ./sieve { Sieve, Span }
 import ./wilson { Distance }
 
-type Worker { frames: List<Frame>, tools: Tools, found: Findings }
+// The primes that a search has to test, which all the cores read. 2 isn't in any of the blocks.
+pub data Layout { table: Sieve, prime_count: Size, blocks: List<Span> }
+
+pub type Worker { frames: List<Frame>, tools: Tools, pub readonly found: Findings }
 
 // The last blocks are the slowest, so they're handed out first.
-type Agenda { waiting: Size, idle: List<Worker>, results: Results }
+type Agenda { waiting: Size, results: Results, progress: Progress }
 
-// A job has no worker if none was idle, and then makes one on its own core.
-type Job { block: Size, worker: Worker? }
-type Finished { block: Size, worker: Worker }
+locked port Blocks = Agenda { next, add, take_results }
 
 // Tests every prime, and lists those whose quotient is within `near` of zero.
-pub fn run(chosen: Plan, near: Distance) -> Results {
+pub fn run(chosen: Plan, near: Distance, shows_progress: Bool = false) -> Results {
   claim result.range == chosen.range and result.near == near
 
   // Every prime in the range is tested, once, and nothing else is.
   claim findings.primes_of(results.tested_in(result.parts)) == chosen.range.primes()
 
-  table = Sieve.new(chosen.range.limit)
-  odd_count = table.count(chosen.range.span())
-  spans = chosen.shape.blocks(table, chosen.range.span(), odd_count)
+  layout = Layout.new(chosen)
+  var progress = Progress.start(shows_progress, 0, layout.prime_count)
+  only_two = Results.new(chosen.range, near, layout.blocks.size)
+  if chosen.range.has(2) { progress.add(1) }
 
-  // The budget was planned before the sieve, from bounds that aren't proved here.
-  if not chosen.has_room_for(odd_count + Int(chosen.range.has(2)), spans.size) {
-    panic("there are more primes or blocks than the budget allowed for")
+  found = with Blocks = Agenda { waiting: layout.blocks.size, results: only_two, progress } {
+    cores.each(chosen.workers, _ => {
+      var worker = Worker.new(chosen.shape)
+      while Blocks.next() is some(block) {
+        worker.search(layout.table, layout.blocks[block], chosen.shape, near)
+        Blocks.add(block, worker.found)
+      }
+    })
+
+    Blocks.take_results()
   }
 
-  var agenda = parallel.work_through(
-    Agenda { waiting: spans.size, idle: [], results: Results.new(chosen.range, near, spans.size) },
-    at_once: chosen.workers,
-    next: (edit plans) => plans.next(),
-    run: (take job) => job.run(table, spans, chosen.shape, near),
-    finish: (edit plans, take finished) => plans.add(finished),
-  )
-
   // Proofs don't follow the cores, so this checks that every block came back from them.
-  found = take agenda.results
-  if found.range != chosen.range or found.near != near or not found.is_complete(table) {
+  if found.range != chosen.range or found.near != near or not found.is_complete(layout.table) {
     panic("a block wasn't searched")
   }
 
   found
 }
 
-fn Agenda.next(edit self) -> Job? {
+pub fn Layout.new(chosen: Plan) -> Layout {
+  table = Sieve.new(chosen.range.limit)
+  odd_count = table.count(chosen.range.span())
+  blocks = chosen.shape.blocks(table, chosen.range.span(), odd_count)
+  prime_count = odd_count + Int(chosen.range.has(2))
+
+  // The budget was planned before the sieve, from bounds that aren't proved here.
+  if not chosen.has_room_for(prime_count, blocks.size) {
+    panic("there are more primes or blocks than the budget allowed for")
+  }
+
+  Layout { table, prime_count, blocks }
+}
+
+fn Agenda.next(edit self) -> Size? {
   if @waiting == 0 { return none }
 
   @waiting -= 1
-  Job { block: @waiting, worker: @idle.pop() }
+  @waiting
 }
 
-fn Agenda.add(edit self, take finished: Finished) {
-  @results.put(finished.block, finished.worker.found)
-  @idle.push(take finished.worker)
+fn Agenda.add(edit self, block: Size, found: Findings) {
+  @results.put(block, found)
+  @progress.add(found.count)
 }
 
-fn Job.run(take self, table: Sieve, spans: [Span], shape: Shape, near: Distance) -> Finished {
-  var worker = take @worker else Worker.new(shape)
-  worker.search(table, spans[@block], shape, near)
-  Finished { block: @block, worker }
+fn Agenda.take_results(edit self) -> Results {
+  replace(edit @results, Results.new(@results.range, @results.near, 0))
 }
 
-fn Worker.new(shape: Shape) -> Worker {
+pub fn Worker.new(shape: Shape) -> Worker {
   Worker {
     frames: room.frames(shape),
     tools: Tools.new(shape),
@@ -77,7 +90,7 @@ fn Worker.new(shape: Shape) -> Worker {
   }
 }
 
-fn Worker.search(edit self, table: Sieve, span: Span, shape: Shape, near: Distance) {
+pub fn Worker.search(edit self, table: Sieve, span: Span, shape: Shape, near: Distance) {
   claim @found.span == span and @found.near == near
   claim never allocates
 

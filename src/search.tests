@@ -136,36 +136,37 @@ test "nor does it for any other limit" (limit: LargeLimit) { check_worker_bytes(
 
 type Cores = Int where 1 <= it <= 5
 
-// A test's `work_through` finishes each job before it takes the next, so this plays its part. At
-// each turn it takes a job if there's a free core and the choice is even, or else finishes any one.
-test "cores that finish in any order need one worker each, and give the same results" (
-  cores: Cores,
-  choices: List<u8>,
-) {
-  shape = plan_with_small_leaves(Range.up_to(400), 1).shape
-  table = Sieve.new(400)
-  spans = shape.blocks(table, table.span, table.count(table.span))
+// At each turn this takes a block if there's a free core and the choice is even, or else finishes
+// any one.
+test "cores that finish in any order give the same results" (core_count: Cores, choices: List<u8>) {
+  chosen = plan_with_small_leaves(Range.up_to(400), 1)
+  layout = Layout.new(chosen)
   near = Int.max_value()
   var agenda = Agenda {
-    waiting: spans.size,
-    idle: [],
-    results: Results.new(Range.up_to(400), near, spans.size),
+    waiting: layout.blocks.size,
+    results: Results.new(chosen.range, near, layout.blocks.size),
+    progress: Progress.start(false, 1, layout.prime_count),
   }
 
-  var running = List<Job>(), made = 0
-  for turn in 0..2 * spans.size {
+  var running = List<Size>(), worker = Worker.new(chosen.shape)
+  for turn in 0..2 * layout.blocks.size {
     choice = choices.get(turn) else 0
-    can_take = running.size < cores and (running.is_empty() or choice % 2 == 0)
+    can_take = running.size < core_count and (running.is_empty() or choice % 2 == 0)
     if can_take and agenda.waiting > 0 {
       running.push(agenda.next() else panic("a block is waiting"))
       continue
     }
 
-    job = running.remove(Int(choice / 2) % running.size)
-    made += Int(job.worker is none)
-    agenda.add(job.run(table, spans, shape, near))
+    block = running.remove(Int(choice / 2) % running.size)
+    worker.search(layout.table, layout.blocks[block], chosen.shape, near)
+    agenda.add(block, worker.found)
   }
 
-  expect made <= cores and agenda.next() is none
+  expect agenda.next() is none
   expect residues_in(agenda.results) == slow_residues(400)
+}
+
+test "several cores need one worker each, however many blocks they search" {
+  chosen = Budget.new(Range.up_to(160_000), 1 << 30).plan(each(2, 5))
+  expect sim.bytes_allocated(() => { _ = run(chosen, Int.max_value()) }) <= chosen.bytes()
 }
