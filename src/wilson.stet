@@ -28,6 +28,11 @@ pub fn Listing.new(prime: Prime, residue: i128) -> Listing {
   Listing { prime, quotient: quotient(prime, residue) }
 }
 
+// Returns none if the quotient isn't as close to zero as it can be written.
+pub fn Listing.of(prime: Prime, quotient: Int) -> Listing? {
+  if -((prime - 1) / 2) <= quotient <= prime / 2 { Listing { prime, quotient } } else { none }
+}
+
 pub fn Listing.residue(self) -> i128 {
   claim never panics
   claim 0 <= result < @prime * @prime

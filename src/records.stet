@@ -1,0 +1,89 @@
+// The lines of a saved hunt. The first has its settings, and each of the others is a record of
+// finished work: a range, and the quotient of each prime in it that's listed.
+//
+//     %wilson-hunt 1 --near 0 CHECKSUM
+//     3 599 5:0 13:0 563:0 CHECKSUM
+//
+// Each line can be checked by itself, so a damaged one costs none of the others.
+import crc
+import ./range { Range }
+import ./sieve { Limit, Prime }
+import ./wilson { Distance, Listing }
+
+// The number is the format's version.
+const signature = "%wilson-hunt 1"
+
+// Lines are short, so that a file of any size can be read in a small buffer.
+const max_listings = 100
+pub const max_line_bytes = 4096
+
+// What has to stay the same throughout a hunt.
+pub data Settings { near: Distance, all: Bool }
+
+pub Settings is Shown {
+  fn text(self) -> Text {
+    "--near {@near} and {if @all { "--all" } else { "no --all" }}"
+  }
+}
+
+// Returns how far from zero the quotient of a listed prime can be.
+pub fn Settings.listed_within(self) -> Distance {
+  if @all { Int.max_value() } else { @near }
+}
+
+pub data Record { range: Range, listings: List<Listing> }
+
+pub fn Settings.heading(self) -> Text {
+  text = "{signature} --near {@near}{if @all { " --all" } else { "" }}"
+  "{text} {checksum(0, text)}\n"
+}
+
+// Returns the settings of a file that starts with these bytes, if it has a whole heading.
+pub fn Settings.read(start: [u8]) -> Settings? {
+  words = (try start.strip_prefix("{signature} --near ")).words().list()
+  near = try Distance.of(try (try words.first()).to_int())
+  settings = Settings { near, all: (try words.get(1)) == "--all".bytes }
+  if start.starts_with(settings.heading()) { settings } else { none }
+}
+
+// Each record's checksum starts from this, so that it's no use to a hunt with other settings.
+pub fn Settings.seed(self) -> u64 { crc.crc64(0, @heading()) }
+
+// Cuts finished work into records that each fit on a line.
+pub fn split<E>(range: Range, listings: [Listing], use: fn(Record) fails E) {
+  var from = range.from, rest = listings
+  while rest.size > max_listings {
+    next = rest[max_listings].prime
+    use(Record { range: Range { from, limit: next - 1 }, listings: rest[..max_listings] })
+    (from, rest) = (next, rest[max_listings..])
+  }
+
+  use(Record { range: Range { ..range, from }, listings: rest })
+}
+
+pub fn Record.line(self, seed: u64) -> Text {
+  var text = "{@range.from} {@range.limit}"
+  for listing in @listings { text.add(" {listing.prime}:{listing.quotient}") }
+  "{text} {checksum(seed, text)}"
+}
+
+// Returns none if the line is damaged or cut short.
+pub fn Record.read(line: [u8], seed: u64) -> Record? {
+  (text, some(written)) = line.cut_last(' ') else return none
+  if written != checksum(seed, text).bytes { return none }
+
+  var words = text.words(), listings = List<Listing>()
+  from = try Limit.of(try (try words.next()).to_int())
+  limit = try Limit.of(try (try words.next()).to_int())
+  if from > limit { return none }
+
+  while words.next() is some(word) { listings.push(try read_listing(word)) }
+  Record { range: Range { from, limit }, listings }
+}
+
+fn read_listing(word: [u8]) -> Listing? {
+  (prime, some(quotient)) = word.cut(':') else return none
+  Listing.of(try Prime.of(try prime.to_int()), try quotient.to_int())
+}
+
+fn checksum(seed: u64, text: [u8]) -> Text { crc.crc64(seed, text).hex(16) }
