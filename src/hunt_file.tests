@@ -1,0 +1,67 @@
+import system { FakeDisk }
+import ./slow
+
+with Fs, Disk, FileInfo, FileControl = FakeDisk.new()
+
+const usual = Settings { near: 10, all: false }
+
+fn save(limit: Int) { HuntFile.open("hunt", usual).add(Range.up_to(limit), []) }
+
+fn saved() -> List<Record> {
+  var found = List<Record>()
+  HuntFile.open("hunt", usual).each_record(record => found.push(record))
+  found
+}
+
+fn saved_limits() -> List<Int> { saved().map(record => Int(record.range.limit)) }
+
+test "work that fills the buffer many times reads back" {
+  listings = slow.primes_up_to(30_000).filter_map(prime => Listing.of(prime, prime / 3))
+  HuntFile.open("hunt", usual).add(Range.up_to(30_000), listings)
+  expect io.read("hunt").size > 4 * buffer_bytes
+  expect saved().flat_map(record => record.listings) == listings
+}
+
+test "a file that's cut short anywhere can be carried on from" {
+  save(10)
+  whole = io.read("hunt")
+  for size in 0..=whole.size {
+    io.save("hunt", whole[..size])
+    save(20)
+
+    // A record is whole even without its line break.
+    expected: List<Int> = if size >= whole.size - 1 { [10, 20] } else { [20] }
+    expect saved_limits() == expected
+  }
+}
+
+test "junk of any length costs none of the records around it" {
+  save(10)
+  before = io.read("hunt")
+  for size in buffer_bytes - 100..buffer_bytes + 3 {
+    io.save("hunt", before + List.filled(size, u8(0)))
+    save(20)
+    expect saved_limits() == [10, 20]
+  }
+}
+
+test "other settings are refused, even before any work is saved" {
+  _ = HuntFile.open("hunt", usual)
+  other = each(Settings { ..usual, near: 1 }, Settings { ..usual, all: true })
+  expect HuntFile.open("hunt", other) fails Refusal.other_settings(usual)
+  expect io.read_text("hunt") == usual.heading()
+}
+
+test "so is a file that isn't a hunt" {
+  text = each("eggs\nmilk\n", "\n", "wilson", "%wilson-hunt 2")
+  io.save("hunt", text)
+  expect HuntFile.open("hunt", usual) fails Refusal.not_a_hunt
+  expect io.read_text("hunt") == text
+}
+
+test "and one that's in use" {
+  first = HuntFile.open("hunt", usual)
+  expect HuntFile.open("hunt", usual) fails Refusal.in_use
+  _ = take first
+  expect saved().is_empty()
+}
