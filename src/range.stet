@@ -10,6 +10,11 @@ pub spec fn Range.primes(self) -> [Int] { primes_between(@from, @limit) }
 
 pub fn Range.has(self, number: Int) -> Bool { @from <= number <= @limit }
 
+pub fn Range.overlap(self, other: Range) -> Range? {
+  (from, limit) = (max(@from, other.from), min(@limit, other.limit))
+  if from <= limit { Range { from, limit } } else { none }
+}
+
 // Returns the positions of its odd numbers.
 pub fn Range.span(self) -> Span { Span { start: @from / 2, end: (@limit + 1) / 2 } }
 

@@ -34,6 +34,41 @@ pub fn Results.new(range: Range, near: Distance, block_count: Size) -> Results {
   Results { range, near, parts }
 }
 
+// Returns the results of a saved hunt, which has only kept the odd primes that are listed. To a
+// proof, each of the others has the furthest quotient, since all that's known is that it's not
+// near.
+pub fn Results.of_saved(
+  range: Range,
+  near: Distance,
+  table: Sieve,
+  take listings: List<Listing>,
+) -> Results {
+  claim result.range == range and result.near == near
+  claim primes_of(tested_in(result.parts)) == range.primes()
+  claim result.parts.size == 2 and result.parts[1].listings == old listings
+
+  span = range.span()
+  var tested: ProofOnly<List<Listing>> = proof_only([]), count = 0, listed = 0
+  for prime in table.primes(span) {
+    invariant primes_of(tested) + _rest.remaining() == span.primes() and count == tested.size
+    invariant 0 <= listed <= listings.size and listings[..listed] == those_near(tested, near)
+
+    is_listed = listed < listings.size and listings[listed].prime == prime
+    listing = if is_listed { listings[listed] } else { Listing.furthest(prime) }
+    if is_listed == (listing.verdict(near) is :ordinary) { panic("the wrong primes were saved") }
+
+    tested = proof_only(tested + [listing])
+    (count, listed) = (count + 1, listed + Int(is_listed))
+  }
+
+  if listed < listings.size { panic("a saved prime is out of place") }
+
+  var found = Results.new(range, near, 1)
+  found.parts[1] = Part { span, count, listings, tested }
+  proof odd_primes_follow_two(range)
+  found
+}
+
 pub fn Results.put(edit self, block: Size, found: Findings) {
   require found.near == @near
 

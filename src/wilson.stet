@@ -33,6 +33,9 @@ pub fn Listing.of(prime: Prime, quotient: Int) -> Listing? {
   if -((prime - 1) / 2) <= quotient <= prime / 2 { Listing { prime, quotient } } else { none }
 }
 
+// Returns a listing whose quotient is as far from zero as this prime's can be.
+pub fn Listing.furthest(prime: Prime) -> Listing { Listing { prime, quotient: prime / 2 } }
+
 pub fn Listing.residue(self) -> i128 {
   claim never panics
   claim 0 <= result < @prime * @prime
