@@ -4,7 +4,6 @@ import sorted
 import ./pages
 import ./prime_set { PrimeSet }
 import ./range { Range }
-import ./records { Record }
 import ./sieve { Prime, Sieve, Span }
 import ./wilson { Listing }
 
@@ -28,9 +27,9 @@ pub fn bytes_needed(range: Range, listing_bytes: Size) -> Size {
   prime_set.bytes_needed(range) + pages.taken_by(listing_bytes) - listing_bytes
 }
 
-pub fn Coverage.add(edit self, table: Sieve, record: Record) {
-  overlap = @range.overlap(record.range) else return
-  for listing in record.listings {
+pub fn Coverage.add(edit self, table: Sieve, searched: Range, listings: [Listing]) {
+  overlap = @range.overlap(searched) else return
+  for listing in listings {
     if listing.prime > 2 and overlap.has(listing.prime) and not @primes.has(listing.prime) {
       @listings.push(listing)
     }

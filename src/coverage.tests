@@ -1,4 +1,5 @@
 import sim
+import ./records { Record }
 import ./slow
 
 type Number = Int where 0 <= it <= 300
@@ -11,8 +12,8 @@ fn primes_in(range: Range) -> List<Prime> {
   slow.primes_up_to(range.limit).filter(prime => prime >= range.from)
 }
 
-fn record_of(range: Range) -> Record {
-  Record { range, listings: primes_in(range).filter_map(prime => Listing.of(prime, 0)) }
+fn Coverage.add_listed(edit self, table: Sieve, range: Range) {
+  @add(table, range, primes_in(range).filter_map(prime => Listing.of(prime, 0)))
 }
 
 test "each prime is either covered once, or in one gap" (
@@ -22,7 +23,7 @@ test "each prime is either covered once, or in one gap" (
 ) {
   (range, table) = (range_of(ends), Sieve.new(300))
   var covered = Coverage.new(range, primes_in(range).size)
-  for work in saved { covered.add(table, record_of(range_of(work))) }
+  for work in saved { covered.add_listed(table, range_of(work)) }
 
   done = primes_in(range).filter(prime => saved.any(work => range_of(work).has(prime)))
   expect covered.count == done.size
@@ -41,7 +42,7 @@ test "each prime is either covered once, or in one gap" (
 test "2 and 3 are covered separately" {
   prime = each(2, 3)
   var covered = Coverage.new(Range { from: each(0, 1, 2), limit: 3 }, 2)
-  covered.add(Sieve.new(3), record_of(Range { from: prime, limit: prime }))
+  covered.add_listed(Sieve.new(3), Range { from: prime, limit: prime })
   expect not covered.lacks(prime) and covered.lacks(5 - prime)
 }
 
@@ -57,7 +58,7 @@ test "a record for each prime, twice over, takes no more than was planned" {
   taken = sim.bytes_allocated(() => {
     var covered = Coverage.new(range, count)
     for _ in 0..2 {
-      for record in saved { covered.add(table, record) }
+      for record in saved { covered.add(table, record.range, record.listings) }
     }
 
     listed = covered.take_listings().size

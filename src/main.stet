@@ -4,10 +4,13 @@
 import cli
 import cores
 import io
+import ./hunt
+import ./hunt_file { HuntFile }
 import ./memory_size { MemorySize }
 import ./output
 import ./plan { Budget, Plan }
 import ./range { Range }
+import ./records { Settings }
 import ./search
 import ./sieve { Limit }
 import ./wilson { Distance }
@@ -19,6 +22,7 @@ data Options {
   memory: MemorySize = MemorySize { bytes: 1 << 30 },  // the memory budget, such as 64M
   near: Distance = 10,  // a near miss has a Wilson quotient within N of zero
   all: Bool,  // list every prime
+  save: cli.File?,  // record finished work in FILE, and carry on from it
   progress: Bool,  // say how many primes are done, as the search goes
   verbose: Bool,  // say how the budget was spent
 } where (from else 0) <= limit, "--from is above LIMIT"
@@ -29,29 +33,61 @@ Options is cli.Cli {
   memory as "-m --memory SIZE",
   near as "-n --near",
   all as "-a --all",
+  save as "-s --save FILE",
   progress as "-p --progress",
   verbose as "-v --verbose"
 }
 
 fn Options.range(self) -> Range { Range { from: @from else 0, limit: @limit } }
 
+fn Options.settings(self) -> Settings { Settings { near: @near, all: @all } }
+
+spec fn Options.allow(self, chosen: Plan) -> Bool {
+  chosen.range.from == (@from else 0)
+    and chosen.range.limit == @limit
+    and chosen.is_saved == (@save is not none)
+    and chosen.bytes() <= @memory.bytes
+}
+
 fn main() -> u8 {
   // No work starts unless its plan is for the user's range, and fits in the user's budget.
   claim before search.run(chosen, _, _) {
-    any cli.read<Options>(_, _, _, _, _) returned options {
-      chosen.range == options.range() and chosen.bytes() <= options.memory.bytes
-    }
+    not chosen.is_saved
+      and any cli.read<Options>(_, _, _, _, _) returned options { options.allow(chosen) }
   }
 
-  // A search is only refused for the user's own range and budget, and the exit code says so.
+  claim before hunt.run(chosen, _, _) {
+    chosen.is_saved
+      and any cli.read<Options>(_, _, _, _, _) returned options { options.allow(chosen) }
+  }
+
+  // A budget is only refused for the user's own range, and the exit code says how the search ended.
   claim after cli.read<Options>(_, _, _, _, _) returned options {
-    Budget.new(options.range(), options.memory.bytes) called
+    Budget.new(options.range(), options.memory.bytes, options.save is not none) called
   }
 
-  claim after Budget.new(_, _) returned _ { search.run called }
+  claim after Budget.new(_, _, _) returned _ { search.run called or HuntFile.open called }
+  claim after HuntFile.open(_, _) returned _ { hunt.run called }
   claim if Budget.new called {
-    result == if search.run called { 0 } else { 1 }
+    result
+      == if HuntFile.open failed or hunt.run failed {
+        3
+      } else if output.print called {
+        0
+      } else {
+        1
+      }
   }
+
+  // FILE isn't touched until the budget is accepted, and then it's only added to.
+  claim before io.open_to_write(_, _, _) { Budget.new returned _ }
+  claim never uses files except [
+    files.read,
+    io.open_to_write,
+    io.File.lock,
+    io.File.add,
+    io.File.sync,
+  ]
 
   // What's printed is what the user asked for.
   claim before output.print(found, near, shows_from) {
@@ -63,12 +99,12 @@ fn main() -> u8 {
     }
   }
 
-  claim after search.run(_, _, _) returned _ { output.print called }
+  claim (output.print called) == (search.run returned _ or hunt.run returned _)
   claim output.print.calls.size <= 1
   claim never uses Stdout except [output.print, cli.read, cli.report]
 
   options = cli.read<Options>("wilson") catch e { return cli.report(e) }
-  budget = Budget.new(options.range(), options.memory.bytes) catch e {
+  budget = Budget.new(options.range(), options.memory.bytes, options.save is not none) catch e {
     needed = MemorySize.at_least(e.needed_bytes)
     io.print_error(
       "wilson: a budget of {options.memory} is too small for this limit, which needs --memory {needed}"
@@ -78,8 +114,19 @@ fn main() -> u8 {
   }
 
   chosen = budget.plan(cores.count())
-  results =
-    search.run(chosen, if options.all { Int.max_value() } else { options.near }, options.progress)
+  results = if options.save is some(file) {
+    hunt.run(chosen, HuntFile.open(file.path(), options.settings()), options.progress) catch e {
+      io.print_error(match e {
+        hunt_file.Refusal(why) => "wilson: {file.text()}: {why}"
+        io.Error(why) => "wilson: {io.Error { ..why, path: file.text() }.unquoted()}"
+      })
+
+      return 3
+    }
+  } else {
+    search.run(chosen, options.settings().listed_within(), options.progress)
+  }
+
   output.print(results, options.near, shows_from: options.from is not none)
   if options.verbose { print_plan(chosen) }
   0

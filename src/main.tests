@@ -1,5 +1,5 @@
 // These tests run the real main on a simulated machine.
-import server/scenarios { CommandResult, run_command }
+import server/scenarios { CommandResult, read_file, run_command, write_file }
 import ./slow
 
 fn with_tool(scene: fn()) { scenarios.run(main, autostart: false, scene) }
@@ -174,5 +174,93 @@ test "any options print what the slow factorials give" (
     expect printed_words(arguments) == expected_words(none, limit, near, all)
     from = start % (limit + 1)
     expect printed_words("{arguments} --from {from}") == expected_words(from, limit, near, all)
+  })
+}
+
+// Returns how many primes each line of progress says are done.
+fn counts_in(stderr: Str) -> List<Int> {
+  stderr.lines()
+    .filter_map(line => (try line.strip_prefix("Done ")).cut(' ').0.replace(",", "").to_int())
+}
+
+// Runs an installment, checks that it prints what a fresh search does, and returns its progress.
+fn carry_on(arguments: Str) -> List<Int> {
+  result = run_command("{arguments} --save hunt --progress")
+  expect result.exit_code == 0 and result.stdout == run_command(arguments).stdout
+  counts_in(result.stderr)
+}
+
+test "a hunt is saved, looked into and extended" with scenarios {
+  with_tool(() => {
+    expect run_command("600 --near 1 --save hunt") == run_command("600 --near 1")
+
+    before = read_file("hunt")
+    expect run_command("110 -f 3 -n 1 -s hunt") == CommandResult {
+      stdout: """
+        prime  residue  quotient
+            3        2         1  near miss
+            5       24         0  Wilson prime
+           11       10         1  near miss
+           13      168         0  Wilson prime
+          107      106         1  near miss
+        Tested 28 primes from 3 to 110: 2 Wilson primes and 3 near misses.
+
+        """,
+    }
+
+    expect read_file("hunt") == before
+    counts = carry_on("10000 --near 1 --memory 4M")
+    expect counts[0] == 109 and counts.last() == 1229
+  })
+}
+
+test "installments that overlap or leave gaps test only what's new" (
+  installments: [(SmallLimit, SmallLimit); 4],
+  near: u8,
+  all: Bool,
+) with scenarios {
+  with_tool(() => {
+    var done = Set<Int>()
+    for (a, b) in installments {
+      (from, limit) = (min(a, b), max(a, b))
+      primes = slow.primes_up_to(limit).filter(prime => prime >= from)
+      counts = carry_on("{limit} -f {from} -n {near}{if all { " --all" } else { "" }}")
+      expect counts[0] == primes.count(prime => done.has(prime)) and counts.last() == primes.size
+      expect every i in 1..counts.size { counts[i - 1] < counts[i] }
+      for prime in primes { done.add(prime) }
+    }
+  })
+}
+
+fn refusal(message: Str) -> CommandResult {
+  CommandResult { exit_code: 3, stderr: "wilson: {message}\n" }
+}
+
+test "a file that's refused is named, and left as it was" with scenarios {
+  with_tool(() => {
+    _ = carry_on("600")
+    before = read_file("hunt")
+    for other in ["--near 0", "--all"] {
+      expect run_command("700 {other} --save hunt")
+        == refusal("hunt: this hunt began with --near 10 and no --all")
+    }
+
+    expect carry_on("600 --near 10") == [109] and read_file("hunt") == before
+
+    write_file("shopping.txt", "eggs\nmilk\n")
+    expect run_command("600 --save shopping.txt")
+      == refusal("shopping.txt: it isn't a saved hunt, or its first line is damaged")
+    expect read_file("shopping.txt") == "eggs\nmilk\n"
+    expect run_command("600 --save no/hunt") == refusal("no/hunt: no such file or folder")
+  })
+}
+
+test "the command line and the budget are refused before the file is made" with scenarios {
+  with_tool(() => {
+    expect run_command("600 --from 601 --memory 1K --save hunt").exit_code == 2
+    refused = run_command("600 --memory 1K --save hunt")
+    expect refused.exit_code == 1 and read_file("hunt") is none
+    needed = refused.stderr.words().last() else panic("the refusal is empty")
+    expect carry_on("600 --memory {needed}") == [0, 1, 109]
   })
 }

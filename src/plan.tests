@@ -1,7 +1,11 @@
-test "the budget that a refusal asks for is accepted, and a byte less isn't" (limit: sieve.Limit) {
-  needed_bytes = min_bytes(Range.up_to(limit))
-  expect Budget.new(Range.up_to(limit), needed_bytes - 1) fails TooSmall { needed_bytes }
-  expect Budget.new(Range.up_to(limit), needed_bytes).plan(4).bytes() == needed_bytes
+test "the budget that a refusal asks for is accepted, and a byte less isn't" (
+  part: Range,
+  is_saved: Bool,
+) {
+  range = each(part, Range.up_to(part.limit))
+  needed_bytes = min_bytes(range, is_saved)
+  expect Budget.new(range, needed_bytes - 1, is_saved) fails TooSmall { needed_bytes }
+  expect Budget.new(range, needed_bytes, is_saved).plan(4).bytes() == needed_bytes
 }
 
 test "the largest budget keeps levels for the largest limit" {

@@ -54,7 +54,7 @@ pub fn split<E>(range: Range, listings: [Listing], use: fn(Record) fails E) {
   var from = range.from, rest = listings
   while rest.size > max_listings {
     next = rest[max_listings].prime
-    use(Record { range: Range { from, limit: next - 1 }, listings: rest[..max_listings] })
+    use(Record { range: Range { from, limit: next - 1 }, listings: copy rest[..max_listings] })
     (from, rest) = (next, rest[max_listings..])
   }
 

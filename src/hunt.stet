@@ -1,0 +1,111 @@
+// A search that saves each piece as it's finished, and only tests what isn't saved yet.
+import cores
+import io
+import ./coverage { Coverage }
+import ./findings
+import ./hunt_file { HuntFile }
+import ./plan { Plan }
+import ./progress { Progress }
+import ./range { Range }
+import ./results { Results }
+import ./search { Layout, Worker }
+import ./sieve { Sieve, Span }
+import ./wilson { Listing }
+
+// Every piece has to go through its whole factorial, so a smaller one than this is no quicker.
+const min_share = 16
+
+// A piece is a gap in a block, of no more than one core's share of the primes that are left. So a
+// short extension still uses all the cores. `rest` is what's left of the block that's being cut up.
+type Agenda { waiting: Size, rest: Span, share: Size, covered: Coverage, progress: Progress }
+
+locked port Pieces = Agenda { next, write, mark_done, take_listings }
+
+pub fn run(chosen: Plan, file: HuntFile, shows_progress: Bool) -> Results {
+  claim if succeeds {
+    result.range == chosen.range
+      and result.near == file.settings.listed_within()
+      and findings.primes_of(results.tested_in(result.parts)) == chosen.range.primes()
+  }
+
+  (layout, near) = (Layout.new(chosen), file.settings.listed_within())
+  var covered = Coverage.new(chosen.range, layout.prime_count)
+  file.each_record(record => covered.add(layout.table, record.range, record.listings))
+  lacks_two = covered.lacks(2)
+
+  listings = with Pieces = Agenda.new(layout, covered, chosen.workers, shows_progress) {
+    if lacks_two {
+      listed = [Listing.new(2, 1)].filter(two => two.verdict(near) is not :ordinary)
+      save(file, layout.table, Range { from: 2, limit: 2 }, listed)
+    }
+
+    // If one core can't save its piece, the others are canceled, and stop at their next sync.
+    cores.each(chosen.workers, _ => {
+      var worker = Worker.new(chosen.shape)
+      while Pieces.next(layout) is some(span) {
+        worker.search(layout.table, span, chosen.shape, near)
+        searched = Range { from: 2 * span.start + 1, limit: 2 * span.end - 1 }
+        save(file, layout.table, searched, worker.found.listings())
+      }
+    })
+
+    Pieces.take_listings(layout)
+  }
+
+  Results.of_saved(chosen.range, near, layout.table, listings)
+}
+
+fn save(file: HuntFile, table: Sieve, searched: Range, listings: [Listing]) {
+  // Work is only reported as done once it's on the disk.
+  claim before io.File.sync(_) { Pieces.write(searched: searched) returned _ }
+  claim before Pieces.mark_done(_, done, _) { done == searched and io.File.sync returned _ }
+
+  Pieces.write(file, searched, listings)
+  file.sync()
+  Pieces.mark_done(table, searched, listings)
+}
+
+fn Agenda.new(
+  layout: Layout,
+  take covered: Coverage,
+  workers: Int,
+  shows_progress: Bool,
+) -> Agenda {
+  Agenda {
+    waiting: layout.blocks.size,
+    rest: Span { start: 0, end: 0 },
+    share: max(min_share, (layout.prime_count - covered.count).ceil_div(workers)),
+    progress: Progress.start(shows_progress, covered.count, layout.prime_count),
+    covered,
+  }
+}
+
+// The last blocks are the slowest, so they're cut up first.
+fn Agenda.next(edit self, layout: Layout) -> Span? {
+  loop {
+    if @covered.first_gap(layout.table, @rest, @share) is some(gap) {
+      @rest.start = gap.end
+      return gap
+    }
+
+    if @waiting == 0 { return none }
+    @waiting -= 1
+    @rest = layout.blocks[@waiting]
+  }
+}
+
+// This takes `edit self` so that only one core writes at a time.
+fn Agenda.write(edit self, file: HuntFile, searched: Range, listings: [Listing]) fails io.Error {
+  file.add(searched, listings)
+}
+
+fn Agenda.mark_done(edit self, table: Sieve, searched: Range, listings: [Listing]) {
+  before = @covered.count
+  @covered.add(table, searched, listings)
+  @progress.add(@covered.count - before)
+}
+
+fn Agenda.take_listings(edit self, layout: Layout) -> List<Listing> {
+  if @covered.count != layout.prime_count { panic("a piece wasn't searched") }
+  @covered.take_listings()
+}
