@@ -1,5 +1,7 @@
 // These tests run the real main on a simulated machine.
-import server/scenarios { CommandResult, read_file, run_command, write_file }
+import server/scenarios {
+  CommandResult, check_concurrent, read_file, read_file_bytes, run_command, write_file,
+}
 import ./slow
 
 fn with_tool(scene: fn()) { scenarios.run(main, autostart: false, scene) }
@@ -263,4 +265,50 @@ test "the command line and the budget are refused before the file is made" with 
     needed = refused.stderr.words().last() else panic("the refusal is empty")
     expect carry_on("600 --memory {needed}") == [0, 1, 109]
   })
+}
+
+test "a changed byte costs at most its own line, or else the file is refused" with scenarios {
+  set_time_limit(120s)
+  with_tool(() => {
+    _ = carry_on("13 -n 1")
+    _ = carry_on("31 -n 1")
+    whole = read_file_bytes("hunt") else panic("nothing was saved")
+    for at in 0..whole.size {
+      var changed = copy whole
+      changed[at] ^= 1
+      write_file("hunt", changed)
+      if at <= whole.find_or_end('\n') {
+        expect run_command("31 -n 1 -s hunt").exit_code == 3 and read_file_bytes("hunt") == changed
+      } else {
+        // One line has the prime 2, and the others have five primes each.
+        counts = carry_on("31 -n 1")
+        expect counts == [10, 11] or counts == [6, 11]
+        expect carry_on("31 -n 1") == [11]
+      }
+    }
+  })
+}
+
+test "whatever fails, work that was reported as done isn't lost" with scenarios {
+  set_time_limit(120s)
+  with_tool(() => {
+    if each(false, true) { _ = carry_on("7100 --from 7050 --all") }
+
+    arguments = "7200 --from 7000 --all"
+    stopped = simulate(except: [:power_loss], () => run_command("{arguments} -s hunt -p"))
+
+    // The simulation kills with SIGKILL or SIGTERM.
+    if stopped.exit_code != 137 and stopped.exit_code != 143 {
+      expect stopped.exit_code == 0
+        or (stopped.exit_code == 3 and stopped.stderr.contains("wilson: hunt: "))
+      expect stopped.stdout
+        == if stopped.exit_code == 0 { run_command(arguments).stdout } else { "" }
+    }
+
+    expect carry_on(arguments)[0] >= (counts_in(stopped.stderr).last() else 0)
+  })
+}
+
+test "two runs at once act like one after the other" with scenarios {
+  with_tool(() => check_concurrent("100 -s hunt", "200 -f 50 -s hunt", busy: ["another run"]))
 }

@@ -19,8 +19,8 @@ def run(*arguments, exit_code=0, cores=None):
     return subprocess.CompletedProcess(arguments, exit_code, stdout, stderr)
 
 
-def least_budget(limit):
-    refusal = run(limit, "--memory", 0, exit_code=1)
+def least_budget(*arguments):
+    refusal = run(*arguments, "--memory", 0, exit_code=1)
     assert refusal.stdout == ""
     return re.search(r"needs --memory (\w+)", refusal.stderr)[1]
 

@@ -1,0 +1,94 @@
+#!/usr/bin/env python3
+"""Runs saved hunts with $PROGRAM on real cores and a real disk, and stops them partway."""
+import os
+import random
+import re
+import resource
+import signal
+import subprocess
+import tempfile
+
+from program import least_budget, run, start
+
+
+def counts_in(stderr):
+    return [int(done.replace(",", "")) for done in re.findall(r"^Done ([\d,]+) of", stderr, re.M)]
+
+
+def carry_on(file, *search, budget="1G", cores=4):
+    """Checks that an installment prints what a fresh search does, and returns its progress."""
+    result = run(*search, "--save", file, "--progress", "--memory", budget, cores=cores)
+    assert result.stdout == run(*search).stdout, (search, budget, cores)
+    return counts_in(result.stderr)
+
+
+def check_kills():
+    search, done = [150_000, "--all"], 0
+    for cores in [4, 1, 3, 2]:
+        child = start([*search, "-s", "killed", "-p"], cores, stdout=subprocess.DEVNULL)
+        shown = "".join(child.stderr.readline() for _ in range(4))
+        child.kill()
+        counts = counts_in(shown + child.stderr.read())
+        child.wait()
+        assert counts[0] >= done, (done, counts)
+        done = counts[-1]
+
+    assert carry_on("killed", *search)[0] >= done
+
+
+def check_file_in_use():
+    child = start([30_000_000, "-s", "busy", "-p"], 1, stdout=subprocess.DEVNULL)
+    try:
+        child.stderr.readline()
+        child.send_signal(signal.SIGSTOP)
+        refusal = run(100, "-s", "busy", exit_code=3)
+        assert (refusal.stdout, refusal.stderr) == ("", "wilson: busy: another run is using it\n")
+    finally:
+        child.kill()
+        child.wait()
+
+    carry_on("busy", 100)
+
+
+def check_failed_writes():
+    search = [20_000, "--all"]
+    for size in [0, 10, 60, 500, 10_000]:
+        file = f"full{size}"
+        child = start(
+            [*search, "-s", file, "-p"],
+            4,
+            stdout=subprocess.PIPE,
+            preexec_fn=lambda: resource.setrlimit(resource.RLIMIT_FSIZE, (size, size)),
+        )
+        stdout, stderr = child.communicate()
+        assert child.returncode == 3 and stdout == "" and f"wilson: {file}: " in stderr, stderr
+        assert carry_on(file, *search)[0] >= max(counts_in(stderr), default=0)
+
+
+def check_installments():
+    """Each has its own range, budget and cores, and lists just the whole search's rows."""
+    dice, done = random.Random(1), set()
+    rows = [line.split() for line in run(60_000, "--all").stdout.splitlines()[1:-1]]
+    for _ in range(25):
+        low = dice.randrange(50_000)
+        high = low + dice.randrange(10 ** dice.randint(1, 4))
+        search = [high, "--from", low, "--all"]
+        wanted = [row for row in rows if low <= int(row[0]) <= high]
+        assert [line.split() for line in run(*search).stdout.splitlines()[1:-1]] == wanted
+
+        budget = dice.choice([least_budget(*search, "--save", "pieces"), "1G"])
+        counts = carry_on("pieces", *search, budget=budget, cores=dice.randint(1, 6))
+        primes = {row[0] for row in wanted}
+        assert (counts[0], counts[-1]) == (len(primes & done), len(primes)), (search, counts)
+        done |= primes
+
+    assert carry_on("pieces", 60_000, "--all")[0] == len(done)
+
+
+os.environ["PROGRAM"] = os.path.abspath(os.environ["PROGRAM"])
+with tempfile.TemporaryDirectory() as folder:
+    os.chdir(folder)
+    check_kills()
+    check_file_in_use()
+    check_failed_writes()
+    check_installments()
