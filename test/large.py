@@ -60,6 +60,10 @@ def check_wide_squares():
     for index in [primes.index(8_315_831), primes.index(29_085_907), *sample, -1]:
         assert int(lines[index].split()[1]) == slow_residue(primes[index]), primes[index]
 
+    for low in [33_000_000, 33_990_000, primes[-1]]:
+        part = run(LIMIT, "--from", low, "--all", "--near", 100).stdout.splitlines()[1:-1]
+        assert part == lines[bisect.bisect_left(primes, low) :], low
+
 
 skip_if_unoptimized()
 check_ten_million()

@@ -1,27 +1,6 @@
 #!/usr/bin/env python3
 """Checks that $PROGRAM keeps to its budget on real cores, and that the least budget is enough."""
-import os
-import re
-import subprocess
-import sys
-
-from program import least_budget, run, skip_if_unoptimized, start
-
-# The program's own code and stacks aren't part of the budget.
-OWN_BYTES = 2 << 20
-
-
-def check_peak(limit, megabytes, cores, used):
-    """A child's peak starts at this script's own, so this has to run before the script grows."""
-    arguments = [limit, "--all", "--verbose", "--memory", f"{megabytes}M"]
-    child = start(arguments, cores, stdout=subprocess.DEVNULL)
-    report = child.stderr.read()
-    _, status, usage = os.wait4(child.pid, 0)
-    assert status == 0 and f"on {used} core" in report, report
-
-    planned = int(re.search(r"Took up to ([\d,]+) bytes", report)[1].replace(",", ""))
-    peak = usage.ru_maxrss * (1 if sys.platform == "darwin" else 1024)
-    assert planned <= megabytes << 20 and peak <= planned + OWN_BYTES, (limit, report, peak)
+from program import check_peak, least_budget, run, skip_if_unoptimized
 
 
 def check_peak_memory():

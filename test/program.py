@@ -5,6 +5,9 @@ import resource
 import subprocess
 import sys
 
+# The program's own code and stacks aren't part of the budget.
+OWN_BYTES = 2 << 20
+
 
 def start(arguments, cores, **streams):
     environment = dict(os.environ, STET_CORES=str(cores)) if cores else None
@@ -23,6 +26,19 @@ def least_budget(*arguments):
     refusal = run(*arguments, "--memory", 0, exit_code=1)
     assert refusal.stdout == ""
     return re.search(r"needs --memory (\w+)", refusal.stderr)[1]
+
+
+def check_peak(limit, megabytes, cores, used, options=()):
+    """A child's peak starts at the script's own, so this has to run before the script grows."""
+    arguments = [limit, "--all", "--verbose", "--memory", f"{megabytes}M", *options]
+    child = start(arguments, cores, stdout=subprocess.DEVNULL)
+    report = child.stderr.read()
+    _, status, usage = os.wait4(child.pid, 0)
+    assert status == 0 and f"on {used} core" in report, report
+
+    planned = int(re.search(r"Took up to ([\d,]+) bytes", report)[1].replace(",", ""))
+    peak = usage.ru_maxrss * (1 if sys.platform == "darwin" else 1024)
+    assert planned <= megabytes << 20 and peak <= planned + OWN_BYTES, (limit, report, peak)
 
 
 def skip_if_unoptimized():
