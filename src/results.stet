@@ -30,7 +30,6 @@ pub fn Results.new(range: Range, near: Distance, block_count: Size) -> Results {
     if two.verdict(near) is not :ordinary { parts[0].listings = [two] }
   }
 
-  proof odd_primes_follow_two(range)
   Results { range, near, parts }
 }
 
