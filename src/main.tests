@@ -213,6 +213,20 @@ test "a hunt is saved, looked into and extended" with scenarios {
     expect read_file("hunt") == before
     counts = carry_on("10000 --near 1 --memory 4M")
     expect counts[0] == 109 and counts.last() == 1229
+    expect run_command("10000 --near 1 --save hunt").stdout == """
+      prime     residue  quotient
+          2           1         1  near miss
+          3           2         1  near miss
+          5          24         0  Wilson prime
+         11          10         1  near miss
+         13         168         0  Wilson prime
+        107         106         1  near miss
+        563      316968         0  Wilson prime
+       1277     1629451        -1  near miss
+       4931        4930         1  near miss
+      Tested 1,229 primes up to 10,000: 3 Wilson primes and 6 near misses.
+
+      """
   })
 }
 
