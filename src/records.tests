@@ -61,3 +61,13 @@ test "long work is split into records that join up, each with its own primes" {
 
   expect next == 2001
 }
+
+// These lines were written by the first build that saved hunts.
+test "a hunt in the first version of the format still reads" {
+  settings = Settings { near: 0, all: false }
+  expect Settings.read("%wilson-hunt 1 --near 0 12f1a5e2ef88c3f5\n") == settings
+  expect Record.read("3 19 5:0 13:0 5ee58026f9f8c473", settings.seed()) == Record {
+    range: Range { from: 3, limit: 19 },
+    listings: [Listing.new(5, 24), Listing.new(13, 168)],
+  }
+}
