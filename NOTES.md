@@ -18,10 +18,11 @@ None.
 - A limit has to be below 2^56. Memory runs out long before that.
 - Small primes are near misses like any others, though every prime up to 19 is within 10 of zero.
 - K, M and G are powers of 1,024, and a size with no unit is in bytes.
-- The budget covers all of the search's data. The program's own code and stacks come on top of it, which is about 1.5M, and up to 0.1M for each core.
+- The budget covers all of the search's data. The program's own code and stacks come on top of it, which is 2M to 3M, and 0.1M to 0.2M for each core.
 - The least budget is worked out before the sieve, from a bound on the number of primes in the range. It has room to list them all, even without `--all`.
 - `--save` raises the least budget a little. That depends on the range, and not on what FILE holds.
 - A tight budget drops levels first, and then uses fewer cores. `--verbose` reports the most that the search could take.
 - If one of its own checks fails, the program stops with exit code 101 and prints no results. It also exits with 101 if its output can't be written.
-- Damaged work in FILE is done again, with no message. A FILE whose first line is damaged is refused.
+- Damaged work in FILE is done again, with no message. A FILE whose first line is damaged is refused. If that line was only cut short, a run with the same `--near` and `--all` finishes it.
+- FILE is only added to, so it keeps its damaged lines. With `--all`, it takes about 17 bytes for each prime.
 - `--progress` on a range with no primes prints one line, `Done 0 of 0 primes.`
