@@ -21,7 +21,7 @@ None.
 - The budget covers all of the search's data. The program's own code and stacks come on top of it, which is 2M to 3M, and 0.1M to 0.2M for each core.
 - The least budget is worked out before the sieve, from a bound on the number of primes in the range. It has room to list them all, even without `--all`.
 - `--save` raises the least budget a little. That depends on the range, and not on what FILE holds.
-- A tight budget drops levels first, and then uses fewer cores. `--verbose` reports the most that the search could take.
+- A tight budget drops levels first, and then uses fewer cores. A large search on more than eight cores sets aside 8M more. `--verbose` reports the most that the search could take.
 - If one of its own checks fails, the program stops with exit code 101 and prints no results. It also exits with 101 if its output can't be written.
 - Damaged work in FILE is done again, with no message. A FILE whose first line is damaged is refused. If that line was only cut short, a run with the same `--near` and `--all` finishes it.
 - FILE is only added to, so it keeps its damaged lines. With `--all`, it takes about 17 bytes for each prime.

@@ -19,3 +19,10 @@ pub fn taken_by(bytes: Int) -> Int {
 pub fn taken_by_lists(item_bytes: Size, sizes: [Size]) -> Int {
   sizes.sum(size => taken_by(item_bytes * size))
 }
+
+// Returns the most that this many cores take besides their own shares. Once short lists pass 32M in
+// all, the runtime may put some in 8M of huge pages, and leave most of that unused. A core has
+// under 4M of them.
+pub fn unused_by_cores(core_count: Int, share_bytes: Int) -> Size {
+  if core_count > 8 and share_bytes > (32 << 20) / core_count { 8 << 20 } else { 0 }
+}

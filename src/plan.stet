@@ -76,7 +76,9 @@ pub fn Budget.plan(self, cores: Int) -> Plan {
   lean = Shape.new(@range)
   available = @bytes - @table_bytes
   block_count = lean.max_block_count(@range.max_prime_count())
-  workers = min(block_count.clamp(1, cores), available / @min_worker_bytes)
+  var workers = block_count.clamp(1, cores)
+  while not fit_in(available, workers, @min_worker_bytes) { workers -= 1 }
+
   least = Plan {
     range: @range,
     is_saved: @is_saved,
@@ -88,7 +90,7 @@ pub fn Budget.plan(self, cores: Int) -> Plan {
 
   for levels in reverse 1..=lean.height {
     roomy = Shape { ..lean, levels }
-    if worker_bytes(roomy) <= available / workers {
+    if fit_in(available, workers, worker_bytes(roomy)) {
       return Plan { ..least, shape: roomy, worker_bytes: worker_bytes(roomy) }
     }
   }
@@ -96,7 +98,13 @@ pub fn Budget.plan(self, cores: Int) -> Plan {
   least
 }
 
-pub fn Plan.bytes(self) -> Int { @table_bytes + @workers * @worker_bytes }
+fn fit_in(available: Int, workers: Int, share_bytes: Int) -> Bool {
+  i128(workers) * share_bytes + pages.unused_by_cores(workers, share_bytes) <= available
+}
+
+pub fn Plan.bytes(self) -> Int {
+  @table_bytes + @workers * @worker_bytes + pages.unused_by_cores(@workers, @worker_bytes)
+}
 
 // Returns whether the plan has room for the results of this many primes, in this many blocks.
 pub fn Plan.has_room_for(self, prime_count: Size, block_count: Size) -> Bool {

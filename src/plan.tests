@@ -9,7 +9,7 @@ test "the budget that a refusal asks for is accepted, and a byte less isn't" (
 }
 
 test "the largest budget keeps levels for the largest limit" {
-  expect Budget.new(Range.up_to((1 << 56) - 1), Int.max_value()).plan(4).shape.levels > 0
+  expect Budget.new(Range.up_to((1 << 56) - 1), Int.max_value()).plan(each(4, 256)).shape.levels > 0
 }
 
 test "a larger budget uses more cores, and then keeps more levels until all are kept" {
@@ -25,4 +25,11 @@ test "a larger budget uses more cores, and then keeps more levels until all are 
   levels.dedup()
   expect workers == [1, 2, 3, 4]
   expect levels == [0, 1, 2, 3, 4, 5, 6]
+}
+
+test "a ninth large core has to leave room for huge pages" {
+  range = Range.up_to(16_000_000)
+  nine_shares = min_bytes(range) + 8 * worker_bytes(Shape.new(range))
+  expect Budget.new(range, nine_shares + (8 << 20) - 1).plan(16).workers == 8
+  expect Budget.new(range, nine_shares + (8 << 20)).plan(16).workers == 9
 }
