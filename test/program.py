@@ -2,11 +2,12 @@
 import os
 import re
 import resource
+import select
 import subprocess
 import sys
 
 # The program's own code and stacks aren't part of the budget.
-OWN_BYTES = 2 << 20
+STACK_BYTES = 768 << 10
 
 
 def start(arguments, cores, **streams):
@@ -28,17 +29,33 @@ def least_budget(*arguments):
     return re.search(r"needs --memory (\w+)", refusal.stderr)[1]
 
 
+def watch_code_bytes(child):
+    """Waits for the child's report, and returns the most of its code that was in memory.
+
+    That's from 2M to 3M, depending on how the system happens to have cached the program's file.
+    """
+    if sys.platform != "linux":
+        return os.path.getsize(os.environ["PROGRAM"])
+
+    kilobytes = [0]
+    while not select.select([child.stderr], [], [], 0.02)[0]:
+        with open(f"/proc/{child.pid}/status") as status:
+            kilobytes += map(int, re.findall(r"RssFile:\s+(\d+)", status.read()))
+    return max(kilobytes) << 10
+
+
 def check_peak(limit, megabytes, cores, used, options=()):
     """A child's peak starts at the script's own, so this has to run before the script grows."""
     arguments = [limit, "--all", "--verbose", "--memory", f"{megabytes}M", *options]
     child = start(arguments, cores, stdout=subprocess.DEVNULL)
+    own = watch_code_bytes(child) + STACK_BYTES
     report = child.stderr.read()
     _, status, usage = os.wait4(child.pid, 0)
     assert status == 0 and f"on {used} core" in report, report
 
     planned = int(re.search(r"Took up to ([\d,]+) bytes", report)[1].replace(",", ""))
     peak = usage.ru_maxrss * (1 if sys.platform == "darwin" else 1024)
-    assert planned <= megabytes << 20 and peak <= planned + OWN_BYTES, (limit, report, peak)
+    assert planned <= megabytes << 20 and peak <= planned + own, (limit, report, peak, own)
 
 
 def skip_if_unoptimized():
