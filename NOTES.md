@@ -10,8 +10,10 @@ None.
 4. Changing the budget never changes an answer.
 5. The search never takes more memory than my budget, with ranges and saved hunts too, however large FILE has grown.
 6. A budget that's too small is refused before any work starts, and the one that the refusal asks for works.
-7. However a hunt is split up, killed, resumed or extended, a run that finishes prints exactly what one fresh search of its range would.
+7. However a hunt is split up, killed, resumed or extended, and whatever `--near` and `--all` its other runs had, a run that finishes prints exactly what one fresh search with its own range and options would.
 8. Work that was reported as done and saved is never lost by a later run or a kill.
+9. Changing `--near` or `--all` never costs me saved work. If I go back to the earlier ones, all that I'd done with them is still done.
+10. Hunts that earlier builds saved still open, with all their work, and can change options like any other.
 
 ## Other rules
 - A limit of 0 or 1 is a search of no primes.
@@ -23,6 +25,8 @@ None.
 - `--save` raises the least budget a little. That depends on the range, and not on what FILE holds.
 - A tight budget drops levels first, and then uses fewer cores. A large search on more than eight cores sets aside 8M more. `--verbose` reports the most that the search could take.
 - If one of its own checks fails, the program stops with exit code 101 and prints no results. It also exits with 101 if its output can't be written.
-- Damaged work in FILE is done again, with no message. A FILE whose first line is damaged is refused. If that line was only cut short, a run with the same `--near` and `--all` finishes it.
-- FILE is only added to, so it keeps its damaged lines. With `--all`, it takes about 17 bytes for each prime.
+- Damaged work in FILE is done again, with no message. A FILE whose first line is damaged is refused. If that line was only cut short, any run finishes it.
+- A run saves only the quotients that it lists. So its work counts as done for a run that lists no more than it did, and work with `--all` counts for every run.
+- A run that lists more tests those primes again, even the near misses among them, since each gap would pay for its own factorial. The exception is the primes up to 2N + 1, all of which `--near N` lists.
+- FILE is only added to, so it keeps its damaged lines, and work that was later done again with other options. With `--all`, it takes about 17 bytes for each prime.
 - `--progress` on a range with no primes prints one line, `Done 0 of 0 primes.`
