@@ -55,7 +55,6 @@ pub fn HuntFile.open(path: Path, settings: Settings) -> HuntFile {
 
 // Passes over any line that's damaged, so that its work is done again.
 pub fn HuntFile.each_record(self, use: fn(Record)) {
-  seed = @settings.seed()
   var buffer = List.filled(buffer_bytes, u8(0)), at = 0
   loop {
     size = @file.read_at(at, edit buffer)
@@ -63,7 +62,7 @@ pub fn HuntFile.each_record(self, use: fn(Record)) {
 
     whole = if buffer[..size].find_last('\n') is some(last) { last + 1 } else { size }
     for line in buffer[..whole].split('\n') {
-      if Record.read(line, seed) is some(record) { use(record) }
+      if Record.read(line, @settings) is some(record) { use(record) }
     }
 
     at += whole
@@ -72,10 +71,10 @@ pub fn HuntFile.each_record(self, use: fn(Record)) {
 
 // Records that a range has been searched. The cores have to take turns to call this.
 pub fn HuntFile.add(self, range: Range, listings: [Listing]) {
-  seed = @settings.seed()
+  near = @settings.listed_within()
 
   // The first line break ends whatever a kill or a full disk left unfinished.
-  records.split(range, listings, record => @file.add("\n{record.line(seed)}\n"))
+  records.split(range, near, listings, record => @file.add("\n{record.line(@settings)}\n"))
 }
 
 pub fn HuntFile.sync(self) { @file.sync() }

@@ -1,8 +1,10 @@
-// The lines of a saved hunt. The first has its settings, and each of the others is a record of
-// finished work: a range, and the quotient of each prime in it that's listed.
+// The lines of a saved hunt. The first has the settings that it began with, and each of the others
+// is a record of finished work: a range, and the quotient of each prime in it that's listed. A
+// record that lists more or less than the first line calls for starts by saying how much.
 //
 //     %wilson-hunt 1 --near 0 CHECKSUM
 //     3 599 5:0 13:0 563:0 CHECKSUM
+//     within:1 601 1999 1277:-1 CHECKSUM
 //
 // Each line can be checked by itself, so a damaged one costs none of the others.
 import crc
@@ -17,7 +19,7 @@ const signature = "%wilson-hunt 1"
 const max_listings = 100
 pub const max_line_bytes = 4096
 
-// What has to stay the same throughout a hunt.
+// The options that decide which primes a run lists.
 pub data Settings { near: Distance, all: Bool }
 
 pub Settings is Shown {
@@ -31,7 +33,8 @@ pub fn Settings.listed_within(self) -> Distance {
   if @all { Int.max_value() } else { @near }
 }
 
-pub data Record { range: Range, listings: List<Listing> }
+// It lists each of the range's primes whose quotient is within `near` of zero.
+pub data Record { range: Range, near: Distance, listings: List<Listing> }
 
 pub fn Settings.heading(self) -> Text {
   text = "{signature} --near {@near}{if @all { " --all" } else { "" }}"
@@ -46,39 +49,50 @@ pub fn Settings.read(start: [u8]) -> Settings? {
   if start.starts_with(settings.heading()) { settings } else { none }
 }
 
-// Each record's checksum starts from this, so that it's no use to a hunt with other settings.
-pub fn Settings.seed(self) -> u64 { crc.crc64(0, @heading()) }
+// Each record's checksum starts from this, since the heading is part of what a record means.
+fn Settings.seed(self) -> u64 { crc.crc64(0, @heading()) }
 
 // Cuts finished work into records that each fit on a line.
-pub fn split<E>(range: Range, listings: [Listing], use: fn(Record) fails E) {
+pub fn split<E>(range: Range, near: Distance, listings: [Listing], use: fn(Record) fails E) {
   var from = range.from, rest = listings
   while rest.size > max_listings {
     next = rest[max_listings].prime
-    use(Record { range: Range { from, limit: next - 1 }, listings: copy rest[..max_listings] })
+    use(Record {
+      range: Range { from, limit: next - 1 },
+      near,
+      listings: copy rest[..max_listings],
+    })
+
     (from, rest) = (next, rest[max_listings..])
   }
 
-  use(Record { range: Range { ..range, from }, listings: rest })
+  use(Record { range: Range { ..range, from }, near, listings: rest })
 }
 
-pub fn Record.line(self, seed: u64) -> Text {
-  var text = "{@range.from} {@range.limit}"
+pub fn Record.line(self, began: Settings) -> Text {
+  var text = if @near == began.listed_within() { "" } else { "within:{@near} " }
+  text.add("{@range.from} {@range.limit}")
   for listing in @listings { text.add(" {listing.prime}:{listing.quotient}") }
-  "{text} {checksum(seed, text)}"
+  "{text} {checksum(began.seed(), text)}"
 }
 
 // Returns none if the line is damaged or cut short.
-pub fn Record.read(line: [u8], seed: u64) -> Record? {
+pub fn Record.read(line: [u8], began: Settings) -> Record? {
   (text, some(written)) = line.cut_last(' ') else return none
-  if written != checksum(seed, text).bytes { return none }
+  if written != checksum(began.seed(), text).bytes { return none }
 
-  var words = text.words(), listings = List<Listing>()
+  var words = text.words(), near = began.listed_within(), listings = List<Listing>()
+  if text.strip_prefix("within:") is some(rest) {
+    words = rest.words()
+    near = try Distance.of(try (try words.next()).to_int())
+  }
+
   from = try Limit.of(try (try words.next()).to_int())
   limit = try Limit.of(try (try words.next()).to_int())
   if from > limit { return none }
 
   while words.next() is some(word) { listings.push(try read_listing(word)) }
-  Record { range: Range { from, limit }, listings }
+  Record { range: Range { from, limit }, near, listings }
 }
 
 fn read_listing(word: [u8]) -> Listing? {

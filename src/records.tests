@@ -22,21 +22,22 @@ test "settings read back" (settings: Settings, rest: List<u8>) {
   expect Settings.read(concat([settings.heading(), rest])) == settings
 }
 
-test "a record reads back" (range: Range, listings: List<Listing>, seed: u64) {
-  record = Record { range, listings }
-  expect Record.read(record.line(seed), seed) == record
+test "a record reads back" (record: Record, began: Settings) {
+  expect Record.read(record.line(began), began) == record
+  as_begun = Record { ..record, near: began.listed_within() }
+  expect Record.read(as_begun.line(began), began) == as_begun
 }
 
 test "a damaged line is never read" {
   each_damaged(usual.heading(), line => { expect Settings.read(line) is none })
-  record = Record { range: Range.up_to(20), listings: listings_up_to(20) }
-  each_damaged(record.line(7), line => { expect Record.read(line, 7) is none })
+  record = Record { range: Range.up_to(20), near: each(10, 12), listings: listings_up_to(20) }
+  each_damaged(record.line(usual), line => { expect Record.read(line, usual) is none })
 }
 
-test "nor is one from a hunt with other settings" {
-  line = Record { range: Range.up_to(20), listings: [] }.line(usual.seed())
+test "nor is one from a hunt that began with other settings" {
+  line = Record { range: Range.up_to(20), near: 10, listings: [] }.line(usual)
   other = each(Settings { ..usual, near: 11 }, Settings { ..usual, all: true })
-  expect Record.read(line, other.seed()) is none
+  expect Record.read(line, other) is none
 }
 
 test "the longest record fits on a line" {
@@ -44,17 +45,20 @@ test "the longest record fits on a line" {
   longest = Listing.of(limit, -(limit / 2)) else panic("that quotient is in range")
   record = Record {
     range: Range { from: limit, limit },
+    near: Int.max_value(),
     listings: List.filled(max_listings, longest),
   }
 
-  expect record.line(0).size < max_line_bytes
+  expect record.line(usual).size < max_line_bytes
 }
 
 test "long work is split into records that join up, each with its own primes" {
   listings = listings_up_to(2000)[..each(0, 1, 99, 100, 101, 200, 303)]
   var next = 2
-  split(Range { from: 2, limit: 2000 }, listings, record => {
-    expect record.range.from == next and record.listings.size <= max_listings
+  split(Range { from: 2, limit: 2000 }, 1000, listings, record => {
+    expect record.range.from == next
+      and record.near == 1000
+      and record.listings.size <= max_listings
     expect record.listings == listings.filter(listing => record.range.has(listing.prime))
     next = record.range.limit + 1
   })
@@ -63,11 +67,27 @@ test "long work is split into records that join up, each with its own primes" {
 }
 
 // These lines were written by the first build that saved hunts.
-test "a hunt in the first version of the format still reads" {
+test "a hunt in the first version of the format still reads, and is written as it was" {
   settings = Settings { near: 0, all: false }
   expect Settings.read("%wilson-hunt 1 --near 0 12f1a5e2ef88c3f5\n") == settings
-  expect Record.read("3 19 5:0 13:0 5ee58026f9f8c473", settings.seed()) == Record {
+  line = "3 19 5:0 13:0 5ee58026f9f8c473"
+  record = Record {
     range: Range { from: 3, limit: 19 },
+    near: 0,
     listings: [Listing.new(5, 24), Listing.new(13, 168)],
   }
+
+  expect Record.read(line, settings) == record and record.line(settings) == line
+}
+
+test "a record that doesn't list what the heading calls for says so" {
+  settings = Settings { near: 0, all: false }
+  line = "within:1 601 1999 1277:-1 19a82e859ec09a79"
+  record = Record {
+    range: Range { from: 601, limit: 1999 },
+    near: 1,
+    listings: [Listing.new(1277, 1_629_451)],
+  }
+
+  expect Record.read(line, settings) == record and record.line(settings) == line
 }
