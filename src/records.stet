@@ -10,7 +10,7 @@
 import crc
 import ./range { Range }
 import ./sieve { Limit, Prime }
-import ./wilson { Distance, Listing }
+import ./wilson { Distance, Listing, is_near }
 
 // The number is the format's version.
 const signature = "%wilson-hunt 1"
@@ -35,6 +35,41 @@ pub fn Settings.listed_within(self) -> Distance {
 
 // It lists each of the range's primes whose quotient is within `near` of zero.
 pub data Record { range: Range, near: Distance, listings: List<Listing> }
+
+// Returns as much of this work as a run that lists the quotients within `near` of zero can use.
+pub fn Record.for_run(self, near: Distance) -> Record? {
+  // A run that lists no more than this record does keeps all of its work.
+  claim if near <= @near { result is some(usable) and usable.range == @range }
+  claim if result is some(usable) {
+    usable.near == near
+      and usable.listings == @listings.filter(listing => {
+        usable.range.has(listing.prime) and is_near(listing.prime, listing.residue(), near)
+      })
+  }
+
+  // A prime never counts as done if this run would list it and the record could have left it out.
+  claim every listing: Listing {
+    if result is some(usable) and usable.range.has(listing.prime) {
+      @range.has(listing.prime)
+        and if is_near(listing.prime, listing.residue(), near) {
+          is_near(listing.prime, listing.residue(), @near)
+        }
+    }
+  }
+
+  // No quotient is further from zero than half its prime, so the smallest primes are all listed.
+  range = if near <= @near or @range.limit / 2 <= @near {
+    @range
+  } else {
+    try @range.overlap(Range.up_to(2 * @near + 1))
+  }
+
+  listings = @listings.filter(listing => {
+    range.has(listing.prime) and listing.verdict(near) is not :ordinary
+  })
+
+  Record { range, near, listings }
+}
 
 pub fn Settings.heading(self) -> Text {
   text = "{signature} --near {@near}{if @all { " --all" } else { "" }}"

@@ -66,6 +66,26 @@ test "long work is split into records that join up, each with its own primes" {
   expect next == 2001
 }
 
+fn searched(from: Int, limit: Int, near: Distance) -> Record {
+  listings = listings_up_to(limit).filter(one => one.prime >= from and one.quotient.abs() <= near)
+  Record { range: Range { from, limit }, near, listings }
+}
+
+test "a run that lists no more can use all of a record" {
+  saved = searched(100, 600, each(10, Int.max_value()))
+  near = each(0, 1, 9, 10)
+  expect saved.for_run(near) == searched(100, 600, near)
+}
+
+test "one that lists more can use only the primes that are too small to be left out" {
+  near = each(12, Int.max_value())
+  expect searched(2, 600, 11).for_run(near) == searched(2, 23, near)
+  expect searched(7, 22, 11).for_run(near) == searched(7, 22, near)
+  expect searched(24, 600, 11).for_run(near) is none
+  expect searched(2, 600, 0).for_run(near) is none
+  expect searched(2, 600, Int.max_value() - 1).for_run(near) == searched(2, 600, near)
+}
+
 // These lines were written by the first build that saved hunts.
 test "a hunt in the first version of the format still reads, and is written as it was" {
   settings = Settings { near: 0, all: false }
