@@ -30,7 +30,12 @@ pub fn run(chosen: Plan, file: HuntFile, shows_progress: Bool) -> Results {
 
   (layout, near) = (Layout.new(chosen), file.settings.listed_within())
   var covered = Coverage.new(chosen.range, layout.prime_count)
-  file.each_record(record => covered.add(layout.table, record.range, record.listings))
+  file.each_record(record => {
+    if record.for_run(near) is some(usable) {
+      covered.add(layout.table, usable.range, usable.listings)
+    }
+  })
+
   lacks_two = covered.lacks(2)
 
   listings = with Pieces = Agenda.new(layout, covered, chosen.workers, shows_progress) {

@@ -9,20 +9,20 @@ const buffer_bytes = 2 * max_line_bytes
 // This is for the buffer, and for the copies of a line that's being read or written.
 pub const bytes_needed = buffer_bytes + 6 * max_line_bytes
 
-pub type Refusal = not_a_hunt | in_use | other_settings(Settings)
+pub type Refusal = not_a_hunt | in_use
 
 pub Refusal is Shown {
   fn text(self) -> Text {
     match self {
       :not_a_hunt => "it isn't a saved hunt, or its first line is damaged"
       :in_use => "another run is using it"
-      :other_settings(began) => "this hunt began with {began}"
     }
   }
 }
 
-// No other run can open it until this is dropped.
-pub type HuntFile { file: io.File, pub readonly settings: Settings }
+// No other run can open it until this is dropped. `settings` are this run's, and `began` are the
+// heading's.
+pub type HuntFile { file: io.File, pub readonly settings: Settings, began: Settings }
 
 // Starts a new hunt if the file is missing or empty.
 pub fn HuntFile.open(path: Path, settings: Settings) -> HuntFile {
@@ -41,16 +41,16 @@ pub fn HuntFile.open(path: Path, settings: Settings) -> HuntFile {
   start.truncate(size)
 
   // A kill or a full disk may have left only part of the heading.
-  if settings.heading().bytes.strip_prefix(start) is some(rest) {
+  began = if settings.heading().bytes.strip_prefix(start) is some(rest) {
     file.add(rest)
+    settings
   } else {
-    began = Settings.read(start) else fail Refusal.not_a_hunt
-    if began != settings { fail Refusal.other_settings(began) }
+    Settings.read(start) else fail Refusal.not_a_hunt
   }
 
   // This also covers what an earlier run wrote just before it was killed.
   file.sync()
-  HuntFile { file, settings }
+  HuntFile { file, settings, began }
 }
 
 // Passes over any line that's damaged, so that its work is done again.
@@ -62,19 +62,20 @@ pub fn HuntFile.each_record(self, use: fn(Record)) {
 
     whole = if buffer[..size].find_last('\n') is some(last) { last + 1 } else { size }
     for line in buffer[..whole].split('\n') {
-      if Record.read(line, @settings) is some(record) { use(record) }
+      if Record.read(line, @began) is some(record) { use(record) }
     }
 
     at += whole
   }
 }
 
-// Records that a range has been searched. The cores have to take turns to call this.
+// Records that a range has been searched with this run's settings. The cores have to take turns to
+// call this.
 pub fn HuntFile.add(self, range: Range, listings: [Listing]) {
   near = @settings.listed_within()
 
   // The first line break ends whatever a kill or a full disk left unfinished.
-  records.split(range, near, listings, record => @file.add("\n{record.line(@settings)}\n"))
+  records.split(range, near, listings, record => @file.add("\n{record.line(@began)}\n"))
 }
 
 pub fn HuntFile.sync(self) { @file.sync() }

@@ -45,21 +45,25 @@ test "junk of any length costs none of the records around it" {
   }
 }
 
-test "other settings are refused, even before any work is saved" {
+test "other settings leave the heading alone, and their work says what it lists" {
   _ = HuntFile.open("hunt", usual)
   other = each(Settings { ..usual, near: 1 }, Settings { ..usual, all: true })
-  expect HuntFile.open("hunt", other) fails Refusal.other_settings(usual)
+  _ = HuntFile.open("hunt", other)
   expect io.read_text("hunt") == usual.heading()
+
+  HuntFile.open("hunt", other).add(Range.up_to(10), [])
+  save(20)
+  expect saved().map(record => record.near) == [other.listed_within(), 10]
 }
 
-test "so is a file that isn't a hunt" {
+test "a file that isn't a hunt is refused" {
   text = each("eggs\nmilk\n", "\n", "wilson", "%wilson-hunt 2")
   io.save("hunt", text)
   expect HuntFile.open("hunt", usual) fails Refusal.not_a_hunt
   expect io.read_text("hunt") == text
 }
 
-test "and one that's in use" {
+test "so is one that's in use" {
   first = HuntFile.open("hunt", usual)
   expect HuntFile.open("hunt", usual) fails Refusal.in_use
   _ = take first

@@ -248,21 +248,222 @@ test "installments that overlap or leave gaps test only what's new" (
   })
 }
 
+fn first_count_and_table(arguments: Str) -> Text {
+  result = run_command(arguments)
+  expect result.exit_code == 0
+  "{result.stderr.cut('\n').0}\n{result.stdout}"
+}
+
+test "--near may change from run to run, and going back loses nothing" with scenarios {
+  with_tool(() => {
+    expect run_command("200 --near 5 --save hunt") == CommandResult {
+      stdout: """
+        prime  residue  quotient
+            2        1         1  near miss
+            3        2         1  near miss
+            5       24         0  Wilson prime
+            7       34        -2  near miss
+           11       10         1  near miss
+           13      168         0  Wilson prime
+           17       84         5  near miss
+           19       37         2  near miss
+           61     3415        -5  near miss
+           71     4898        -2  near miss
+          107      106         1  near miss
+        Tested 46 primes up to 200: 2 Wilson primes and 9 near misses.
+
+        """,
+    }
+
+    expect run_command("200 --near 1 --save hunt") == CommandResult {
+      stdout: """
+        prime  residue  quotient
+            2        1         1  near miss
+            3        2         1  near miss
+            5       24         0  Wilson prime
+           11       10         1  near miss
+           13      168         0  Wilson prime
+          107      106         1  near miss
+        Tested 46 primes up to 200: 2 Wilson primes and 4 near misses.
+
+        """,
+    }
+
+    expect first_count_and_table("300 --near 5 --save hunt --progress") == """
+      Done 46 of 62 primes.
+      prime  residue  quotient
+          2        1         1  near miss
+          3        2         1  near miss
+          5       24         0  Wilson prime
+          7       34        -2  near miss
+         11       10         1  near miss
+         13      168         0  Wilson prime
+         17       84         5  near miss
+         19       37         2  near miss
+         61     3415        -5  near miss
+         71     4898        -2  near miss
+        107      106         1  near miss
+        281    77836        -4  near miss
+      Tested 62 primes up to 300: 2 Wilson primes and 10 near misses.
+
+      """
+
+    expect first_count_and_table("600 --from 100 --near 2 --save hunt --progress") == """
+      Done 37 of 84 primes.
+      prime  residue  quotient
+        107      106         1  near miss
+        563   316968         0  Wilson prime
+      Tested 84 primes from 100 to 600: 1 Wilson prime and 1 near miss.
+
+      """
+  })
+}
+
+test "so may --all" with scenarios {
+  with_tool(() => {
+    expect run_command("30 --all --near 0 --save every") == CommandResult {
+      stdout: """
+        prime  residue  quotient
+            2        1         1
+            3        2         1
+            5       24         0  Wilson prime
+            7       34        -2
+           11       10         1
+           13      168         0  Wilson prime
+           17       84         5
+           19       37         2
+           23      183         8
+           29      521       -11
+        Tested 10 primes up to 30: 2 Wilson primes and 0 near misses.
+
+        """,
+    }
+
+    expect run_command("30 --from 10 --all --near 5 --save every") == CommandResult {
+      stdout: """
+        prime  residue  quotient
+           11       10         1  near miss
+           13      168         0  Wilson prime
+           17       84         5  near miss
+           19       37         2  near miss
+           23      183         8
+           29      521       -11
+        Tested 6 primes from 10 to 30: 1 Wilson prime and 3 near misses.
+
+        """,
+    }
+
+    expect first_count_and_table("50 --save every --progress") == """
+      Done 10 of 15 primes.
+      prime  residue  quotient
+          2        1         1  near miss
+          3        2         1  near miss
+          5       24         0  Wilson prime
+          7       34        -2  near miss
+         11       10         1  near miss
+         13      168         0  Wilson prime
+         17       84         5  near miss
+         19       37         2  near miss
+         23      183         8  near miss
+         37      258         7  near miss
+         47      281         6  near miss
+      Tested 15 primes up to 50: 2 Wilson primes and 9 near misses.
+
+      """
+  })
+}
+
+test "a hunt that an earlier build saved can change options too" with scenarios {
+  with_tool(() => {
+    write_file("earlier", concat([
+      "%wilson-hunt 1 --near 10 2e72da211a34cf28\n\n2 2 2:1 8378b5af4afc6020\n\n",
+      "3 599 3:1 5:0 7:-2 11:1 13:0 17:5 19:2 23:8 37:7 47:6 61:-5 71:-2 79:-6 107:1 157:-6 ",
+      "281:-4 349:8 421:7 523:10 563:0 c7af0caec02ca07f\n",
+    ]))
+
+    expect first_count_and_table("1000 --near 1 --save earlier --progress") == """
+      Done 109 of 168 primes.
+      prime   residue  quotient
+          2         1         1  near miss
+          3         2         1  near miss
+          5        24         0  Wilson prime
+         11        10         1  near miss
+         13       168         0  Wilson prime
+        107       106         1  near miss
+        563    316968         0  Wilson prime
+      Tested 168 primes up to 1,000: 3 Wilson primes and 4 near misses.
+
+      """
+  })
+}
+
+test "a run that lists more does the work again, once" with scenarios {
+  with_tool(() => {
+    _ = carry_on("600 --near 1")
+    before = read_file("hunt")
+    expect carry_on("600 --near 0") == [109] and read_file("hunt") == before
+    expect run_command("600 --near 0 --save hunt") == CommandResult {
+      stdout: """
+        prime  residue  quotient
+            5       24         0  Wilson prime
+           13      168         0  Wilson prime
+          563   316968         0  Wilson prime
+        Tested 109 primes up to 600: 3 Wilson primes and 0 near misses.
+
+        """,
+    }
+
+    // --near 1 lists every prime up to 3, and --near 20 every one up to 41.
+    expect carry_on("600 --near 20") == [2, 109]
+    expect carry_on("600 --all") == [13, 109]
+    for options in ["", "--near 1", "--near 20", "--near 200", "--all --near 0"] {
+      expect carry_on("600 {options}") == [109]
+    }
+  })
+}
+
+data Installment { ends: (SmallLimit, SmallLimit), near: u8, all: Bool }
+
+fn Installment.arguments(self) -> Text {
+  (a, b) = @ends
+  "{max(a, b)} -f {min(a, b)} -n {@near}{if @all { " --all" } else { "" }}"
+}
+
+fn Installment.has(self, prime: Int) -> Bool {
+  min(@ends.0, @ends.1) <= prime <= max(@ends.0, @ends.1)
+}
+
+// True if it tested the prime, and would list it with any quotient that the later one would.
+fn Installment.settles(self, prime: Int, later: Installment) -> Bool {
+  @has(prime) and every distance in 0..=prime / 2 {
+    @all or distance <= @near or not (later.all or distance <= later.near)
+  }
+}
+
+test "installments with any options test only what isn't settled, and all stay done" (
+  installments: [Installment; 4],
+) with scenarios {
+  set_time_limit(120s)
+  with_tool(() => {
+    for at, next in installments {
+      primes = slow.primes_up_to(700).filter(prime => next.has(prime))
+      done = primes.count(prime => installments[..at].any(earlier => earlier.settles(prime, next)))
+      counts = carry_on(next.arguments())
+      expect counts[0] == done and counts.last() == primes.size
+    }
+
+    saved = read_file("hunt")
+    for earlier in installments { expect carry_on(earlier.arguments()).size == 1 }
+    expect read_file("hunt") == saved
+  })
+}
+
 fn refusal(message: Str) -> CommandResult {
   CommandResult { exit_code: 3, stderr: "wilson: {message}\n" }
 }
 
 test "a file that's refused is named, and left as it was" with scenarios {
   with_tool(() => {
-    _ = carry_on("600")
-    before = read_file("hunt")
-    for other in ["--near 0", "--all"] {
-      expect run_command("700 {other} --save hunt")
-        == refusal("hunt: this hunt began with --near 10 and no --all")
-    }
-
-    expect carry_on("600 --near 10") == [109] and read_file("hunt") == before
-
     write_file("shopping.txt", "eggs\nmilk\n")
     expect run_command("600 --save shopping.txt")
       == refusal("shopping.txt: it isn't a saved hunt, or its first line is damaged")
@@ -323,6 +524,19 @@ test "whatever fails, work that was reported as done isn't lost" with scenarios 
   })
 }
 
+test "whatever fails in a run with other options, the work of both is kept" with scenarios {
+  set_time_limit(120s)
+  with_tool(() => {
+    earlier = "7100 --from 7000 --near 1000"
+    _ = carry_on(earlier)
+    arguments = "7200 --from 7050 {each("--near 500", "--all")}"
+    stopped = simulate(except: [:power_loss], () => run_command("{arguments} -s hunt -p"))
+    expect carry_on(earlier) == [9]
+    expect carry_on(arguments)[0] >= (counts_in(stopped.stderr).last() else 0)
+  })
+}
+
 test "two runs at once act like one after the other" with scenarios {
-  with_tool(() => check_concurrent("100 -s hunt", "200 -f 50 -s hunt", busy: ["another run"]))
+  second = each("200 -f 50 -s hunt", "200 -f 50 -n 1 -s hunt")
+  with_tool(() => check_concurrent("100 -s hunt", second, busy: ["another run"]))
 }

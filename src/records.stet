@@ -22,12 +22,6 @@ pub const max_line_bytes = 4096
 // The options that decide which primes a run lists.
 pub data Settings { near: Distance, all: Bool }
 
-pub Settings is Shown {
-  fn text(self) -> Text {
-    "--near {@near} and {if @all { "--all" } else { "no --all" }}"
-  }
-}
-
 // Returns how far from zero the quotient of a listed prime can be.
 pub fn Settings.listed_within(self) -> Distance {
   if @all { Int.max_value() } else { @near }
