@@ -40,10 +40,10 @@ pub fn HuntFile.open(path: Path, settings: Settings) -> HuntFile {
   size = file.read_at(0, edit start)
   start.truncate(size)
 
-  // A kill or a full disk may have left only part of the heading.
-  began = if settings.heading().bytes.strip_prefix(start) is some(rest) {
-    file.add(rest)
-    settings
+  // A kill or a full disk may have left only part of the heading, perhaps for other settings.
+  began = if Settings.of_cut_heading(start, settings) is some(named) {
+    file.add(named.heading().bytes[start.size..])
+    named
   } else {
     Settings.read(start) else fail Refusal.not_a_hunt
   }

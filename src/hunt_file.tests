@@ -35,6 +35,17 @@ test "a file that's cut short anywhere can be carried on from" {
   }
 }
 
+test "so can one that began with other settings" {
+  other = Settings { near: each(0, 1, 10, 105, Int.max_value()), all: each(false, true) }
+  heading = other.heading()
+  for size in 0..=heading.size {
+    io.save("hunt", heading[..size])
+    save(20)
+    expect saved() == [Record { range: Range.up_to(20), near: 10, listings: [] }]
+    expect io.read_text("hunt").starts_with(heading[..size])
+  }
+}
+
 test "junk of any length costs none of the records around it" {
   save(10)
   before = io.read("hunt")
@@ -57,7 +68,16 @@ test "other settings leave the heading alone, and their work says what it lists"
 }
 
 test "a file that isn't a hunt is refused" {
-  text = each("eggs\nmilk\n", "\n", "wilson", "%wilson-hunt 2")
+  text = each(
+    "eggs\nmilk\n",
+    "\n",
+    "wilson",
+    "%wilson-hunt 2",
+    "%wilson-hunt 1 --near 05",
+    "%wilson-hunt 1 --near 5 --any",
+    "%wilson-hunt 1 --near 0 13",
+    "%wilson-hunt 1 --near 0 12f1\n",
+  )
   io.save("hunt", text)
   expect HuntFile.open("hunt", usual) fails Refusal.not_a_hunt
   expect io.read_text("hunt") == text

@@ -72,10 +72,23 @@ pub fn Settings.heading(self) -> Text {
 
 // Returns the settings of a file that starts with these bytes, if it has a whole heading.
 pub fn Settings.read(start: [u8]) -> Settings? {
+  settings = try Settings.named_in(start)
+  if start.starts_with(settings.heading()) { settings } else { none }
+}
+
+// Returns settings whose heading starts with these bytes, which are this run's own if they fit.
+pub fn Settings.of_cut_heading(start: [u8], own: Settings) -> Settings? {
+  if own.heading().bytes.starts_with(start) { return own }
+
+  settings = try Settings.named_in(start)
+  if settings.heading().bytes.starts_with(start) { settings } else { none }
+}
+
+// This checks nothing, and the heading may end anywhere after the first digit of --near.
+fn Settings.named_in(start: [u8]) -> Settings? {
   words = (try start.strip_prefix("{signature} --near ")).words().list()
   near = try Distance.of(try (try words.first()).to_int())
-  settings = Settings { near, all: (try words.get(1)) == "--all".bytes }
-  if start.starts_with(settings.heading()) { settings } else { none }
+  Settings { near, all: words.get(1) is some(word) and word.starts_with("-") }
 }
 
 // Each record's checksum starts from this, since the heading is part of what a record means.
