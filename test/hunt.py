@@ -22,18 +22,39 @@ def carry_on(file, *search, budget="1G", cores=4):
     return counts_in(result.stderr)
 
 
+def kill_partway(file, search, cores):
+    """Returns the progress that the run reported."""
+    child = start([*search, "-s", file, "-p"], cores, stdout=subprocess.DEVNULL)
+    shown = "".join(child.stderr.readline() for _ in range(4))
+    child.kill()
+    counts = counts_in(shown + child.stderr.read())
+    child.wait()
+    return counts
+
+
 def check_kills():
     search, done = [150_000, "--all"], 0
     for cores in [4, 1, 3, 2]:
-        child = start([*search, "-s", "killed", "-p"], cores, stdout=subprocess.DEVNULL)
-        shown = "".join(child.stderr.readline() for _ in range(4))
-        child.kill()
-        counts = counts_in(shown + child.stderr.read())
-        child.wait()
+        counts = kill_partway("killed", search, cores)
         assert counts[0] >= done, (done, counts)
         done = counts[-1]
 
     assert carry_on("killed", *search)[0] >= done
+
+
+def check_kills_with_other_options():
+    """Each run lists less than the last, so it starts from the work of them all."""
+    searches = [[150_000, *options] for options in (["--all"], ["-n", 5000], ["-n", 100], [])]
+    done = [0]
+    for search in searches:
+        counts = kill_partway("changed", search, cores=4)
+        assert counts[0] >= done[-1], (done, counts)
+        done.append(counts[-1])
+
+    for search, count in reversed(list(zip(searches, done[1:]))):
+        assert carry_on("changed", *search)[0] >= count, search
+    for search in searches:
+        assert carry_on("changed", *search) == [13_848], search
 
 
 def check_file_in_use():
@@ -89,6 +110,7 @@ os.environ["PROGRAM"] = os.path.abspath(os.environ["PROGRAM"])
 with tempfile.TemporaryDirectory() as folder:
     os.chdir(folder)
     check_kills()
+    check_kills_with_other_options()
     check_file_in_use()
     check_failed_writes()
     check_installments()

@@ -44,9 +44,9 @@ def watch_code_bytes(child):
     return max(kilobytes) << 10
 
 
-def check_peak(limit, megabytes, cores, used, options=()):
+def check_peak(limit, megabytes, cores, used, options=(), listing="--all"):
     """A child's peak starts at the script's own, so this has to run before the script grows."""
-    arguments = [limit, "--all", "--verbose", "--memory", f"{megabytes}M", *options]
+    arguments = [limit, listing, "--verbose", "--memory", f"{megabytes}M", *options]
     child = start(arguments, cores, stdout=subprocess.DEVNULL)
     own = watch_code_bytes(child) + STACK_BYTES
     report = child.stderr.read()

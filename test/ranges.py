@@ -1,6 +1,8 @@
 #!/usr/bin/env python3
 """Runs $PROGRAM on high ranges and large saved hunts, and checks that it keeps to its budget."""
 import os
+import pathlib
+import resource
 import tempfile
 
 from program import check_peak, run, skip_if_unoptimized
@@ -25,6 +27,31 @@ def check_peak_memory():
         check_peak(10_000_000, 22, cores=4, used=1, options=save)
         check_peak(26_000_000, 20, cores=4, used=1, options=["--from", 21_500_000, *save])
 
+        # Other options read the same file, and then a run that lists more does their work again.
+        beyond = ["--from", 25_500_000, *save]
+        check_peak(10_000_000, 22, cores=4, used=1, options=save, listing="--near=1000000")
+        check_peak(30_000_000, 20, cores=4, used=1, options=beyond, listing="--near=1000000")
+        check_peak(30_000_000, 20, cores=4, used=1, options=beyond)
+
+
+def check_other_options_on_a_long_hunt():
+    """The first build that saved hunts made this one, with `100000000 --near 100`."""
+    saved = pathlib.Path(__file__).with_name("hundred_million.hunt").read_bytes()
+    with tempfile.TemporaryDirectory() as folder:
+        file = pathlib.Path(folder, "hunt")
+        file.write_bytes(saved)
+        tables = {}
+        for near, misses in [(10, 48), (100, 322)]:
+            before = resource.getrusage(resource.RUSAGE_CHILDREN).ru_utime
+            result = run(10**8, "--near", near, "--save", file, "--progress", cores=1)
+            assert resource.getrusage(resource.RUSAGE_CHILDREN).ru_utime - before < 1
+            assert result.stderr == "Done 5,761,455 of 5,761,455 primes.\n"
+            assert result.stdout.endswith(f": 3 Wilson primes and {misses} near misses.\n")
+            tables[near] = result.stdout.splitlines()[1:-1]
+
+        assert tables[10] == [row for row in tables[100] if abs(int(row.split()[2])) <= 10]
+        assert file.read_bytes() == saved
+
 
 def check_narrow_range():
     lines = run(10**9, "--from", 999_900_000, "--all", "--memory", "128M").stdout.splitlines()
@@ -43,4 +70,5 @@ def check_narrow_range():
 
 skip_if_unoptimized()
 check_peak_memory()
+check_other_options_on_a_long_hunt()
 check_narrow_range()
