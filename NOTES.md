@@ -20,7 +20,7 @@ None.
 - A limit has to be below 2^56. Memory runs out long before that.
 - Small primes are near misses like any others, though every prime up to 19 is within 10 of zero.
 - K, M and G are powers of 1,024, and a size with no unit is in bytes.
-- The budget covers all of the search's data. The program's own code and stacks come on top of it, which is 2M to 3M, and 0.1M to 0.2M for each core.
+- The budget covers all of the search's data. The program's own code and stacks come on top of it, up to the fixed ceiling in README.md.
 - The least budget is worked out before the sieve, from a bound on the number of primes in the range. It has room to list them all, even without `--all`.
 - `--save` raises the least budget a little. That depends on the range, and not on what FILE holds.
 - A tight budget drops levels first, and then uses fewer cores. A large search on more than eight cores sets aside 8M more. `--verbose` reports the most that the search could take.

@@ -9,6 +9,10 @@ import sys
 # The program's own code and stacks aren't part of the budget.
 STACK_BYTES = 768 << 10
 
+# However much the code takes, a large search goes no further over its plan than this. The most that
+# was measured is 1923K. README.md states it.
+MAX_OVER_PLAN_BYTES = 2304 << 10
+
 
 def start(arguments, cores, **streams):
     environment = dict(os.environ, STET_CORES=str(cores)) if cores else None
@@ -27,6 +31,10 @@ def least_budget(*arguments):
     refusal = run(*arguments, "--memory", 0, exit_code=1)
     assert refusal.stdout == ""
     return re.search(r"needs --memory (\w+)", refusal.stderr)[1]
+
+
+def planned_bytes(report):
+    return int(re.search(r"Took up to ([\d,]+) bytes", report)[1].replace(",", ""))
 
 
 def watch_code_bytes(child):
@@ -48,12 +56,12 @@ def check_peak(limit, megabytes, cores, used, options=(), listing="--all"):
     """A child's peak starts at the script's own, so this has to run before the script grows."""
     arguments = [limit, listing, "--verbose", "--memory", f"{megabytes}M", *options]
     child = start(arguments, cores, stdout=subprocess.DEVNULL)
-    own = watch_code_bytes(child) + STACK_BYTES
+    own = min(watch_code_bytes(child) + STACK_BYTES, MAX_OVER_PLAN_BYTES)
     report = child.stderr.read()
     _, status, usage = os.wait4(child.pid, 0)
     assert status == 0 and f"on {used} core" in report, report
 
-    planned = int(re.search(r"Took up to ([\d,]+) bytes", report)[1].replace(",", ""))
+    planned = planned_bytes(report)
     peak = usage.ru_maxrss * (1 if sys.platform == "darwin" else 1024)
     assert planned <= megabytes << 20 and peak <= planned + own, (limit, report, peak, own)
 
