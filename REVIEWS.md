@@ -26,3 +26,39 @@ README.md claimed too much for saved hunts. In a scratch copy, these three slips
 - FILE's lock is a shared one, so two runs could write over each other's lines.
 
 The committed program has none of them, and README.md now says that those jobs are only tested.
+
+## 2027-01-07, second review, of 3bb28ac
+**One bug was found, of speed.** No answer was wrong. This review looked where the first one didn't.
+
+### Bug: without AVX2, a search of seconds takes minutes
+That's any x86-64 processor from before 2013, many later Celerons and Pentiums, and a virtual machine with a generic processor. None was at hand, so the committed build ran under gdb, with those features hidden from its check at startup. After `stet build`:
+
+    gdb -q -batch -ex 'break find_level' -ex run -ex finish -ex 'set $rax &= 15' -ex continue --args tmp/main 3000000
+
+- **The right answer** is the table in seconds. SPEC.md asks for a command that an amateur can run, and neither it nor README.md asks for a certain processor. This project's own build from before the tuning, eb26a02, takes 6 s with the same features hidden.
+- **What it did:** it printed the right table after 178 s, and took 165 s on a second try. Nothing warns the user, and the slowest case in README.md is "three times as long".
+
+| Limit | Cores | With AVX-512 | Without AVX2 | eb26a02 without AVX2 |
+|-:|-:|-:|-:|-:|
+| 300,000 | 1 | | 24 s | 0.8 s |
+| 1,000,000 | 4 | 0.3 s | 44 s | 1.3 s |
+| 3,000,000 | 4 | 0.3 s | 178 s | 6.1 s |
+| 10,000,000 | 4 | 1.2 s | stopped after 400 s | |
+
+All but the 1.2 s include gdb's own start.
+
+### What else was tried
+Answers were compared with a new GMP program's, which doesn't use Morley's congruence.
+- Every residue up to 36,000,000, with AVX-512 and with `--no-avx512`, and 600 random ranges with the latter, most near their least budgets.
+- Every limit up to 12,000 at its least budget, every range within 130, and 400 ranges around the closest and the furthest runs of primes.
+- Every residue from 990,000,000 to 1,000,000,000 and from 1,999,000,000 to 2,000,000,000, and ranges that end at 10,000,000,000 and 11,774,118,061.
+- 200 hunts that real builds of 2b978c1 or 4bbf556 began, passed between those and today's in 3,600 runs, with changing options and 178 kills. No reported work was lost. No least budget was above 4bbf556's, in 400 ranges.
+- Six runs racing to start the same FILE, 300 times. 1,500 extensions of one hunt. 600 FILEs with zeroed, stale or swapped sectors after the first, as a power cut might leave. Real power cuts still weren't tried.
+- Peak memory with 17 to 256 cores set, and at the least budget at 67,200,000 and for ranges up to 2,000,000,000. All stayed within the plan plus README.md's ceiling.
+- Closed standard streams, a terminal, a non-blocking pipe, output added to FILE itself, repeated options, and low limits on memory, stack and open files.
+
+### For the owner to decide
+Neither breaks a rule. The first review's four questions are still open too.
+
+1. **Should one prime take longer than a range that holds it?** Checking a published near miss by `11774118061 --from 11774118061` took 141 s, on one core. `--from 11774117400`, with 29 primes, took 87 s on four. The GMP program took 72 s for the one prime.
+2. **Should FILE be refused when it's also the output?** `600 --save hunt > hunt` exits with 0, but its table has overwritten the saved work, and the next run refuses FILE. `>> hunt` does no harm.
