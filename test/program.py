@@ -66,6 +66,12 @@ def check_peak(limit, megabytes, cores, used, options=(), listing="--all"):
     assert planned <= megabytes << 20 and peak <= planned + own, (limit, report, peak, own)
 
 
+def skip(reason):
+    with open(os.environ["SKIP_FILE"], "w") as file:
+        file.write(reason)
+    sys.exit()
+
+
 def skip_if_unoptimized():
     """Without --thorough, stet gives scripts a build that's too slow for a large search.
 
@@ -78,6 +84,4 @@ def skip_if_unoptimized():
 
     start([1_000_000], None, stdout=subprocess.DEVNULL).communicate()
     if resource.getrusage(resource.RUSAGE_CHILDREN).ru_utime > 3:
-        with open(os.environ["SKIP_FILE"], "w") as reason:
-            reason.write("it needs the optimized build of `stet test --thorough --scripts`")
-        sys.exit()
+        skip("it needs the optimized build of `stet test --thorough --scripts`")
