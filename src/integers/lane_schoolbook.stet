@@ -13,14 +13,12 @@ pub simd fn multiply(edit x: [Row], edit columns: [Row]) {
   claim never panics
 
   size = x.size / 2
-  strip_count = size.ceil_div(max_width)
-  var at = size / strip_count
-  add_any_strip(edit columns[..at + size], x[..at], x[size..], is_first: true)
-  for strips_left in reverse 1..strip_count {
-    invariant 0 <= at and strips_left - 1 <= size - at <= max_width * (strips_left - 1)
+  var at = 0
+  for strips_left in reverse 1..=size.ceil_div(max_width) {
+    invariant 0 <= at and strips_left <= size - at <= max_width * strips_left
 
     end = at + (size - at) / strips_left
-    add_any_strip(edit columns[at..end + size], x[at..end], x[size..], is_first: false)
+    add_any_strip(edit columns[at..end + size], x[at..end], x[size..], is_first: at == 0)
     at = end
   }
 
