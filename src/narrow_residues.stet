@@ -1,7 +1,9 @@
-// Follows a recipe in floats, with a prime in each lane, for squares of up to 50 bits.
+// Follows a recipe in floats, with a prime in each lane, for squares of up to 50 bits. Their
+// products are only exact with a fused multiply-add.
 part proofs/narrow_residues
 
 import ./integers/lanes { Row, lane_count, repeated, rounded_product, zeros }
+import ./integers/processor { Fusing }
 import ./integers/rounding
 import ./recipe { History, Recipe }
 
@@ -87,9 +89,9 @@ inline fn Residues.times(self, a: Row, b: Row) -> Row {
   var product = zeros
   for k in 0..lane_count {
     high = a[k] * b[k]
-    low = a[k].mul_add(b[k], -high)
-    quotient = rounded_product(high, @inverses[k])
-    product[k] = (-quotient).mul_add(@squares[k], high) + low
+    low = Fusing.fused.mul_add(a[k], b[k], -high)
+    quotient = rounded_product(high, @inverses[k], :fused)
+    product[k] = Fusing.fused.mul_add(-quotient, @squares[k], high) + low
   }
 
   product

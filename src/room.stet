@@ -39,7 +39,7 @@ data FrameSizes {
 pub fn Tools.new(shape: Shape) -> Tools {
   powers = factors.blank_powers(shape.small_prime_count)
   size = shape.operand_size()
-  Tools { terms: Product.new(size), work: Workspace.new(size), piece: zeros(size), powers }
+  Tools { terms: Product.new(size), work: Workspace.new(size, :fused), piece: zeros(size), powers }
 }
 
 pub fn frames(shape: Shape) -> List<Frame> {

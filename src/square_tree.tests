@@ -23,7 +23,7 @@ test "each node is the product of its primes' squares, however many levels are k
   (levels, bits) = (each(0..=4), u64(limit).bit_width())
   longest = room(node.count, bits)
   var out = junk(size(node.count, levels, bits))
-  var terms = Product.new(longest), work = Workspace.new(longest)
+  var terms = Product.new(longest), work = Workspace.new(longest, :fused)
   build(edit out, table, node, levels, bits, edit terms, edit work)
   check_tree(Tree.of(out, node, levels, bits), table, node)
 }

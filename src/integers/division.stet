@@ -7,6 +7,7 @@
 import ./lanes { Row, base, rounded_product }
 import ./limbs { Limb, scaled, trimmed }
 import ./multiplication { multiply }
+import ./processor { Fusing }
 import ./workspace { Workspace }
 import ./wrapping
 
@@ -61,7 +62,7 @@ fn Divisor.reduce_result(
     dropped = min(size - @value.size, @inverse.size)
     proof multiplication.rows_grow(dropped, work.quotient.size)
     edit quotient = work.quotient[..dropped]
-    low_product(edit quotient, work.result, @inverse, edit work.spare, edit work.rows)
+    low_product(edit quotient, work.result, @inverse, edit work.spare, edit work.rows, work.fusing)
 
     // What's left of the number gets one more limb, for the carry.
     left = size - dropped + 1
@@ -69,7 +70,7 @@ fn Divisor.reduce_result(
     if halvings == 0 {
       proof multiplication.rows_grow(max(dropped, @value.size), work.quotient.size)
       edit room = work.spare[..left + dropped + @value.size]
-      multiply(edit room[left..], quotient, @value, edit work.rows)
+      multiply(edit room[left..], quotient, @value, edit work.rows, work.fusing)
       subtract_whole(edit room[..left], work.result[..size], room[left..], dropped)
     } else {
       wrap_size = @inverse.size.round_up(1 << halvings)
@@ -88,6 +89,7 @@ fn Divisor.reduce_result(
         halvings,
         edit work.spare[start..],
         edit work.rows,
+        work.fusing,
       )
       subtract_wrapped(
         edit work.spare[..start],
@@ -109,7 +111,7 @@ fn Divisor.reduce_result(
 
 // Sets `out` to x minus the multiple, without the low limbs that that clears.
 fn subtract_whole(edit out: [Limb], x: [Limb], multiple: [Limb], dropped: Size) {
-  carry = rounded_product(F64(x[dropped - 1]) - F64(multiple[dropped - 1]), 1.0 / base)
+  carry = rounded_product(F64(x[dropped - 1]) - F64(multiple[dropped - 1]), 1.0 / base, :unfused)
   _ = limbs.add(edit out, scaled(x[dropped..], 1.0), scaled(multiple[dropped..], -1.0), carry)
 }
 
@@ -146,9 +148,16 @@ pub fn invert(edit inverse: [Limb], value: [Limb], edit work: Workspace) {
   proof multiplication.rows_grow(inverse.size, work.quotient.size)
   proof multiplication.rows_grow(inverse.size - half, work.quotient.size)
   edit error = work.quotient[..inverse.size]
-  low_product(edit error, value, inverse[..half], edit work.spare, edit work.rows)
+  low_product(edit error, value, inverse[..half], edit work.spare, edit work.rows, work.fusing)
   for edit limb in error { limb = -limb }
-  low_product(edit inverse[half..], inverse[..half], error[half..], edit work.spare, edit work.rows)
+  low_product(
+    edit inverse[half..],
+    inverse[..half],
+    error[half..],
+    edit work.spare,
+    edit work.rows,
+    work.fusing,
+  )
 }
 
 // Finds the inverse of one factor from that of a product, which is quicker than Newton's method.
@@ -157,16 +166,29 @@ pub fn invert_factor(edit inverse: [Limb], product: Divisor, other: [Limb], edit
   claim never panics except ["deep recursion"]
 
   proof multiplication.rows_grow(inverse.size, work.quotient.size)
-  low_product(edit inverse, product.inverse, other, edit work.spare, edit work.rows)
+  low_product(edit inverse, product.inverse, other, edit work.spare, edit work.rows, work.fusing)
 }
 
 // Sets `out` to the low limbs of a times b.
-fn low_product(edit out: [Limb], a: [Limb], b: [Limb], edit room: [Limb], edit rows: [Row]) {
+fn low_product(
+  edit out: [Limb],
+  a: [Limb],
+  b: [Limb],
+  edit room: [Limb],
+  edit rows: [Row],
+  fusing: Fusing,
+) {
   proved require room.size >= 2 * out.size, rows.size >= multiplication.rows_for(out.size)
   claim never panics except ["deep recursion"]
 
   proof multiplication.rows_grow(max(min(a.size, out.size), min(b.size, out.size)), out.size)
-  multiply(edit room[..2 * out.size], a.first_items(out.size), b.first_items(out.size), edit rows)
+  multiply(
+    edit room[..2 * out.size],
+    a.first_items(out.size),
+    b.first_items(out.size),
+    edit rows,
+    fusing,
+  )
   out.copy_from(room[..out.size])
 }
 

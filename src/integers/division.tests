@@ -9,7 +9,9 @@ fn odd_number(size: Size, pattern: Pattern, seed: Int = 3) -> List<Limb> {
   odd
 }
 
-fn work_for(divisor_size: Size) -> Workspace { Workspace.new(inverse_size(divisor_size)) }
+fn work_for(divisor_size: Size, fusing: Fusing = :fused) -> Workspace {
+  Workspace.new(inverse_size(divisor_size), fusing)
+}
 
 fn inverse_of(value: [Limb]) -> List<Limb> {
   var inverse = junk(inverse_size(value.size)), work = work_for(value.size)
@@ -31,17 +33,18 @@ fn check_inverse(inverse: [Limb], value: [Limb]) {
 }
 
 fn check_remainders(x: [Limb], value: [Limb]) {
+  fusing = each(Fusing.all)
   inverse = inverse_of(value)
   divisor = Divisor { value, inverse }
   var remainder = junk(remainder_size(value.size))
-  var work = work_for(max(value.size, x.size / 2))
+  var work = work_for(max(value.size, x.size / 2), fusing)
   shift = divisor.reduce(edit remainder, x, edit work)
   before = value_of(remainder)
   expect is_congruent(before.shl(shift), value_of(x), value_of(value))
 
   var product = copy remainder
   factor = x.first_items(remainder.size)
-  work = work_for(value.size)
+  work = work_for(value.size, fusing)
   product_shift = divisor.multiply(edit product, factor, edit work)
   expected = before.mul(value_of(factor))
   expect is_congruent(value_of(product).shl(product_shift), expected, value_of(value))
@@ -59,7 +62,7 @@ test "a number times its inverse is 1" {
 test "a factor's inverse follows from the product's" {
   (a, b) = (odd_number(each(1, 130), each(Pattern.all)), odd_number(each(2, 140), :random))
   var product = junk(a.size + b.size), work = work_for(a.size + b.size)
-  multiply(edit product, a, b, edit work.rows)
+  multiply(edit product, a, b, edit work.rows, work.fusing)
   value = trimmed(product)
   product_inverse = inverse_of(value)
   var inverse = junk(inverse_size(a.size))
@@ -76,7 +79,7 @@ test "every pair of patterns, in no steps, one step and several" {
 test "a multiple of the divisor" {
   (value, factor) = (odd_number(40, each(Pattern.all)), number(50, each(Pattern.all)))
   var multiple = junk(90), work = work_for(90)
-  multiply(edit multiple, value, factor, edit work.rows)
+  multiply(edit multiple, value, factor, edit work.rows, work.fusing)
   check_remainders(multiple, value)
 }
 

@@ -1,5 +1,6 @@
 // Schoolbook multiplication, of eight pairs of numbers at once.
 import ./lanes { Row, add_product, after_carries, base, lane_count, rounded_product, zeros }
+import ./processor { Fusing }
 
 // The longest operand. A column of 128 products might not fit in a float.
 pub const max_size = 116
@@ -8,10 +9,42 @@ pub const max_size = 116
 const max_width = 14
 
 // Replaces the numbers in the two halves of `x` by their products, with limbs within 2^29 of zero.
-pub simd fn multiply(edit x: [Row], edit columns: [Row]) {
+pub simd fn multiply(edit x: [Row], edit columns: [Row], fusing: Fusing) {
   require 2 <= x.size <= 2 * max_size, x.size % 2 == 0, columns.size == x.size
   claim never panics
 
+  fusing.run(way => {
+    match way {
+      :fused => sum_in_strips(edit columns, x)
+      :unfused => sum_in_columns(edit columns, x)
+    }
+
+    var coming = zeros
+    for i in 0..x.size {
+      column = columns[i]
+      for k in 0..lane_count {
+        going = rounded_product(column[k], 1.0 / base, way)
+        x[i][k] = after_carries(column[k], going, coming[k], way)
+        coming[k] = going
+      }
+    }
+  })
+}
+
+// A processor that doesn't fuse has registers for only four rows, which is too few for a strip.
+inline fn sum_in_columns(edit columns: [Row], x: [Row]) {
+  size = x.size / 2
+  for at in 0..x.size {
+    var sum = zeros
+    for i in max(0, at + 1 - size)..min(size, at + 1) {
+      sum = add_product(x[i], x[size + at - i], sum, :unfused)
+    }
+
+    columns[at] = sum
+  }
+}
+
+inline fn sum_in_strips(edit columns: [Row], x: [Row]) {
   size = x.size / 2
   var at = 0
   for strips_left in reverse 1..=size.ceil_div(max_width) {
@@ -20,16 +53,6 @@ pub simd fn multiply(edit x: [Row], edit columns: [Row]) {
     end = at + (size - at) / strips_left
     add_any_strip(edit columns[at..end + size], x[at..end], x[size..], is_first: at == 0)
     at = end
-  }
-
-  var coming = zeros
-  for i in 0..x.size {
-    column = columns[i]
-    for k in 0..lane_count {
-      going = rounded_product(column[k], 1.0 / base)
-      x[i][k] = after_carries(column[k], going, coming[k])
-      coming[k] = going
-    }
   }
 }
 
@@ -88,8 +111,8 @@ inline fn add_strip<width>(edit columns: [Row], strip: [Row], other: [Row], is_f
 
 // Adds the strip times one limb to the sums, returns the lowest of them, and takes in the next.
 inline fn step<width>(edit sums: [Row; width], limbs: [Row; width], factor: Row, next: Row) -> Row {
-  finished = add_product(limbs[0], factor, sums[0])
-  for i in 1..width { sums[i - 1] = add_product(limbs[i], factor, sums[i]) }
+  finished = add_product(limbs[0], factor, sums[0], :fused)
+  for i in 1..width { sums[i - 1] = add_product(limbs[i], factor, sums[i], :fused) }
   sums[width - 1] = next
   finished
 }

@@ -6,6 +6,7 @@ part proofs/lane_toom
 
 import ./lane_schoolbook
 import ./lanes { Row, add_product, base, carry_on, divide_on, lane_count, repeated, zeros }
+import ./processor { Fusing }
 import ./scheme { Interpolation }
 
 // Six pieces are quickest just above the schoolbook method, and eight above that.
@@ -43,22 +44,22 @@ inline fn slots_needed(piece_count: Size, value_size: Size) -> Int {
 }
 
 // Replaces the two carried numbers of this size at the start of `x` by their loose product.
-pub fn multiply(edit x: [Row], size: Size, edit work: [Row]) {
+pub fn multiply(edit x: [Row], size: Size, edit work: [Row], fusing: Fusing) {
   require size > 0, x.size >= 2 * size + spare_rows, work.size >= work_needed(size)
   claim never panics except ["deep recursion"]
 
   if size <= lane_schoolbook.max_size {
-    lane_schoolbook.multiply(edit x[..2 * size], edit work[..2 * size])
+    lane_schoolbook.multiply(edit x[..2 * size], edit work[..2 * size], fusing)
   } else if size <= max_size_in_six {
-    multiply_in_pieces<6>(edit x, size, edit work)
+    multiply_in_pieces<6>(edit x, size, edit work, fusing)
   } else {
     // Interpolation makes loose limbs up to 2^7 times larger with six pieces, and 2^12 with eight.
-    multiply_in_pieces<8>(edit x, size, edit work)
-    lanes.carry(edit x[..2 * size])
+    multiply_in_pieces<8>(edit x, size, edit work, fusing)
+    lanes.carry(edit x[..2 * size], fusing)
   }
 }
 
-fn multiply_in_pieces<count>(edit x: [Row], size: Size, edit work: [Row]) {
+fn multiply_in_pieces<count>(edit x: [Row], size: Size, edit work: [Row], fusing: Fusing) {
   spec value_rows = (size + count - 1) / count + 1
   proved require size > lane_schoolbook.max_size, x.size >= 2 * size + spare_rows
   proved require work.size >= (2 * count - 1) * (2 * value_rows + spare_rows) + rows_for(value_rows)
@@ -68,71 +69,81 @@ fn multiply_in_pieces<count>(edit x: [Row], size: Size, edit work: [Row]) {
   value_size = piece_size + 1
   slot_size = 2 * value_size + spare_rows
   end = (2 * count - 1) * slot_size
-  evaluate<count>(edit work[..end], slot_size, x[..size])
-  evaluate<count>(edit work[value_size..end], slot_size, x[size..2 * size])
+  evaluate<count>(edit work[..end], slot_size, x[..size], fusing)
+  evaluate<count>(edit work[value_size..end], slot_size, x[size..2 * size], fusing)
   for slot in 0..2 * count - 1 {
     at = slot * slot_size
-    multiply(edit work[..end][at..at + slot_size], value_size, edit work[end..])
+    multiply(edit work[..end][at..at + slot_size], value_size, edit work[end..], fusing)
   }
 
-  interpolate<count>(edit x[..2 * count * piece_size], 2 * size, work[..end], slot_size)
+  interpolate<count>(edit x[..2 * count * piece_size], 2 * size, work[..end], slot_size, fusing)
 }
 
 // Writes the number's value at each point to the start of that point's slot.
-simd fn evaluate<count>(edit slots: [Row], slot_size: Size, number: [Row]) {
+simd fn evaluate<count>(edit slots: [Row], slot_size: Size, number: [Row], fusing: Fusing) {
   proved require number.size > lane_schoolbook.max_size
   proved require slots.size > (2 * count - 2) * slot_size + number.size.ceil_div(count)
   claim never panics
 
-  piece_size = number.size.ceil_div(count)
-  var plus_carries = [zeros; count], minus_carries = [zeros; count]
-  for at in 0..piece_size {
-    var column = [zeros; count]
-    for piece in 0..count - 1 { column[piece] = number[piece * piece_size + at] }
-    last = (count - 1) * piece_size + at
-    if last < number.size { column[count - 1] = number[last] }
+  fusing.run(way => {
+    piece_size = number.size.ceil_div(count)
+    var plus_carries = [zeros; count], minus_carries = [zeros; count]
+    for at in 0..piece_size {
+      var column = [zeros; count]
+      for piece in 0..count - 1 { column[piece] = number[piece * piece_size + at] }
+      last = (count - 1) * piece_size + at
+      if last < number.size { column[count - 1] = number[last] }
 
-    slots[at] = column[0]
-    for pair in 1..count {
-      var sums = [zeros; 2], plus = zeros, minus = zeros
-      for piece in 0..count {
-        power = tables<count>().powers[piece][pair]
-        for k in 0..lane_count {
-          limb = column[piece][k]
-          sums[piece % 2][k] = if piece < 2 {
-            limb * power
-          } else {
-            limb.mul_add(power, sums[piece % 2][k])
+      slots[at] = column[0]
+      for pair in 1..count {
+        var sums = [zeros; 2], plus = zeros, minus = zeros
+        for piece in 0..count {
+          power = tables<count>().powers[piece][pair]
+          for k in 0..lane_count {
+            limb = column[piece][k]
+            sums[piece % 2][k] = if piece < 2 {
+              limb * power
+            } else {
+              way.mul_add(limb, power, sums[piece % 2][k])
+            }
           }
         }
-      }
 
-      for k in 0..lane_count {
-        plus[k] = carry_on(sums[0][k] + sums[1][k], edit plus_carries[pair][k])
-        minus[k] = carry_on(sums[0][k] - sums[1][k], edit minus_carries[pair][k])
-      }
+        for k in 0..lane_count {
+          plus[k] = carry_on(sums[0][k] + sums[1][k], edit plus_carries[pair][k], way)
+          minus[k] = carry_on(sums[0][k] - sums[1][k], edit minus_carries[pair][k], way)
+        }
 
-      slots[(2 * pair - 1) * slot_size + at] = plus
-      slots[2 * pair * slot_size + at] = minus
+        slots[(2 * pair - 1) * slot_size + at] = plus
+        slots[2 * pair * slot_size + at] = minus
+      }
     }
-  }
 
-  slots[piece_size] = zeros
-  for pair in 1..count {
-    slots[(2 * pair - 1) * slot_size + piece_size] = plus_carries[pair]
-    slots[2 * pair * slot_size + piece_size] = minus_carries[pair]
-  }
+    slots[piece_size] = zeros
+    for pair in 1..count {
+      slots[(2 * pair - 1) * slot_size + piece_size] = plus_carries[pair]
+      slots[2 * pair * slot_size + piece_size] = minus_carries[pair]
+    }
+  })
 }
 
 // Works out a product of `size` limbs from its values in the slots.
-simd fn interpolate<count>(edit product: [Row], size: Size, slots: [Row], slot_size: Size) {
+simd fn interpolate<count>(
+  edit product: [Row],
+  size: Size,
+  slots: [Row],
+  slot_size: Size,
+  fusing: Fusing,
+) {
   proved require 0 < size <= product.size, product.size % (2 * count) == 0
   proved require slot_size >= product.size / count + 2, slots.size == (2 * count - 1) * slot_size
   claim never panics
 
-  interpolate_half<count>(edit product, slots, slot_size, 0)
-  interpolate_half<count>(edit product, slots, slot_size, 1)
-  product[size - 1] = lanes.collapse(product[size - 1..])
+  fusing.run(way => {
+    interpolate_half<count>(edit product, slots, slot_size, 0, way)
+    interpolate_half<count>(edit product, slots, slot_size, 1, way)
+    product[size - 1] = lanes.collapse(product[size - 1..], way)
+  })
 }
 
 // Each coefficient is two pieces long. So the even ones are stored end to end, and then the odd
@@ -142,6 +153,7 @@ inline fn interpolate_half<count>(
   slots: [Row],
   slot_size: Size,
   parity: Size,
+  fusing: Fusing,
 ) {
   half = tables<count>().halves[parity]
   piece_size = product.size / (2 * count)
@@ -149,20 +161,21 @@ inline fn interpolate_half<count>(
   var firsts = [zeros; count], seconds = [zeros; count], quotients = [zeros; count]
   for pair in parity..count {
     top = folded(slots, slot_size, pair, size + 1, parity)
-    firsts[pair] = add_product(top, repeated(base), folded(slots, slot_size, pair, size, parity))
+    firsts[pair] =
+      add_product(top, repeated(base), folded(slots, slot_size, pair, size, parity), fusing)
   }
 
   for at in reverse 0..size {
     for pair in parity..count {
       quotients[pair] = folded(slots, slot_size, pair, at, parity)
-      divide_row(edit quotients[pair], half.first_divisors[pair], edit firsts[pair])
-      divide_row(edit quotients[pair], half.second_divisors[pair], edit seconds[pair])
+      divide_row(edit quotients[pair], half.first_divisors[pair], edit firsts[pair], fusing)
+      divide_row(edit quotients[pair], half.second_divisors[pair], edit seconds[pair], fusing)
     }
 
     for i in 0..count - parity {
       place = i * size + parity * piece_size + at
       start = if parity == 0 { zeros } else { product[place] }
-      product[place] = add_weighted(start, quotients, half.weights[i])
+      product[place] = add_weighted(start, quotients, half.weights[i], fusing)
     }
   }
 
@@ -170,14 +183,15 @@ inline fn interpolate_half<count>(
   for pair in parity..count {
     (first, second) = (half.first_divisors[pair], half.second_divisors[pair])
     for k in 0..lane_count {
-      quotients[pair][k] = firsts[pair][k].mul_add(1.0 / first, seconds[pair][k]) * (1.0 / second)
+      quotients[pair][k] =
+        fusing.mul_add(firsts[pair][k], 1.0 / first, seconds[pair][k]) * (1.0 / second)
     }
   }
 
   for i in 0..count - parity {
-    sum = add_weighted(zeros, quotients, half.weights[i])
+    sum = add_weighted(zeros, quotients, half.weights[i], fusing)
     edit lowest = product[i * size + parity * piece_size]
-    for k in 0..lane_count { lowest[k] += lanes.rounded_product(sum[k], 1.0) }
+    for k in 0..lane_count { lowest[k] += lanes.rounded_product(sum[k], 1.0, fusing) }
   }
 }
 
@@ -193,19 +207,24 @@ inline fn folded(slots: [Row], slot_size: Size, pair: Size, at: Size, parity: Si
   row
 }
 
-inline fn divide_row(edit row: Row, divisor: F64, edit remainders: Row) {
+inline fn divide_row(edit row: Row, divisor: F64, edit remainders: Row, fusing: Fusing) {
   if divisor == 1.0 { return }
 
   for k in 0..lane_count {
-    row[k] = divide_on(row[k], divisor, 1.0 / divisor, edit remainders[k])
+    row[k] = divide_on(row[k], divisor, 1.0 / divisor, edit remainders[k], fusing)
   }
 }
 
-inline fn add_weighted<count>(start: Row, quotients: [Row; count], weights: Row) -> Row {
+inline fn add_weighted<count>(
+  start: Row,
+  quotients: [Row; count],
+  weights: Row,
+  fusing: Fusing,
+) -> Row {
   var sum = start
   for pair in 0..count {
     if weights[pair] != 0.0 {
-      sum = add_product(quotients[pair], repeated(weights[pair]), sum)
+      sum = add_product(quotients[pair], repeated(weights[pair]), sum, fusing)
     }
   }
 

@@ -3,12 +3,14 @@ import ./samples { junk_rows, lane_values, largest_limb, sample_rows }
 
 // This gives `multiply` just the workspace that it asks for.
 fn check_products(size: Size, seed: Int) {
-  (a, b) = (sample_rows(size, seed), sample_rows(size, seed + 1))
-  var x = a + b + junk_rows(spare_rows), work = junk_rows(work_needed(size))
-  multiply(edit x, size, edit work)
-  (left, right) = (lane_values(a), lane_values(b))
-  expect lane_values(x[..2 * size]) == List.filled_by(lane_count, k => left[k].mul(right[k]))
-  expect largest_limb(x[..2 * size]) <= F64(max_loose_limb)
+  for fusing in Fusing.all {
+    (a, b) = (sample_rows(size, seed), sample_rows(size, seed + 1))
+    var x = a + b + junk_rows(spare_rows), work = junk_rows(work_needed(size))
+    multiply(edit x, size, edit work, fusing)
+    (left, right) = (lane_values(a), lane_values(b))
+    expect lane_values(x[..2 * size]) == List.filled_by(lane_count, k => left[k].mul(right[k]))
+    expect largest_limb(x[..2 * size]) <= F64(max_loose_limb)
+  }
 }
 
 test "every width of schoolbook strip, and the longest columns" { check_products(each(1..30), 1) }

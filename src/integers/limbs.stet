@@ -72,6 +72,7 @@ pub fn add(edit out: [Limb], a: Scaled, b: Scaled, coming: F64 = 0.0) -> F64 {
   0.0
 }
 
+// This is too little of the work to gain from fusing.
 simd fn add_evenly(
   edit out: [Limb],
   a: [Limb],
@@ -89,13 +90,14 @@ simd fn add_evenly(
   while at + lane_count <= out.size {
     var loose = lanes.zeros
     for k in 0..lane_count {
-      loose[k] = F64(a[at + k]).mul_add(a_factor, F64(b[at + k]) * b_factor)
-      carries[lane_count + k] = rounded_product(loose[k], 1.0 / base)
+      loose[k] = F64(a[at + k]) * a_factor + F64(b[at + k]) * b_factor
+      carries[lane_count + k] = rounded_product(loose[k], 1.0 / base, :unfused)
     }
 
     for k in 0..lane_count {
-      out[at + k] =
-        Limb(after_carries(loose[k], carries[lane_count + k], carries[lane_count - 1 + k]))
+      out[at + k] = Limb(
+        after_carries(loose[k], carries[lane_count + k], carries[lane_count - 1 + k], :unfused)
+      )
     }
 
     for k in 0..lane_count { carries[k] = carries[lane_count + k] }
@@ -104,9 +106,9 @@ simd fn add_evenly(
 
   var carry = carries[lane_count - 1]
   for i in at..out.size {
-    loose = F64(a[i]).mul_add(a_factor, F64(b[i]) * b_factor)
-    going = rounded_product(loose, 1.0 / base)
-    (out[i], carry) = (Limb(after_carries(loose, going, carry)), going)
+    loose = F64(a[i]) * a_factor + F64(b[i]) * b_factor
+    going = rounded_product(loose, 1.0 / base, :unfused)
+    (out[i], carry) = (Limb(after_carries(loose, going, carry, :unfused)), going)
   }
 
   carry

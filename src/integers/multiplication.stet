@@ -2,6 +2,7 @@
 import ./lane_toom
 import ./lanes { Row }
 import ./limbs { Limb }
+import ./processor { Fusing }
 import ./schoolbook
 import ./toom
 
@@ -13,7 +14,7 @@ pub fn work_needed(size: Size) -> Int {
 }
 
 // Sets `product` to a times b, where any of the three may have zeros at the top.
-pub fn multiply(edit product: [Limb], a: [Limb], b: [Limb], edit work: [Row]) {
+pub fn multiply(edit product: [Limb], a: [Limb], b: [Limb], edit work: [Row], fusing: Fusing) {
   require product.size >= a.size + b.size, work.size >= work_needed(max(a.size, b.size))
   claim never panics except ["deep recursion"]
 
@@ -22,9 +23,9 @@ pub fn multiply(edit product: [Limb], a: [Limb], b: [Limb], edit work: [Row]) {
   size = if short.is_empty() { 0 } else { long.size + short.size }
   if short.size > schoolbook.max_size {
     proof rows_grow(long.size, max(a.size, b.size))
-    toom.multiply(edit product[..size], long, short, edit work)
+    toom.multiply(edit product[..size], long, short, edit work, fusing)
   } else if size > 0 {
-    schoolbook.multiply(edit product[..size], long, short)
+    schoolbook.multiply(edit product[..size], long, short, fusing)
   }
 
   product[size..].fill(0.0)

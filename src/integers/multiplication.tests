@@ -2,9 +2,11 @@ import ./samples { Pattern, junk, junk_rows, number, value_of }
 
 // This gives `multiply` just the workspace that it asks for.
 fn check_product(a: [Limb], b: [Limb]) {
-  var product = junk(a.size + b.size), work = junk_rows(work_needed(max(a.size, b.size)))
-  multiply(edit product, a, b, edit work)
-  expect value_of(product) == value_of(a).mul(value_of(b))
+  for fusing in Fusing.all {
+    var product = junk(a.size + b.size), work = junk_rows(work_needed(max(a.size, b.size)))
+    multiply(edit product, a, b, edit work, fusing)
+    expect value_of(product) == value_of(a).mul(value_of(b))
+  }
 }
 
 test "zero times anything is zero" { check_product([], number(each(0, 1, 300), :random)) }

@@ -5,6 +5,7 @@ import ./lane_toom
 import ./lanes { Row, lane_count, limb_bits, zeros }
 import ./limbs { Limb, trimmed }
 import ./multiplication { multiply }
+import ./processor { Fusing }
 import ./workspace { Workspace, word_bits }
 
 pub type Term = Int where 1 <= it < 1 << word_bits
@@ -77,26 +78,31 @@ pub fn Product.clear(edit self) {
 pub fn Product.finish(edit self, edit out: [Limb], edit work: Workspace) {
   @words[@count] = @last
   room = workspace.lane_room(@count + 1)
-  size = multiply_in_lanes(edit work.rows[..room], @words[..=@count], edit work.rows[room..])
+  size = multiply_in_lanes(
+    edit work.rows[..room],
+    @words[..=@count],
+    edit work.rows[room..],
+    work.fusing,
+  )
   var ends = [0; lane_count + 1]
   for k in 0..lane_count {
     ends[k + 1] = ends[k] + extract(edit work.result[ends[k]..], work.rows[..size], k)
   }
 
-  multiply_neighbors(edit work.spare, work.result, ends, 1, edit work.rows)
-  multiply_neighbors(edit work.result, work.spare, ends, 2, edit work.rows)
-  multiply_neighbors(edit work.spare, work.result, ends, 4, edit work.rows)
+  multiply_neighbors(edit work.spare, work.result, ends, 1, edit work.rows, work.fusing)
+  multiply_neighbors(edit work.result, work.spare, ends, 2, edit work.rows, work.fusing)
+  multiply_neighbors(edit work.spare, work.result, ends, 4, edit work.rows, work.fusing)
   limbs.assign(edit out, trimmed(work.spare[..ends[lane_count]]))
   @clear()
 }
 
 // Deals the words out to the lanes, puts their products at the start of x, and returns their size.
-fn multiply_in_lanes(edit x: [Row], words: [Term], edit work: [Row]) -> Size {
+fn multiply_in_lanes(edit x: [Row], words: [Term], edit work: [Row], fusing: Fusing) -> Size {
   if words.size <= lane_count { return split_words(edit x, words) }
 
   middle = (words.size / 2).round_up(lane_count)
-  left = multiply_in_lanes(edit x, words[..middle], edit work)
-  right = multiply_in_lanes(edit x[left..], words[middle..], edit work)
+  left = multiply_in_lanes(edit x, words[..middle], edit work, fusing)
+  right = multiply_in_lanes(edit x[left..], words[middle..], edit work, fusing)
   size = max(left, right)
   if right > left {
     for i in reverse 0..right { x[size + i] = x[left + i] }
@@ -104,8 +110,8 @@ fn multiply_in_lanes(edit x: [Row], words: [Term], edit work: [Row]) -> Size {
 
   for i in left..size { x[i] = zeros }
   for i in right..size { x[size + i] = zeros }
-  lane_toom.multiply(edit x, size, edit work)
-  carry_and_trim(edit x[..2 * size])
+  lane_toom.multiply(edit x, size, edit work, fusing)
+  carry_and_trim(edit x[..2 * size], fusing)
 }
 
 // Writes a word in each lane, or 1 where there's none, and returns how many rows they take.
@@ -138,8 +144,8 @@ inline fn limbs_of(word: Term) -> (Int, Int, Int) {
   ((biased & mask) - half, ((biased >> limb_bits) & mask) - half, biased >> (2 * limb_bits))
 }
 
-simd fn carry_and_trim(edit x: [Row]) -> Size {
-  lanes.carry(edit x)
+simd fn carry_and_trim(edit x: [Row], fusing: Fusing) -> Size {
+  lanes.carry(edit x, fusing)
   trimmed_size(x)
 }
 
@@ -173,9 +179,10 @@ fn multiply_neighbors(
   ends: [Int],
   step: Size,
   edit work: [Row],
+  fusing: Fusing,
 ) {
   for k in 0..lane_count by 2 * step {
     (start, middle, end) = (ends[k], ends[k + step], ends[k + 2 * step])
-    multiply(edit out[start..end], numbers[start..middle], numbers[middle..end], edit work)
+    multiply(edit out[start..end], numbers[start..middle], numbers[middle..end], edit work, fusing)
   }
 }

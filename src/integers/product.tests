@@ -4,22 +4,26 @@ import ./samples { junk, value_of }
 
 // Fills a product of this size with terms, in just the room that it asks for.
 fn check_full_product(size: Size, term_at: fn(Int) -> Term) {
-  var product = Product.new(size), work = Workspace.new(size), expected = Integer.from_int(1)
-  var count = 0
-  while product.has_room(size) {
-    term = term_at(count)
-    product.add(term)
-    expected = expected.mul_int(term)
-    count += 1
+  for fusing in Fusing.all {
+    var product = Product.new(size)
+    var work = Workspace.new(size, fusing)
+    var expected = Integer.from_int(1)
+    var count = 0
+    while product.has_room(size) {
+      term = term_at(count)
+      product.add(term)
+      expected = expected.mul_int(term)
+      count += 1
+    }
+
+    expect product.count < workspace.max_word_count(size)
+    var out = junk(size)
+    product.finish(edit out, edit work)
+    expect value_of(out) == expected
+
+    product.finish(edit out, edit work)
+    expect trimmed(out) == [1.0]
   }
-
-  expect product.count < workspace.max_word_count(size)
-  var out = junk(size)
-  product.finish(edit out, edit work)
-  expect value_of(out) == expected
-
-  product.finish(edit out, edit work)
-  expect trimmed(out) == [1.0]
 }
 
 test "terms of each width, in products of many sizes" {
@@ -35,9 +39,11 @@ test "long and short words that fall in different lanes" {
 
 test "lanes that are long enough for Toom-Cook" { check_full_product(2500, i => 5_000_001 + 2 * i) }
 
-test "any terms" (terms: List<Term>) {
+test "any terms" (terms: List<Term>, fusing: Fusing) {
   size = limbs.room_for(word_bits * terms.size)
-  var product = Product.new(size), work = Workspace.new(size), expected = Integer.from_int(1)
+  var product = Product.new(size)
+  var work = Workspace.new(size, fusing)
+  var expected = Integer.from_int(1)
   for term in terms {
     product.add(term)
     expected = expected.mul_int(term)

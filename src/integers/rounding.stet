@@ -6,6 +6,7 @@
 import ./lane_schoolbook
 import ./lane_toom
 import ./lanes { limb_bits, max_exact, max_divisor, max_whole_limb }
+import ./processor { Fusing }
 import ./schoolbook
 
 const base = 1 << limb_bits
@@ -33,36 +34,44 @@ pub proof fn one_round_of_carries_is_enough(loose: [Int; 3], going: Int, coming:
   claim (loose[2] - going * base + coming).abs() <= max_whole_limb
 }
 
-// True if `quotient` is what `rounded_product` makes of the dividend and 1.0 / divisor. That's the
-// fraction inverse / scale, which is off by at most one part in 2^53.
+// Returns how many parts in 2^53 an estimate can be off by. 1.0 / divisor is rounded, and so is its
+// product with the dividend if that isn't fused.
+pub spec fn roundings(fusing: Fusing) -> Int {
+  if fusing is :fused { 1 } else { 2 }
+}
+
+// True if `quotient` is what `rounded_product` makes of the dividend and 1.0 / divisor. With the
+// errors of those roundings, that's the fraction inverse / scale.
 pub spec fn is_estimate(
   quotient: Int,
   dividend: Int,
   divisor: Int,
   inverse: Int,
   scale: Int,
+  fusing: Fusing,
 ) -> Bool {
   scale > 0
-    and (inverse * divisor - scale).abs() * max_exact <= scale
+    and (inverse * divisor - scale).abs() * max_exact <= roundings(fusing) * scale
     and is_nearest(quotient, dividend * inverse, scale)
 }
 
-// Such a quotient leaves at most half the divisor, plus one part in 2^53 of the dividend.
+// Such a quotient leaves at most half the divisor, plus that many parts in 2^53 of the dividend.
 pub proof fn estimate_is_close(
   quotient: Int,
   dividend: Int,
   divisor: Int,
   inverse: Int,
   scale: Int,
+  fusing: Fusing,
 ) {
-  require divisor != 0, is_estimate(quotient, dividend, divisor, inverse, scale)
+  require divisor != 0, is_estimate(quotient, dividend, divisor, inverse, scale, fusing)
   claim 2 * max_exact * (dividend - quotient * divisor).abs()
-    <= max_exact * divisor.abs() + 2 * dividend.abs()
+    <= max_exact * divisor.abs() + 2 * roundings(fusing) * dividend.abs()
 
   // What's left, times the scale, is -(slip * divisor) - error * dividend.
   (slip, error) = (quotient * scale - dividend * inverse, inverse * divisor - scale)
   product_is_within(2 * slip, divisor, scale)
-  product_is_within(max_exact * error, dividend, scale)
+  product_is_within(max_exact * error, dividend, roundings(fusing) * scale)
 }
 
 pub proof fn product_is_within(a: Int, b: Int, bound: Int) {
@@ -79,15 +88,16 @@ pub proof fn short_division_stays_exact(
   quotient: Int,
   inverse: Int,
   scale: Int,
+  fusing: Fusing,
 ) {
   spec dividend = remainder * base + loose
 
   require 0 < divisor.abs() <= max_divisor, loose.abs() <= 2 * lane_toom.max_loose_limb
-  require 2 * remainder.abs() <= max_divisor + 2
-  require is_estimate(quotient, dividend, divisor, inverse, scale)
+  require 2 * remainder.abs() <= max_divisor + 2 * roundings(fusing)
+  require is_estimate(quotient, dividend, divisor, inverse, scale, fusing)
 
-  claim dividend.abs() <= max_exact
-  claim 2 * (dividend - quotient * divisor).abs() <= divisor.abs() + 2
+  claim dividend.abs() <= max_exact and (quotient * divisor).abs() <= max_exact
+  claim 2 * (dividend - quotient * divisor).abs() <= divisor.abs() + 2 * roundings(fusing)
 
-  estimate_is_close(quotient, dividend, divisor, inverse, scale)
+  estimate_is_close(quotient, dividend, divisor, inverse, scale, fusing)
 }

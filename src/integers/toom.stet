@@ -8,6 +8,7 @@ import ./lanes {
   zeros,
 }
 import ./limbs { Limb }
+import ./processor { Fusing }
 import ./scheme { Interpolation }
 
 const total_pieces = 2 * lane_count
@@ -38,7 +39,13 @@ pub fn work_needed(size: Size) -> Int {
   2 * (2 * value_size + spare_rows) + lane_toom.work_needed(value_size)
 }
 
-pub fn multiply(edit product: [Limb], long: [Limb], short: [Limb], edit work: [Row]) {
+pub fn multiply(
+  edit product: [Limb],
+  long: [Limb],
+  short: [Limb],
+  edit work: [Row],
+  fusing: Fusing,
+) {
   require 1 <= short.size <= long.size, product.size == long.size + short.size
   require work.size >= work_needed(long.size)
   claim never panics except ["deep recursion"]
@@ -47,9 +54,16 @@ pub fn multiply(edit product: [Limb], long: [Limb], short: [Limb], edit work: [R
   size = piece_size + 1
   slot_size = 2 * size + spare_rows
   proof lane_toom.rows_grow(size, long.size.ceil_div(lane_count) + 1)
-  multiply_values(edit work[..2 * slot_size], long, short, piece_count, edit work[2 * slot_size..])
-  interpolate(edit work[..slot_size], edit work[slot_size..], 2 * piece_size)
-  add_up(edit product, work[..2 * piece_size], work[slot_size..][..2 * piece_size])
+  multiply_values(
+    edit work[..2 * slot_size],
+    long,
+    short,
+    piece_count,
+    edit work[2 * slot_size..],
+    fusing,
+  )
+  interpolate(edit work[..slot_size], edit work[slot_size..], 2 * piece_size, fusing)
+  add_up(edit product, work[..2 * piece_size], work[slot_size..][..2 * piece_size], fusing)
 }
 
 // Returns how many pieces the longer operand should have, and how long that makes them all.
@@ -68,7 +82,14 @@ fn pieces_for(long_size: Size, short_size: Size) -> (Size, Size) {
   best
 }
 
-fn multiply_values(edit slots: [Row], a: [Limb], b: [Limb], a_pieces: Size, edit work: [Row]) {
+fn multiply_values(
+  edit slots: [Row],
+  a: [Limb],
+  b: [Limb],
+  a_pieces: Size,
+  edit work: [Row],
+  fusing: Fusing,
+) {
   spec value_rows = (old slots.size / 2 - spare_rows) / 2
   proved require slots.size == 2 * (2 * value_rows + spare_rows), value_rows > 0
   proved require lane_count <= a_pieces <= max_pieces, work.size >= lane_toom.rows_for(value_rows)
@@ -76,23 +97,37 @@ fn multiply_values(edit slots: [Row], a: [Limb], b: [Limb], a_pieces: Size, edit
 
   half = slots.size / 2
   size = (half - spare_rows) / 2
-  evaluate(edit slots[..half][..size], edit slots[half..][..size], a, a_pieces)
+  evaluate(edit slots[..half][..size], edit slots[half..][..size], a, a_pieces, fusing)
   b_pieces = total_pieces - a_pieces
-  evaluate(edit slots[..half][size..2 * size], edit slots[half..][size..2 * size], b, b_pieces)
-  lane_toom.multiply(edit slots[..half], size, edit work)
-  lane_toom.multiply(edit slots[half..], size, edit work)
+  evaluate(
+    edit slots[..half][size..2 * size],
+    edit slots[half..][size..2 * size],
+    b,
+    b_pieces,
+    fusing,
+  )
+  lane_toom.multiply(edit slots[..half], size, edit work, fusing)
+  lane_toom.multiply(edit slots[half..], size, edit work, fusing)
 }
 
 // Writes the number's values at the positive and the negative points, a row longer than a piece.
-simd fn evaluate(edit plus: [Row], edit minus: [Row], number: [Limb], piece_count: Size) {
+simd fn evaluate(
+  edit plus: [Row],
+  edit minus: [Row],
+  number: [Limb],
+  piece_count: Size,
+  fusing: Fusing,
+) {
   proved require plus.size == minus.size > 0, piece_count <= max_pieces
   claim never panics
 
-  if piece_count <= lane_count {
-    evaluate_up_to<lane_count>(edit plus, edit minus, number, piece_count)
-  } else {
-    evaluate_up_to<max_pieces>(edit plus, edit minus, number, piece_count)
-  }
+  fusing.run(way => {
+    if piece_count <= lane_count {
+      evaluate_up_to<lane_count>(edit plus, edit minus, number, piece_count, way)
+    } else {
+      evaluate_up_to<max_pieces>(edit plus, edit minus, number, piece_count, way)
+    }
+  })
 }
 
 // Any pieces beyond `piece_count` are zeros, which is quicker than leaving them out.
@@ -101,6 +136,7 @@ inline fn evaluate_up_to<most>(
   edit minus: [Row],
   number: [Limb],
   piece_count: Size,
+  fusing: Fusing,
 ) {
   require plus.size == minus.size > 0, piece_count <= most
 
@@ -123,12 +159,12 @@ inline fn evaluate_up_to<most>(
       var sums = [zeros; 2]
       for piece in 0..most {
         limb = repeated(block[piece][at - first])
-        sums[piece % 2] = add_product(limb, weights[piece], sums[piece % 2])
+        sums[piece % 2] = add_product(limb, weights[piece], sums[piece % 2], fusing)
       }
 
       for k in 0..lane_count {
-        plus[at][k] = carry_on(sums[0][k] + sums[1][k], edit plus_carries[k])
-        minus[at][k] = carry_on(sums[0][k] - sums[1][k], edit minus_carries[k])
+        plus[at][k] = carry_on(sums[0][k] + sums[1][k], edit plus_carries[k], fusing)
+        minus[at][k] = carry_on(sums[0][k] - sums[1][k], edit minus_carries[k], fusing)
       }
     }
   }
@@ -138,121 +174,128 @@ inline fn evaluate_up_to<most>(
 
 // Replaces the values by `size` loose limbs of each coefficient, with the even ones in `plus` and
 // the odd ones in `minus`. The top half of each odd one is moved up a lane, to where it's added.
-simd fn interpolate(edit plus: [Row], edit minus: [Row], size: Size) {
+simd fn interpolate(edit plus: [Row], edit minus: [Row], size: Size, fusing: Fusing) {
   require plus.size >= size + 2, minus.size >= size + 2
   claim never panics
 
-  top_plus = add_product(plus[size + 1], repeated(base), plus[size])
-  top_minus = add_product(minus[size + 1], repeated(base), minus[size])
-  var firsts = folded(top_plus, top_minus), seconds = [zeros; 2]
+  fusing.run(way => {
+    top_plus = add_product(plus[size + 1], repeated(base), plus[size], way)
+    top_minus = add_product(minus[size + 1], repeated(base), minus[size], way)
+    var firsts = folded(top_plus, top_minus, way), seconds = [zeros; 2]
 
-  // Each step of a division waits for the last, so earlier quotients are weighted meanwhile.
-  for at in reverse 0..size {
-    var rows = folded(plus[at], minus[at])
+    // Each step of a division waits for the last, so earlier quotients are weighted meanwhile.
+    for at in reverse 0..size {
+      var rows = folded(plus[at], minus[at], way)
+      for parity in 0..2 {
+        divide_row(edit rows[parity], halves[parity].first_divisors, edit firsts[parity], way)
+        divide_row(edit rows[parity], halves[parity].second_divisors, edit seconds[parity], way)
+      }
+
+      (plus[at], minus[at]) = (rows[0], rows[1])
+      if at + lag < size {
+        weigh(edit plus, edit minus, at + lag, way, 2 * (at + lag) >= size)
+      }
+    }
+
+    for at in 0..min(lag, size) { weigh(edit plus, edit minus, at, way, 2 * at >= size) }
+
+    // The divisions leave fractions, which add up to a whole number for each coefficient.
+    var fractions = [zeros; 2]
     for parity in 0..2 {
-      divide_row(edit rows[parity], halves[parity].first_divisors, edit firsts[parity])
-      divide_row(edit rows[parity], halves[parity].second_divisors, edit seconds[parity])
+      for k in 0..lane_count {
+        first = firsts[parity][k] / halves[parity].first_divisors[k]
+        fractions[parity][k] = (first + seconds[parity][k]) / halves[parity].second_divisors[k]
+      }
     }
 
-    (plus[at], minus[at]) = (rows[0], rows[1])
-    if at + lag < size {
-      weigh(edit plus, edit minus, at + lag, 2 * (at + lag) >= size)
-    }
-  }
-
-  for at in 0..min(lag, size) { weigh(edit plus, edit minus, at, 2 * at >= size) }
-
-  // The divisions leave fractions, which add up to a whole number for each coefficient.
-  var fractions = [zeros; 2]
-  for parity in 0..2 {
+    (plus[size], minus[size]) = (fractions[0], fractions[1])
+    weigh(edit plus, edit minus, size, way, is_top_half: false)
     for k in 0..lane_count {
-      first = firsts[parity][k] / halves[parity].first_divisors[k]
-      fractions[parity][k] = (first + seconds[parity][k]) / halves[parity].second_divisors[k]
+      plus[0][k] += lanes.rounded_product(plus[size][k], 1.0, way)
+      minus[0][k] += lanes.rounded_product(minus[size][k], 1.0, way)
     }
-  }
-
-  (plus[size], minus[size]) = (fractions[0], fractions[1])
-  weigh(edit plus, edit minus, size, is_top_half: false)
-  for k in 0..lane_count {
-    plus[0][k] += lanes.rounded_product(plus[size][k], 1.0)
-    minus[0][k] += lanes.rounded_product(minus[size][k], 1.0)
-  }
+  })
 }
 
 // Turns a row of quotients, with a lane for each pair, into one with a lane for each coefficient.
-inline fn weigh(edit plus: [Row], edit minus: [Row], at: Size, is_top_half: Bool) {
-  plus[at] = weighted(plus, at, even_weights)
+inline fn weigh(edit plus: [Row], edit minus: [Row], at: Size, fusing: Fusing, is_top_half: Bool) {
+  plus[at] = weighted(plus, at, even_weights, fusing)
   if is_top_half {
-    minus[at] = weighted(minus, at, raised_odd_weights)
+    minus[at] = weighted(minus, at, raised_odd_weights, fusing)
   } else {
-    minus[at] = weighted(minus, at, odd_weights)
+    minus[at] = weighted(minus, at, odd_weights, fusing)
   }
 }
 
-inline fn weighted(quotients: [Row], at: Size, weights: [Row; lane_count]) -> Row {
+inline fn weighted(quotients: [Row], at: Size, weights: [Row; lane_count], fusing: Fusing) -> Row {
   var sum = zeros
   for pair in 0..lane_count {
-    sum = add_product(repeated(quotients[at][pair]), weights[pair], sum)
+    sum = add_product(repeated(quotients[at][pair]), weights[pair], sum, fusing)
   }
 
   sum
 }
 
-inline fn folded(plus: Row, minus: Row) -> [Row; 2] {
-  [add_product(minus, repeated(1.0), plus), add_product(minus, repeated(-1.0), plus)]
+inline fn folded(plus: Row, minus: Row, fusing: Fusing) -> [Row; 2] {
+  [
+    add_product(minus, repeated(1.0), plus, fusing),
+    add_product(minus, repeated(-1.0), plus, fusing),
+  ]
 }
 
-inline fn divide_row(edit row: Row, divisors: Row, edit remainders: Row) {
+inline fn divide_row(edit row: Row, divisors: Row, edit remainders: Row, fusing: Fusing) {
   for k in 0..lane_count {
-    row[k] = divide_on(row[k], divisors[k], 1.0 / divisors[k], edit remainders[k])
+    row[k] = divide_on(row[k], divisors[k], 1.0 / divisors[k], edit remainders[k], fusing)
   }
 }
 
 // Adds up the coefficients and carries. Each lane has an eighth of the product, two pieces long.
-simd fn add_up(edit product: [Limb], even: [Row], odd: [Row]) {
+simd fn add_up(edit product: [Limb], even: [Row], odd: [Row], fusing: Fusing) {
   require even.size == odd.size >= 2
   claim never panics
 
-  size = even.size
+  fusing.run(way => {
+    size = even.size
 
-  // A lane's first limb takes a carry from the last limbs of the lane before.
-  (last, before_last) = (loose_row(even, odd, size - 1), loose_row(even, odd, size - 2))
-  var below = zeros, coming = zeros
-  for k in 1..lane_count {
-    (below[k], coming[k]) = (last[k - 1], carry_from(last[k - 1], before_last[k - 1]))
-  }
+    // A lane's first limb takes a carry from the last limbs of the lane before.
+    (last, before_last) = (loose_row(even, odd, size - 1, way), loose_row(even, odd, size - 2, way))
+    var below = zeros, coming = zeros
+    for k in 1..lane_count {
+      (below[k], coming[k]) = (last[k - 1], carry_from(last[k - 1], before_last[k - 1], way))
+    }
 
-  for first in 0..size by tile_size {
-    var tile = [[Limb(0); lane_count]; tile_size]
-    for i in 0..tile_size {
-      loose = loose_row(even, odd, min(first + i, size - 1))
+    for first in 0..size by tile_size {
+      var tile = [[Limb(0); lane_count]; tile_size]
+      for i in 0..tile_size {
+        loose = loose_row(even, odd, min(first + i, size - 1), way)
+        for k in 0..lane_count {
+          going = carry_from(loose[k], below[k], way)
+          tile[i][k] = Limb(after_carries(loose[k], going, coming[k], way))
+          (below[k], coming[k]) = (loose[k], going)
+        }
+      }
+
+      var turned = [[Limb(0); tile_size]; lane_count]
       for k in 0..lane_count {
-        going = carry_from(loose[k], below[k])
-        tile[i][k] = Limb(after_carries(loose[k], going, coming[k]))
-        (below[k], coming[k]) = (loose[k], going)
+        for i in 0..tile_size { turned[k][i] = tile[i][k] }
+      }
+
+      for k in 0..lane_count {
+        (start, end) = (k * size + first, min((k + 1) * size, product.size))
+        if start + tile_size <= end {
+          for i in 0..tile_size { product[start + i] = turned[k][i] }
+        } else if start < end {
+          part = turned[k]
+          product[start..end].copy_from(part[..end - start])
+        }
       }
     }
-
-    var turned = [[Limb(0); tile_size]; lane_count]
-    for k in 0..lane_count {
-      for i in 0..tile_size { turned[k][i] = tile[i][k] }
-    }
-
-    for k in 0..lane_count {
-      (start, end) = (k * size + first, min((k + 1) * size, product.size))
-      if start + tile_size <= end {
-        for i in 0..tile_size { product[start + i] = turned[k][i] }
-      } else if start < end {
-        part = turned[k]
-        product[start..end].copy_from(part[..end - start])
-      }
-    }
-  }
+  })
 }
 
-inline fn loose_row(even: [Row], odd: [Row], at: Size) -> Row {
+inline fn loose_row(even: [Row], odd: [Row], at: Size, fusing: Fusing) -> Row {
   half = even.size / 2
-  add_product(odd[if at < half { at + half } else { at - half }], repeated(1.0), even[at])
+  add_product(odd[if at < half { at + half } else { at - half }], repeated(1.0), even[at], fusing)
 }
 
 // The rest only runs as the program is built.

@@ -2,9 +2,11 @@ import ./samples { Pattern, junk, junk_rows, number, value_of }
 
 // The method works at any size, so these go far below its crossover.
 fn check_product(a: [Limb], b: [Limb]) {
-  var product = junk(a.size + b.size), work = junk_rows(work_needed(a.size))
-  multiply(edit product, a, b, edit work)
-  expect value_of(product) == value_of(a).mul(value_of(b))
+  for fusing in Fusing.all {
+    var product = junk(a.size + b.size), work = junk_rows(work_needed(a.size))
+    multiply(edit product, a, b, edit work, fusing)
+    expect value_of(product) == value_of(a).mul(value_of(b))
+  }
 }
 
 test "every way to share out the pieces, with whole, short and missing last pieces" {
@@ -51,6 +53,10 @@ test "no operands can make a value or a first dividend too large for a float" {
   for half in halves {
     // `rounded_product` only rounds a quotient that's within 2^51.
     dividend = top * base + 2.0 * F64(lane_toom.max_loose_limb)
-    expect dividend / half.first_divisors[pair].abs() < F64(1 << 51)
+    quotient = dividend / half.first_divisors[pair].abs()
+    expect quotient < F64(1 << 51)
+
+    // Without fusing, each weighted quotient has to be a float too, and not just their sum.
+    for weights in half.weights { expect quotient * weights[pair].abs() < F64(lanes.max_exact) }
   }
 }

@@ -4,6 +4,7 @@ import ./lane_toom
 import ./lanes { Row, lane_count }
 import ./limbs { Limb, trimmed }
 import ./multiplication
+import ./processor { Fusing }
 import ./wrapping
 
 // Terms are packed into words of up to this many bits, to be multiplied out.
@@ -12,10 +13,16 @@ pub const word_bits = 62
 const limb_bytes = 4
 const row_bytes = 8 * lane_count
 
-pub data Workspace { rows: List<Row>, result: List<Limb>, spare: List<Limb>, quotient: List<Limb> }
+pub data Workspace {
+  rows: List<Row>,
+  result: List<Limb>,
+  spare: List<Limb>,
+  quotient: List<Limb>,
+  fusing: Fusing,
+}
 
 // Makes a workspace that suits operands of up to this many limbs.
-pub fn Workspace.new(size: Size) -> Workspace {
+pub fn Workspace.new(size: Size, fusing: Fusing) -> Workspace {
   claim result.suits(size)
 
   Workspace {
@@ -23,6 +30,7 @@ pub fn Workspace.new(size: Size) -> Workspace {
     result: List.filled(product_size(size), 0.0),
     spare: List.filled(spare_size(size), 0.0),
     quotient: List.filled(size, 0.0),
+    fusing,
   }
 }
 
@@ -38,7 +46,7 @@ pub inline fn Workspace.suits(self, size: Size) -> Bool {
 pub fn Workspace.multiply(edit self, a: [Limb], b: [Limb]) -> Size {
   (left, right) = (trimmed(a), trimmed(b))
   size = left.size + right.size
-  multiplication.multiply(edit @result[..size], left, right, edit @rows)
+  multiplication.multiply(edit @result[..size], left, right, edit @rows, @fusing)
   trimmed(@result[..size]).size
 }
 

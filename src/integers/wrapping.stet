@@ -6,6 +6,7 @@
 import ./lanes { Row }
 import ./limbs { Limb, Scaled, scaled }
 import ./multiplication
+import ./processor { Fusing }
 
 pub const max_halvings = 4
 const min_half_size = 200
@@ -29,6 +30,7 @@ pub fn multiply(
   halvings: Size,
   edit room: [Limb],
   edit rows: [Row],
+  fusing: Fusing,
 ) {
   require halvings <= max_halvings, out.size % (1 << halvings) == 0, room.size >= 2 * out.size
   proved require out.size > 0, a.size <= out.size, b.size <= out.size
@@ -38,7 +40,7 @@ pub fn multiply(
   size = out.size
   if halvings == 0 {
     proof multiplication.rows_grow(max(a.size, b.size), size)
-    multiplication.multiply(edit room[..2 * size], a, b, edit rows)
+    multiplication.multiply(edit room[..2 * size], a, b, edit rows, fusing)
     return fold(edit out, room[..2 * size], 1.0)
   }
 
@@ -47,7 +49,7 @@ pub fn multiply(
   proof multiplication.rows_grow(half / 2, half)
   fold(edit out[..half], a, -1.0)
   fold(edit out[half..], b, -1.0)
-  multiplication.multiply(edit room[..size], out[..half], out[half..], edit rows)
+  multiplication.multiply(edit room[..size], out[..half], out[half..], edit rows, fusing)
   fold(edit out[..half], room[..size], -1.0)
   fold(edit room[..half], a, 1.0)
   fold(edit room[half..size], b, 1.0)
@@ -58,6 +60,7 @@ pub fn multiply(
     halvings - 1,
     edit room[size..],
     edit rows,
+    fusing,
   )
 
   // Their sum and their difference are the two halves of twice the whole product.

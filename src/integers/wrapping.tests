@@ -5,11 +5,13 @@ type Length = Int where 1 <= it <= 20
 type Halvings = Int where 0 <= it <= max_halvings
 
 fn check_product(size: Size, a: [Limb], b: [Limb], halvings: Size) {
-  var out = junk(size), room = junk(2 * size), rows = junk_rows(multiplication.work_needed(size))
-  multiply(edit out, a, b, halvings, edit room, edit rows)
-  error = value_of(a).mul(value_of(b)).shl(halvings).sub(value_of(out))
-  modulus = Integer.from_int(1).shl(size * lanes.limb_bits).sub_int(1)
-  expect (error.div_rem_floor(modulus) else panic("the modulus is zero")).remainder.is_zero()
+  for fusing in Fusing.all {
+    var out = junk(size), room = junk(2 * size), rows = junk_rows(multiplication.work_needed(size))
+    multiply(edit out, a, b, halvings, edit room, edit rows, fusing)
+    error = value_of(a).mul(value_of(b)).shl(halvings).sub(value_of(out))
+    modulus = Integer.from_int(1).shl(size * lanes.limb_bits).sub_int(1)
+    expect (error.div_rem_floor(modulus) else panic("the modulus is zero")).remainder.is_zero()
+  }
 }
 
 test "every pair of patterns, with each number of halvings" {

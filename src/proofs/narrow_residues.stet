@@ -16,11 +16,11 @@ pub proof fn times_stays_exact(
 
   require 0 < square <= max_prime * max_prime, a.abs() <= square, b.abs() <= max_factor
   require (high - a * b).abs() * lanes.max_exact <= (a * b).abs()
-  require rounding.is_estimate(quotient, high, square, inverse, scale)
+  require rounding.is_estimate(quotient, high, square, inverse, scale, :fused)
 
   claim (high - quotient * square).abs() <= lanes.max_exact and remainder.abs() <= square
   claim remainder.abs() + recipe.max_digit <= max_factor
 
   rounding.product_is_within(a, b, square)
-  rounding.estimate_is_close(quotient, high, square, inverse, scale)
+  rounding.estimate_is_close(quotient, high, square, inverse, scale, :fused)
 }
