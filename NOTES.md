@@ -7,7 +7,7 @@ None.
 1. Every residue is the one that I'd get by multiplying out (p-1)! slowly, modulo p².
 2. Every prime in my range is tested, once, and nothing else is. With `--save`, an earlier run may have tested it.
 3. A prime is called a Wilson prime exactly when p² divides (p-1)! + 1, and no near miss is left out.
-4. Changing the budget never changes an answer.
+4. Changing the budget never changes an answer, and nor does my processor.
 5. The search never takes more memory than my budget, with ranges and saved hunts too, however large FILE has grown.
 6. A budget that's too small is refused before any work starts, and the one that the refusal asks for works.
 7. However a hunt is split up, killed, resumed or extended, and whatever `--near` and `--all` its other runs had, a run that finishes prints exactly what one fresh search with its own range and options would.

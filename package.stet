@@ -4,3 +4,5 @@ stet 55 sha384:26ddffcae810c9e652173bd82c143449b901fbec22662ef3d37be99e9c436ea6b
 limits src/main.stet
   may edit $--save
   may run nothing
+  // Any other mul_add would be worked out in software on a processor without AVX2.
+  only src/integers/processor may use prelude.F64.mul_add, prelude.F32.mul_add

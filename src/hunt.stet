@@ -46,7 +46,7 @@ pub fn run(chosen: Plan, file: HuntFile, shows_progress: Bool) -> Results {
 
     // If one core can't save its piece, the others are canceled, and stop at their next sync.
     cores.each(chosen.workers, _ => {
-      var worker = Worker.new(chosen.shape)
+      var worker = Worker.new(chosen.shape, chosen.fusing)
       while Pieces.next(layout) is some(span) {
         worker.search(layout.table, span, chosen.shape, near)
         searched = Range { from: 2 * span.start + 1, limit: 2 * span.end - 1 }

@@ -3,6 +3,7 @@
 import ./factors { Power }
 import ./findings { Findings }
 import ./integers/limbs { Limb, trimmed }
+import ./integers/processor { Fusing }
 import ./narrow_residues
 import ./recipe { Recipe, max_primes }
 import ./sieve { Prime, Sieve, Span }
@@ -20,6 +21,7 @@ pub fn finish(
   span: Span,
   start: Size,
   large: Remainder,
+  fusing: Fusing,
   edit powers: [Power],
   edit found: Findings,
 ) {
@@ -46,7 +48,7 @@ pub fn finish(
   }
 
   var residues = [i128(0); max_primes]
-  if 2 * span.end <= narrow_residues.max_prime {
+  if fusing is :fused and 2 * span.end <= narrow_residues.max_prime {
     proof sieve.primes_rise(span.start, span.end)
     narrow_residues.find(edit residues[..count], steps)
   } else {

@@ -6,6 +6,7 @@ import cores
 import io
 import ./hunt
 import ./hunt_file { HuntFile }
+import ./integers/processor
 import ./memory_size { MemorySize }
 import ./output
 import ./plan { Budget, Plan }
@@ -113,7 +114,7 @@ fn main() -> u8 {
     return 1
   }
 
-  chosen = budget.plan(cores.count())
+  chosen = budget.plan(cores.count(), processor.detect())
   results = if options.save is some(file) {
     hunt.run(chosen, HuntFile.open(file.path(), options.settings()), options.progress) catch e {
       io.print_error(match e {

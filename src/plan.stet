@@ -2,6 +2,7 @@
 // core that it uses, and nothing else of any size.
 import ./coverage
 import ./hunt_file
+import ./integers/processor { Fusing }
 import ./pages
 import ./range { Range }
 import ./room
@@ -39,6 +40,7 @@ pub data Plan {
   table_bytes: Size,
   workers: Int,
   worker_bytes: Int,
+  fusing: Fusing,
 }
 
 // Returns the least that a search can work in, which is on one core with every level dropped.
@@ -66,7 +68,7 @@ pub fn Budget.new(range: Range, bytes: Int, is_saved: Bool = false) -> Budget {
 }
 
 // Another core gains far more than keeping levels does, so the cores come first.
-pub fn Budget.plan(self, cores: Int) -> Plan {
+pub fn Budget.plan(self, cores: Int, fusing: Fusing = :fused) -> Plan {
   require cores > 0
   claim result.range == @range and result.is_saved == @is_saved and result.bytes() <= @bytes
   claim 1 <= result.workers <= cores
@@ -86,6 +88,7 @@ pub fn Budget.plan(self, cores: Int) -> Plan {
     table_bytes: @table_bytes,
     workers,
     worker_bytes: @min_worker_bytes,
+    fusing,
   }
 
   for levels in reverse 1..=lean.height {

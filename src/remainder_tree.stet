@@ -47,6 +47,7 @@ pub fn search(
       span,
       0,
       Remainder { value: [1.0], shift: 0 },
+      tools.work.fusing,
       edit tools.powers,
       edit found,
     )
@@ -117,7 +118,16 @@ fn Block.descend(
   }
 
   span = place.node.span
-  leaf.finish(@table, @bound, span, span.start, place.remainder, edit tools.powers, edit found)
+  leaf.finish(
+    @table,
+    @bound,
+    span,
+    span.start,
+    place.remainder,
+    tools.work.fusing,
+    edit tools.powers,
+    edit found,
+  )
   if not product.is_empty() { @multiply_leaf(span, edit product, edit tools) }
 }
 

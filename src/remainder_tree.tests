@@ -1,3 +1,4 @@
+import ./integers/processor { Fusing }
 import ./range { Range }
 import ./sieve { Prime }
 import ./slow
@@ -9,6 +10,7 @@ fn check_block(
   leaf_primes: Size,
   levels: Size,
   expected: [(Prime, i128)],
+  fusing: Fusing = :fused,
 ) {
   table = Sieve.new(limit)
   span = Span { ..table.span, start }
@@ -21,7 +23,9 @@ fn check_block(
     levels: min(levels, height),
   }
 
-  var frames = room.frames(form), tools = Tools.new(form), found = Findings.new(form.block_primes())
+  var frames = room.frames(form)
+  var tools = Tools.new(form, fusing)
+  var found = Findings.new(form.block_primes())
   found.restart(start, Int.max_value())
   search(table, span, form, edit frames, edit tools, edit found)
   expect found.listings().map(listing => (listing.prime, listing.residue()))
@@ -44,9 +48,9 @@ test "so does every start" {
 }
 
 test "a tree that needs Toom-Cook agrees too, however many levels it keeps" {
-  expected = slow_residues(2, 8000)
+  (expected, fusing) = (slow_residues(2, 8000), each(Fusing.all))
   for levels in 0..=6 {
-    for start in [0, 2000] { check_block(8000, start, 16, levels, expected) }
+    for start in [0, 2000] { check_block(8000, start, 16, levels, expected, fusing) }
   }
 }
 

@@ -2,6 +2,7 @@
 import ./factors { Power }
 import ./integers/division { inverse_size, remainder_size }
 import ./integers/limbs { Limb }
+import ./integers/processor { Fusing }
 import ./integers/product { Product }
 import ./integers/workspace { Workspace }
 import ./pages
@@ -36,10 +37,10 @@ data FrameSizes {
   divisor: Size,
 }
 
-pub fn Tools.new(shape: Shape) -> Tools {
+pub fn Tools.new(shape: Shape, fusing: Fusing) -> Tools {
   powers = factors.blank_powers(shape.small_prime_count)
   size = shape.operand_size()
-  Tools { terms: Product.new(size), work: Workspace.new(size, :fused), piece: zeros(size), powers }
+  Tools { terms: Product.new(size), work: Workspace.new(size, fusing), piece: zeros(size), powers }
 }
 
 pub fn frames(shape: Shape) -> List<Frame> {

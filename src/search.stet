@@ -1,6 +1,7 @@
 // A whole search, from the sieve to the primes that are listed.
 import cores
 import ./findings { Findings }
+import ./integers/processor { Fusing }
 import ./plan { Plan }
 import ./progress { Progress }
 import ./remainder_tree
@@ -34,7 +35,7 @@ pub fn run(chosen: Plan, near: Distance, shows_progress: Bool = false) -> Result
 
   found = with Blocks = Agenda { waiting: layout.blocks.size, results: only_two, progress } {
     cores.each(chosen.workers, _ => {
-      var worker = Worker.new(chosen.shape)
+      var worker = Worker.new(chosen.shape, chosen.fusing)
       while Blocks.next() is some(block) {
         worker.search(layout.table, layout.blocks[block], chosen.shape, near)
         Blocks.add(block, worker.found)
@@ -82,10 +83,10 @@ fn Agenda.take_results(edit self) -> Results {
   replace(edit @results, Results.new(@results.range, @results.near, 0))
 }
 
-pub fn Worker.new(shape: Shape) -> Worker {
+pub fn Worker.new(shape: Shape, fusing: Fusing) -> Worker {
   Worker {
     frames: room.frames(shape),
-    tools: Tools.new(shape),
+    tools: Tools.new(shape, fusing),
     found: Findings.new(shape.block_primes()),
   }
 }

@@ -19,8 +19,8 @@ fn slow_residues(limit: Int) -> List<(Prime, i128)> {
 
 // Real blocks have no levels until the limit is too high for the slow factorials. Small leaves make
 // many more blocks than were planned for, so the table gets more room.
-fn plan_with_small_leaves(range: Range, levels: Size) -> Plan {
-  chosen = Budget.new(range, 1 << 30).plan(4)
+fn plan_with_small_leaves(range: Range, levels: Size, fusing: Fusing = :fused) -> Plan {
+  chosen = Budget.new(range, 1 << 30).plan(4, fusing)
   Plan {
     ..chosen,
     table_bytes: 1 << 20,
@@ -28,10 +28,11 @@ fn plan_with_small_leaves(range: Range, levels: Size) -> Plan {
   }
 }
 
-test "every choice of levels gives the slow factorials' residues" {
+test "every choice of levels gives the slow factorials' residues, on any processor" {
+  fusing = each(Fusing.all)
   expected = slow_residues(4000)
   for levels in 0..=4 {
-    expect residues_for(plan_with_small_leaves(Range.up_to(4000), levels)) == expected
+    expect residues_for(plan_with_small_leaves(Range.up_to(4000), levels, fusing)) == expected
   }
 }
 
@@ -100,7 +101,8 @@ test "results aren't complete while any block is missing" {
   table = Sieve.new(300)
   spans = chosen.shape.blocks(table, table.span, table.count(table.span))
   missing = each(0..=spans.size)
-  var found = Results.new(Range.up_to(300), 1, spans.size), worker = Worker.new(chosen.shape)
+  var found = Results.new(Range.up_to(300), 1, spans.size)
+  var worker = Worker.new(chosen.shape, chosen.fusing)
   for block, span in spans {
     worker.search(table, span, chosen.shape, 1)
     if block != missing { found.put(block, worker.found) }
@@ -122,7 +124,7 @@ fn check_worker_bytes(limit: Int) {
   lean = Shape.new(Range.up_to(limit))
   for levels in 0..=lean.height {
     shape = Shape { ..lean, levels }
-    expect sim.bytes_allocated(() => { _ = Worker.new(shape) }) <= plan.worker_bytes(shape)
+    expect sim.bytes_allocated(() => { _ = Worker.new(shape, :fused) }) <= plan.worker_bytes(shape)
   }
 }
 
@@ -148,7 +150,7 @@ test "cores that finish in any order give the same results" (core_count: Cores, 
     progress: Progress.start(false, 1, layout.prime_count),
   }
 
-  var running = List<Size>(), worker = Worker.new(chosen.shape)
+  var running = List<Size>(), worker = Worker.new(chosen.shape, chosen.fusing)
   for turn in 0..2 * layout.blocks.size {
     choice = choices.get(turn) else 0
     can_take = running.size < core_count and (running.is_empty() or choice % 2 == 0)

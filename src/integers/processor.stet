@@ -2,8 +2,16 @@
 //
 // Where it doesn't, `mul_add` is worked out in software, which is hundreds of times slower than a
 // product and a sum. So the arithmetic's loops are built both ways, from the same text.
+import unix { Process }
 
 pub type Fusing = fused | unfused
+
+// On x86-64, the instruction is only used along with AVX2, whose vectors are longer than 16 bytes.
+// Every arm64 processor has it. `Chip.has_mul_add` won't do, since it's true even without AVX2.
+pub fn detect() -> Fusing {
+  has_avx2 = Chip.vector_width() is not :bytes16
+  if has_avx2 or Process.uname(:machine) is :ok("aarch64" | "arm64") { :fused } else { :unfused }
+}
 
 // Builds the work once for each way, and runs one of the copies. Whatever the work passes its way
 // to has to be inline, so that the choice isn't made again at each step.
