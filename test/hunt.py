@@ -1,6 +1,7 @@
 #!/usr/bin/env python3
 """Runs saved hunts with $PROGRAM on real cores and a real disk, and stops them partway."""
 import os
+import pathlib
 import random
 import re
 import resource
@@ -71,6 +72,28 @@ def check_file_in_use():
     carry_on("busy", 100)
 
 
+def check_changed_file():
+    """FILE changes while the one core is searching a piece."""
+    search, file = [210_000, "--from", 200_000], pathlib.Path("changing")
+    carry_on("backup", 201_000, "--from", 200_000)
+    backup = pathlib.Path("backup").read_bytes()
+    for contents, done in [(b"", 0), (backup, 77), (None, 0)]:
+        file.write_bytes(backup)
+        carry_on(file, 202_000, "--from", 200_000)
+        child = start([20_000_000, "-f", 19_900_000, "-s", file, "-p"], 1, stdout=subprocess.PIPE)
+        child.stderr.readline()
+        if contents is None:
+            file.unlink()
+        else:
+            file.write_bytes(contents)
+
+        stdout, stderr = child.communicate()
+        assert (child.returncode, stdout) == (3, ""), (contents, child.returncode)
+        assert re.fullmatch(r"(Done .*\n)*wilson: changing: .*\n", stderr), stderr
+        assert (file.read_bytes() if file.exists() else None) == contents
+        assert carry_on(file, *search)[0] == done
+
+
 def check_failed_writes():
     search = [20_000, "--all"]
     for size in [0, 10, 60, 500, 10_000]:
@@ -112,5 +135,6 @@ with tempfile.TemporaryDirectory() as folder:
     check_kills()
     check_kills_with_other_options()
     check_file_in_use()
+    check_changed_file()
     check_failed_writes()
     check_installments()
