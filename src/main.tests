@@ -1,7 +1,9 @@
 // These tests run the real main on a simulated machine.
 import server/scenarios {
-  CommandResult, check_concurrent, read_file, read_file_bytes, run_command, write_file,
+  CommandResult, check_concurrent, read_file, read_file_bytes, remove_file, run_command,
+  start_command, write_file,
 }
+import sim
 import ./slow
 
 fn with_tool(scene: fn()) { scenarios.run(main, autostart: false, scene) }
@@ -533,6 +535,55 @@ test "whatever fails in a run with other options, the work of both is kept" with
     stopped = simulate(except: [:power_loss], () => run_command("{arguments} -s hunt -p"))
     expect carry_on(earlier) == [9]
     expect carry_on(arguments)[0] >= (counts_in(stopped.stderr).last() else 0)
+  })
+}
+
+type Change = emptied | older_copy | last_byte_cut | first_byte_changed | removed
+
+fn Change.applied_to(self, saved: [u8], older: [u8]) -> List<u8>? {
+  match self {
+    :emptied => []
+    :older_copy => copy older
+    :last_byte_cut => copy saved[..saved.size - 1]
+    :first_byte_changed => concat(["#", saved[1..]])
+    :removed => none
+  }
+}
+
+test "whenever FILE is changed under a run, that either stops or leaves all its work"
+    with scenarios {
+  set_time_limit(120s)
+  with_tool(() => {
+    _ = carry_on("7020 --from 7000 --all")
+    older = read_file_bytes("hunt") else panic("nothing was saved")
+    _ = carry_on("7050 --from 7000 --all")
+
+    (arguments, change, operation) = ("7150 --from 7000 --all", each(Change.all), each(1..=60))
+    child = start_command("{arguments} --save hunt")
+    (exit_code, paused) = sim.pause_at_file_operation(
+      operation,
+      1m,
+      () => child.wait_for_exit(2m),
+      _ => {
+        left = change.applied_to(read_file_bytes("hunt") else panic("FILE is missing"), older)
+        if left is some(bytes) { write_file("hunt", bytes) } else { remove_file("hunt") }
+        (left, child.stdout() != "")
+      },
+    )
+
+    if operation == 60 { expect paused is none }  // So no operation was left out.
+    (left, had_printed) = paused else return
+    if exit_code == 0 {
+      // Once the table is out, the run may have taken its last look.
+      if not had_printed { expect carry_on(arguments) == [14] }
+    } else {
+      expect exit_code == 3 and child.stderr().lines().size == 1
+      expect child.stderr().starts_with("wilson: hunt: ")
+
+      // The change may have come just as a line was being added, but nothing follows that one.
+      (kept, found) = (left else [], read_file_bytes("hunt") else [])
+      expect found.starts_with(kept) and found[kept.size..].count(byte => byte == '\n') <= 2
+    }
   })
 }
 
