@@ -14,6 +14,7 @@ None.
 8. Work that was reported as done and saved is never lost by a later run or a kill.
 9. Changing `--near` or `--all` never costs me saved work. If I go back to the earlier ones, all that I'd done with them is still done.
 10. Hunts that earlier builds saved still open, with all their work, and can change options like any other.
+11. A run that exits with 0 leaves a FILE that the next run opens with all that work, apart from the changes that README.md says go unnoticed.
 
 ## Other rules
 - A limit of 0 or 1 is a search of no primes.
@@ -26,6 +27,9 @@ None.
 - A tight budget drops levels first, and then uses fewer cores. A large search on more than eight cores sets aside 8M more. `--verbose` reports the most that the search could take.
 - If one of its own checks fails, the program stops with exit code 101 and prints no results. It also exits with 101 if its output can't be written.
 - Damaged work in FILE is done again, with no message. A FILE whose first line is damaged is refused. If that line was only cut short, any run finishes it.
+- A run that finds FILE changed only after it has printed its table still exits with 3. That table is right.
+- If FILE is emptied in the instant between a look and a write, it gets that one line, and the next run refuses it. The run itself exits with 3.
+- Another run may use FILE as soon as the search is over, even if the table is still being read.
 - A run saves only the quotients that it lists. So its work counts as done for a run that lists no more than it did, and work with `--all` counts for every run.
 - A run that lists more tests those primes again, even the near misses among them, since each gap would pay for its own factorial. The exception is the primes up to 2N + 1, all of which `--near N` lists.
 - FILE is only added to, so it keeps its damaged lines, and work that was later done again with other options. With `--all`, it takes about 17 bytes for each prime.

@@ -3,7 +3,7 @@ import cores
 import io
 import ./coverage { Coverage }
 import ./findings
-import ./hunt_file { HuntFile }
+import ./hunt_file { HuntFile, Left, Refusal }
 import ./plan { Plan }
 import ./progress { Progress }
 import ./range { Range }
@@ -17,16 +17,26 @@ const min_share = 16
 
 // A piece is a gap in a block, of no more than one core's share of the primes that are left. So a
 // short extension still uses all the cores. `rest` is what's left of the block that's being cut up.
-type Agenda { waiting: Size, rest: Span, share: Size, covered: Coverage, progress: Progress }
+type Agenda {
+  waiting: Size,
+  rest: Span,
+  share: Size,
+  covered: Coverage,
+  progress: Progress,
+  left: Left,
+}
 
-locked port Pieces = Agenda { next, write, mark_done, take_listings }
+locked port Pieces = Agenda { next, write, mark_done, take_listings, file_left }
 
-pub fn run(chosen: Plan, file: HuntFile, shows_progress: Bool) -> Results {
+pub fn run(chosen: Plan, edit file: HuntFile, shows_progress: Bool) -> Results {
   claim if succeeds {
     result.range == chosen.range
-      and result.near == file.settings.listed_within()
+      and result.near == old file.settings.listed_within()
       and findings.primes_of(results.tested_in(result.parts)) == chosen.range.primes()
   }
+
+  // This covers what an earlier run wrote just before it was killed.
+  file.sync()
 
   (layout, near) = (Layout.new(chosen), file.settings.listed_within())
   var covered = Coverage.new(chosen.range, layout.prime_count)
@@ -38,7 +48,8 @@ pub fn run(chosen: Plan, file: HuntFile, shows_progress: Bool) -> Results {
 
   lacks_two = covered.lacks(2)
 
-  listings = with Pieces = Agenda.new(layout, covered, chosen.workers, shows_progress) {
+  agenda = Agenda.new(layout, covered, chosen.workers, shows_progress, file.left)
+  listings = with Pieces = take agenda {
     if lacks_two {
       listed = [Listing.new(2, 1)].filter(two => two.verdict(near) is not :ordinary)
       save(file, layout.table, Range { from: 2, limit: 2 }, listed)
@@ -54,8 +65,11 @@ pub fn run(chosen: Plan, file: HuntFile, shows_progress: Bool) -> Results {
       }
     })
 
+    file.left = Pieces.file_left()
     Pieces.take_listings(layout)
   }
+
+  file.check()
 
   Results.of_saved(chosen.range, near, layout.table, listings)
 }
@@ -75,6 +89,7 @@ fn Agenda.new(
   take covered: Coverage,
   workers: Int,
   shows_progress: Bool,
+  left: Left,
 ) -> Agenda {
   Agenda {
     waiting: layout.blocks.size,
@@ -82,6 +97,7 @@ fn Agenda.new(
     share: max(min_share, (layout.prime_count - covered.count).ceil_div(workers)),
     progress: Progress.start(shows_progress, covered.count, layout.prime_count),
     covered,
+    left,
   }
 }
 
@@ -100,9 +116,12 @@ fn Agenda.next(edit self, layout: Layout) -> Span? {
 }
 
 // This takes `edit self` so that only one core writes at a time.
-fn Agenda.write(edit self, file: HuntFile, searched: Range, listings: [Listing]) fails io.Error {
-  file.add(searched, listings)
+fn Agenda.write(edit self, file: HuntFile, searched: Range, listings: [Listing])
+    fails io.Error | Refusal {
+  file.add(edit @left, searched, listings)
 }
+
+fn Agenda.file_left(self) -> Left { @left }
 
 fn Agenda.mark_done(edit self, table: Sieve, searched: Range, listings: [Listing]) {
   before = @covered.count

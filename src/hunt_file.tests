@@ -5,7 +5,11 @@ with Fs, Disk, FileInfo, FileControl = FakeDisk.new()
 
 const usual = Settings { near: 10, all: false }
 
-fn save(limit: Int) { HuntFile.open("hunt", usual).add(Range.up_to(limit), []) }
+fn save(limit: Int, listings: [Listing] = [], settings: Settings = usual) {
+  file = HuntFile.open("hunt", settings)
+  var left = copy file.left
+  file.add(edit left, Range.up_to(limit), listings)
+}
 
 fn saved() -> List<Record> {
   var found = List<Record>()
@@ -17,7 +21,7 @@ fn saved_limits() -> List<Int> { saved().map(record => Int(record.range.limit)) 
 
 test "work that fills the buffer many times reads back" {
   listings = slow.primes_up_to(30_000).filter_map(prime => Listing.of(prime, prime / 3))
-  HuntFile.open("hunt", usual).add(Range.up_to(30_000), listings)
+  save(30_000, listings)
   expect io.read("hunt").size > 4 * buffer_bytes
   expect saved().flat_map(record => record.listings) == listings
 }
@@ -62,7 +66,7 @@ test "other settings leave the heading alone, and their work says what it lists"
   _ = HuntFile.open("hunt", other)
   expect io.read_text("hunt") == usual.heading()
 
-  HuntFile.open("hunt", other).add(Range.up_to(10), [])
+  save(10, settings: other)
   save(20)
   expect saved().map(record => record.near) == [other.listed_within(), 10]
 }
@@ -88,4 +92,28 @@ test "so is one that's in use" {
   expect HuntFile.open("hunt", usual) fails Refusal.in_use
   _ = take first
   expect saved().is_empty()
+}
+
+test "a file may grow under a run, but once it's been cut, nothing more is added" {
+  save(10)
+  file = HuntFile.open("hunt", usual)
+  var left = copy file.left
+  other = io.open_to_write("hunt")
+  other.add("Done 4 of 8 primes.\n")
+  file.add(edit left, Range.up_to(20), [])
+
+  whole = io.read("hunt")
+  other.resize(whole.size - 1)
+  expect file.add(edit left, Range.up_to(30), []) fails Refusal.changed
+  other.add("\n")
+  expect file.add(edit left, Range.up_to(30), []) fails Refusal.changed
+  expect io.read("hunt") == whole
+}
+
+test "a run notices that another file has taken its name" {
+  file = HuntFile.open("hunt", usual)
+  io.rename("hunt", "hunt.old")
+  expect file.check() fails io.Error { reason: :missing, .. }
+  io.copy_file("hunt.old", "hunt")
+  expect file.check() fails Refusal.changed
 }

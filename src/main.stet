@@ -12,6 +12,7 @@ import ./output
 import ./plan { Budget, Plan }
 import ./range { Range }
 import ./records { Settings }
+import ./results { Results }
 import ./search
 import ./sieve { Limit }
 import ./wilson { Distance }
@@ -86,6 +87,7 @@ fn main() -> u8 {
     files.read,
     io.open_to_write,
     io.File.lock,
+    io.File.unlock,
     io.File.add,
     io.File.sync,
   ]
@@ -115,8 +117,8 @@ fn main() -> u8 {
   }
 
   chosen = budget.plan(cores.count(), processor.detect())
-  results = if options.save is some(file) {
-    hunt.run(chosen, HuntFile.open(file.path(), options.settings()), options.progress) catch e {
+  if options.save is some(file) {
+    run_saved(options, chosen, file.path()) catch e {
       io.print_error(match e {
         hunt_file.Refusal(why) => "wilson: {file.text()}: {why}"
         io.Error(why) => "wilson: {io.Error { ..why, path: file.text() }.unquoted()}"
@@ -125,12 +127,29 @@ fn main() -> u8 {
       return 3
     }
   } else {
-    search.run(chosen, options.settings().listed_within(), options.progress)
+    report(
+      options,
+      chosen,
+      search.run(chosen, options.settings().listed_within(), options.progress),
+    )
   }
 
+  0
+}
+
+fn run_saved(options: Options, chosen: Plan, path: Path) {
+  var file = HuntFile.open(path, options.settings())
+  results = hunt.run(chosen, edit file, options.progress)
+
+  // The table's reader may be slow, and shouldn't keep other runs out.
+  file.unlock()
+  report(options, chosen, results)
+  file.check()
+}
+
+fn report(options: Options, chosen: Plan, results: Results) {
   output.print(results, options.near, shows_from: options.from is not none)
   if options.verbose { print_plan(chosen) }
-  0
 }
 
 // This goes to standard error, so that standard output is the same for every budget.

@@ -518,8 +518,11 @@ test "whatever fails, work that was reported as done isn't lost" with scenarios 
     if stopped.exit_code != 137 and stopped.exit_code != 143 {
       expect stopped.exit_code == 0
         or (stopped.exit_code == 3 and stopped.stderr.contains("wilson: hunt: "))
-      expect stopped.stdout
-        == if stopped.exit_code == 0 { run_command(arguments).stdout } else { "" }
+
+      // The last look at FILE comes after the table, and the disk may fail then too.
+      if stopped.exit_code == 0 or stopped.stdout != "" {
+        expect stopped.stdout == run_command(arguments).stdout and carry_on(arguments) == [19]
+      }
     }
 
     expect carry_on(arguments)[0] >= (counts_in(stopped.stderr).last() else 0)
