@@ -94,6 +94,19 @@ def check_changed_file():
         assert carry_on(file, *search)[0] == done
 
 
+def run_in_shell(command):
+    return subprocess.run(f'"$PROGRAM" {command}', shell=True, capture_output=True, text=True)
+
+
+def check_output_sent_to_file():
+    message = "wilson: ruined: it was cut short or written over during this run\n"
+    result = run_in_shell("600 --save ruined > ruined")
+    assert (result.returncode, result.stderr) == (3, message), result
+
+    result = run_in_shell("600 --save ruined --progress 2> ruined")
+    assert result.returncode == 3 and message in pathlib.Path("ruined").read_text(), result
+
+
 def check_failed_writes():
     search = [20_000, "--all"]
     for size in [0, 10, 60, 500, 10_000]:
@@ -136,5 +149,6 @@ with tempfile.TemporaryDirectory() as folder:
     check_kills_with_other_options()
     check_file_in_use()
     check_changed_file()
+    check_output_sent_to_file()
     check_failed_writes()
     check_installments()
