@@ -1,5 +1,6 @@
 #!/usr/bin/env python3
 """Runs saved hunts with $PROGRAM on real cores and a real disk, and stops them partway."""
+import itertools
 import os
 import pathlib
 import random
@@ -107,6 +108,26 @@ def check_output_sent_to_file():
     assert result.returncode == 3 and message in pathlib.Path("ruined").read_text(), result
 
 
+def check_every_redirection():
+    """A run either leaves all its work, or says that it hasn't. Adding to FILE does no harm."""
+    file, harmless = pathlib.Path("sent"), ["", ">> sent", "2>> sent", ">> sent 2>&1"]
+    harmful = ["> sent", "2> sent", "> sent 2>&1", "1<> sent", "2<> sent", "> ./sent 2>> sent"]
+    searches = [[28, "--from", 24], [600], [8000, "--from", 2000, "--all"]]
+    for redirection, search, option, saved in itertools.product(
+        harmless + harmful, searches, ["", "--progress", "--verbose"], [None, 2500]
+    ):
+        file.unlink(missing_ok=True)
+        if saved:
+            run(saved, "--save", file)
+
+        result = run_in_shell(f"{' '.join(map(str, search))} --save sent {option} {redirection}")
+        if result.returncode == 0:
+            assert len(carry_on(file, *search)) == 1, result
+        else:
+            assert result.returncode == 3 and redirection in harmful, result
+            assert (result.stderr + file.read_text()).count("wilson: sent: ") == 1, result
+
+
 def check_failed_writes():
     search = [20_000, "--all"]
     for size in [0, 10, 60, 500, 10_000]:
@@ -150,5 +171,6 @@ with tempfile.TemporaryDirectory() as folder:
     check_file_in_use()
     check_changed_file()
     check_output_sent_to_file()
+    check_every_redirection()
     check_failed_writes()
     check_installments()
