@@ -4,6 +4,7 @@
 import cli
 import cores
 import io
+import system { Stdout }
 import ./hunt
 import ./hunt_file { HuntFile }
 import ./integers/processor
@@ -71,14 +72,7 @@ fn main() -> u8 {
   claim after Budget.new(_, _, _) returned _ { search.run called or HuntFile.open called }
   claim after HuntFile.open(_, _) returned _ { hunt.run called }
   claim if Budget.new called {
-    result
-      == if HuntFile.open failed or hunt.run failed {
-        3
-      } else if output.print called {
-        0
-      } else {
-        1
-      }
+    result == if run_saved failed { 3 } else if output.print called { 0 } else { 1 }
   }
 
   // FILE isn't touched until the budget is accepted, and then it's only added to.
@@ -102,9 +96,10 @@ fn main() -> u8 {
     }
   }
 
-  claim (output.print called) == (search.run returned _ or hunt.run returned _)
+  claim (output.print called)
+    == (search.run returned _ or (hunt.run returned _ and HuntFile.unlock returned _))
   claim output.print.calls.size <= 1
-  claim never uses Stdout except [output.print, cli.read, cli.report]
+  claim never uses Stdout except [output.print, Stdout.flush, cli.read, cli.report]
 
   options = cli.read<Options>("wilson") catch e { return cli.report(e) }
   budget = Budget.new(options.range(), options.memory.bytes, options.save is not none) catch e {
@@ -138,16 +133,28 @@ fn main() -> u8 {
 }
 
 fn run_saved(options: Options, chosen: Plan, path: Path) {
+  claim fails
+    == (HuntFile.open failed or hunt.run failed or HuntFile.unlock failed or HuntFile.check failed)
+
+  // It only succeeds if it looked at FILE once the table was out, and found no change.
+  claim if succeeds {
+    after output.print(_, _, _) returned _ { Stdout.flush called }
+      and after Stdout.flush() returned _ { HuntFile.check returned _ }
+  }
+
   var file = HuntFile.open(path, options.settings())
   results = hunt.run(chosen, edit file, options.progress)
 
   // The table's reader may be slow, and shouldn't keep other runs out.
   file.unlock()
   report(options, chosen, results)
+
+  // The output may be going to FILE itself. If any of it is lost, the exit code is 101 anyway.
+  _ = Stdout.flush()
   file.check()
 }
 
-fn report(options: Options, chosen: Plan, results: Results) {
+inline fn report(options: Options, chosen: Plan, results: Results) {
   output.print(results, options.near, shows_from: options.from is not none)
   if options.verbose { print_plan(chosen) }
 }
