@@ -375,14 +375,14 @@ test "so may --all" with scenarios {
   })
 }
 
+const hunt_to_600: Text =
+  "%wilson-hunt 1 --near 10 2e72da211a34cf28\n\n2 2 2:1 8378b5af4afc6020\n\n"
+    + "3 599 3:1 5:0 7:-2 11:1 13:0 17:5 19:2 23:8 37:7 47:6 61:-5 71:-2 79:-6 107:1 157:-6 "
+    + "281:-4 349:8 421:7 523:10 563:0 c7af0caec02ca07f\n"
+
 test "a hunt that an earlier build saved can change options too" with scenarios {
   with_tool(() => {
-    write_file("earlier", concat([
-      "%wilson-hunt 1 --near 10 2e72da211a34cf28\n\n2 2 2:1 8378b5af4afc6020\n\n",
-      "3 599 3:1 5:0 7:-2 11:1 13:0 17:5 19:2 23:8 37:7 47:6 61:-5 71:-2 79:-6 107:1 157:-6 ",
-      "281:-4 349:8 421:7 523:10 563:0 c7af0caec02ca07f\n",
-    ]))
-
+    write_file("earlier", hunt_to_600)
     expect first_count_and_table("1000 --near 1 --save earlier --progress") == """
       Done 109 of 168 primes.
       prime   residue  quotient
@@ -471,6 +471,130 @@ test "a file that's refused is named, and left as it was" with scenarios {
       == refusal("shopping.txt: it isn't a saved hunt, or its first line is damaged")
     expect read_file("shopping.txt") == "eggs\nmilk\n"
     expect run_command("600 --save no/hunt") == refusal("no/hunt: no such file or folder")
+  })
+}
+
+test "a hunt with a digit of its checksum changed opens, and can be extended" with scenarios {
+  with_tool(() => {
+    write_file("digit", hunt_to_600.replace("cf28", "cf20"))
+    expect first_count_and_table("1000 --near 1 --save digit --progress") == """
+      Done 109 of 168 primes.
+      prime   residue  quotient
+          2         1         1  near miss
+          3         2         1  near miss
+          5        24         0  Wilson prime
+         11        10         1  near miss
+         13       168         0  Wilson prime
+        107       106         1  near miss
+        563    316968         0  Wilson prime
+      Tested 168 primes up to 1,000: 3 Wilson primes and 4 near misses.
+
+      """
+
+    expect first_count_and_table("1300 --near 1 --save digit --progress") == """
+      Done 168 of 211 primes.
+      prime   residue  quotient
+          2         1         1  near miss
+          3         2         1  near miss
+          5        24         0  Wilson prime
+         11        10         1  near miss
+         13       168         0  Wilson prime
+        107       106         1  near miss
+        563    316968         0  Wilson prime
+       1277   1629451        -1  near miss
+      Tested 211 primes up to 1,300: 3 Wilson primes and 5 near misses.
+
+      """
+  })
+}
+
+test "one with a digit of its --near changed isn't taken to list more than it does" with scenarios {
+  with_tool(() => {
+    write_file("ninety", hunt_to_600.replace("--near 10", "--near 90"))
+    expect run_command("130 --near 20 --save ninety") == CommandResult {
+      stdout: """
+        prime  residue  quotient
+            2        1         1  near miss
+            3        2         1  near miss
+            5       24         0  Wilson prime
+            7       34        -2  near miss
+           11       10         1  near miss
+           13      168         0  Wilson prime
+           17       84         5  near miss
+           19       37         2  near miss
+           23      183         8  near miss
+           29      521       -11  near miss
+           31      588       -12  near miss
+           37      258         7  near miss
+           41      655        16  near miss
+           43      558        13  near miss
+           47      281         6  near miss
+           53     1801       -19  near miss
+           61     3415        -5  near miss
+           67      803        12  near miss
+           71     4898        -2  near miss
+           73      802        11  near miss
+           79     5766        -6  near miss
+           83     1659        20  near miss
+           89     6229       -19  near miss
+          107      106         1  near miss
+          113    10734       -18  near miss
+        Tested 31 primes up to 130: 2 Wilson primes and 23 near misses.
+
+        """,
+    }
+
+    expect first_count_and_table("1000 --from 100 --save ninety --progress") == """
+      Done 84 of 143 primes.
+      prime   residue  quotient
+        107       106         1  near miss
+        157     23706        -6  near miss
+        281     77836        -4  near miss
+        349      2791         8  near miss
+        421      2946         7  near miss
+        523      5229        10  near miss
+        563    316968         0  Wilson prime
+      Tested 143 primes from 100 to 1,000: 1 Wilson prime and 6 near misses.
+
+      """
+  })
+}
+
+test "a hunt whose line ends have become CR LF opens, and can be extended" with scenarios {
+  with_tool(() => {
+    write_file("mailed", hunt_to_600.replace("\n", "\r\n"))
+    expect first_count_and_table("1000 --near 0 --save mailed --progress") == """
+      Done 109 of 168 primes.
+      prime   residue  quotient
+          5        24         0  Wilson prime
+         13       168         0  Wilson prime
+        563    316968         0  Wilson prime
+      Tested 168 primes up to 1,000: 3 Wilson primes and 0 near misses.
+
+      """
+
+    expect first_count_and_table("1100 --near 0 --save mailed --progress") == """
+      Done 168 of 184 primes.
+      prime   residue  quotient
+          5        24         0  Wilson prime
+         13       168         0  Wilson prime
+        563    316968         0  Wilson prime
+      Tested 184 primes up to 1,100: 3 Wilson primes and 0 near misses.
+
+      """
+  })
+}
+
+test "another version's hunt isn't taken for a damaged one" with scenarios {
+  with_tool(() => {
+    other = hunt_to_600
+      .replace("hunt 1 --near 10 2e72da211a34cf28", "hunt 2 --near 10 348ec90e1fd3be51")
+      .replace("8378b5af4afc6020", "5ed16d9084d950d5")
+      .replace("c7af0caec02ca07f", "9b05547ef9a026f8")
+    write_file("other", other)
+    expect run_command("600 --save other")
+      == refusal("other: it isn't a saved hunt, or its first line is damaged")
+    expect read_file("other") == other
   })
 }
 
