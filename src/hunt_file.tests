@@ -71,6 +71,60 @@ test "other settings leave the heading alone, and their work says what it lists"
   expect saved().map(record => record.near) == [other.listed_within(), 10]
 }
 
+// Returns a hunt of two records, with CR LF on each line whose bit is set, and its first line's
+// size.
+fn hunt_with_line_ends(began: Settings, crlf_lines: u8) -> (List<u8>, Size) {
+  io.remove("hunt")
+  save(10, settings: began)
+  save(20)
+  var text = ""
+  for at, line in io.read_text("hunt").lines() {
+    text.add(if (crlf_lines >> (at % 8)) & 1 == 1 { "{line}\r\n" } else { "{line}\n" })
+  }
+
+  (copy text.bytes, text.find_or_end('\n') + 1)
+}
+
+fn check_opens_with_all_work(bytes: [u8], began: Settings) {
+  io.save("hunt", bytes)
+  save(30)
+  expect saved().map(record => (Int(record.range.limit), record.near))
+    == [(10, began.listed_within()), (20, 10), (30, 10)]
+  expect io.read("hunt").starts_with(bytes)
+}
+
+test "a hunt opens with all its work, whichever lines end in CR LF" {
+  check_opens_with_all_work(hunt_with_line_ends(usual, u8(each(0..32))).0, usual)
+}
+
+test "so it does with any one byte of its first line replaced" (
+  began: Settings,
+  crlf_lines: u8,
+  place: u8,
+  byte: u8,
+) {
+  (whole, size) = hunt_with_line_ends(began, crlf_lines)
+  for replacement in [byte, '\n', '\r', ' ', '0', '9'] {
+    var damaged = copy whole
+    damaged[place % size] = replacement
+    check_opens_with_all_work(damaged, began)
+  }
+}
+
+test "but with two, it's refused and left alone" (began: Settings, places: (u8, u8), flips: u8) {
+  (whole, size) = hunt_with_line_ends(began, 0)
+  first = places.0 % size
+  var damaged = copy whole
+  for at in [first, (first + 1 + places.1 % (size - 1)) % size] { damaged[at] ^= max(flips, 1) }
+
+  // A CR in place of the LF can't be told from CR LF, since an empty line comes next.
+  if damaged[size - 1] == '\r' { return check_opens_with_all_work(damaged, began) }
+
+  io.save("hunt", damaged)
+  expect HuntFile.open("hunt", usual) fails Refusal.not_a_hunt
+  expect io.read("hunt") == damaged
+}
+
 test "a file that isn't a hunt is refused" {
   text = each(
     "eggs\nmilk\n",
