@@ -15,6 +15,7 @@ None.
 9. Changing `--near` or `--all` never costs me saved work. If I go back to the earlier ones, all that I'd done with them is still done.
 10. Hunts that earlier builds saved still open, with all their work, and can change options like any other.
 11. A run that exits with 0 leaves a FILE that the next run opens with all that work, apart from the changes that README.md says go unnoticed.
+12. A damaged FILE never gives me a wrong table, and one that's refused at the start is left as it was.
 
 ## Other rules
 - A limit of 0 or 1 is a search of no primes.
@@ -26,7 +27,8 @@ None.
 - `--save` raises the least budget a little. That depends on the range, and not on what FILE holds.
 - A tight budget drops levels first, and then uses fewer cores. A large search on more than eight cores sets aside 8M more. `--verbose` reports the most that the search could take.
 - If one of its own checks fails, the program stops with exit code 101 and prints no results. It also exits with 101 if its output can't be written.
-- Damaged work in FILE is done again, with no message. A FILE whose first line is damaged is refused. If that line was only cut short, any run finishes it.
+- Damaged work in FILE is done again, with no message. A first line with one wrong byte is left as it is, also with no message, and CR LF doesn't count as a wrong byte. If that line was only cut short, any run finishes it, but if it's both cut short and wrong, FILE is refused.
+- New lines end in LF, even in a FILE whose others end in CR LF.
 - A run that finds FILE changed only after it has printed its table still exits with 3. That table is right.
 - If FILE is emptied in the instant between a look and a write, it gets that one line, and the next run refuses it. The run itself exits with 3.
 - Another run may use FILE as soon as the search is over, even if the table is still being read.

@@ -55,6 +55,7 @@ pub fn HuntFile.open(path: Path, settings: Settings) -> HuntFile {
   // A kill or a full disk may have left only part of the heading, perhaps for other settings.
   began = if Settings.of_cut_heading(start, settings) is some(named) {
     file.add(named.heading().bytes[start.size..])
+    start = named.heading().into_bytes()
     named
   } else {
     Settings.read(start) else fail Refusal.not_a_hunt
@@ -67,7 +68,7 @@ pub fn HuntFile.open(path: Path, settings: Settings) -> HuntFile {
     reader: io.open(path),
     settings,
     began,
-    first_line: began.heading().into_bytes(),
+    first_line: copy began.first_line(start),
     left,
   }
 }

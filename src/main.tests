@@ -608,7 +608,7 @@ test "the command line and the budget are refused before the file is made" with 
   })
 }
 
-test "a changed byte costs at most its own line, or else the file is refused" with scenarios {
+test "a changed byte costs at most its own record" with scenarios {
   set_time_limit(120s)
   with_tool(() => {
     _ = carry_on("13 -n 1")
@@ -619,7 +619,7 @@ test "a changed byte costs at most its own line, or else the file is refused" wi
       changed[at] ^= 1
       write_file("hunt", changed)
       if at <= whole.find_or_end('\n') {
-        expect run_command("31 -n 1 -s hunt").exit_code == 3 and read_file_bytes("hunt") == changed
+        expect carry_on("31 -n 1") == [11] and read_file_bytes("hunt") == changed
       } else {
         // One line has the prime 2, and the others have five primes each.
         counts = carry_on("31 -n 1")

@@ -13,7 +13,9 @@ import ./sieve { Limit, Prime }
 import ./wilson { Distance, Listing, is_near }
 
 // The number is the format's version.
-const signature = "%wilson-hunt 1"
+const before_near = "%wilson-hunt 1 --near "
+
+const max_near_digits = "{Int.max_value()}".size
 
 // Lines are short, so that a file of any size can be read in a small buffer.
 const max_listings = 100
@@ -66,14 +68,49 @@ pub fn Record.for_run(self, near: Distance) -> Record? {
 }
 
 pub fn Settings.heading(self) -> Text {
-  text = "{signature} --near {@near}{if @all { " --all" } else { "" }}"
+  text = "{before_near}{@near}{if @all { " --all" } else { "" }}"
   "{text} {checksum(0, text)}\n"
 }
 
-// Returns the settings of a file that starts with these bytes, if it has a whole heading.
+// Returns the settings of a file that starts with these bytes, if it has a whole heading with at
+// most one wrong byte. That may be a digit of --near, so this tries each way to mend those, and the
+// checksum tells which is right.
 pub fn Settings.read(start: [u8]) -> Settings? {
-  settings = try Settings.named_in(start)
-  if start.starts_with(settings.heading()) { settings } else { none }
+  rest = try start.slice(before_near.size, start.size)
+  for size in 1..=min(rest.size, max_near_digits) {
+    for at in 0..size {
+      var digits = copy rest[..size]
+      for digit in "0123456789".bytes {
+        digits[at] = digit
+        near = digits.to_int() else continue
+        for all in [false, true] {
+          settings = Settings { near: Distance.of(near) else continue, all }
+          if settings.nearly_heads(start) { return settings }
+        }
+      }
+    }
+  }
+
+  none
+}
+
+fn Settings.nearly_heads(self, start: [u8]) -> Bool {
+  heading = @heading()
+  nearly_starts_with(start, heading) or nearly_starts_with(start, heading.replace("\n", "\r\n"))
+}
+
+fn nearly_starts_with(start: [u8], line: [u8]) -> Bool {
+  if start.size < line.size { return false }
+
+  var wrong = 0
+  for at, byte in line { wrong += Int(start[at] != byte) }
+  wrong <= 1
+}
+
+// Returns the first line of a file that began with these settings, with any damage, and its end.
+pub fn Settings.first_line(self, start: [u8]) -> [u8] {
+  size = @heading().size
+  start.first_items(if start[size - 1] == '\r' { size + 1 } else { size })
 }
 
 // Returns settings whose heading starts with these bytes, which are this run's own if they fit.
@@ -86,7 +123,7 @@ pub fn Settings.of_cut_heading(start: [u8], own: Settings) -> Settings? {
 
 // This checks nothing, and the heading may end anywhere after the first digit of --near.
 fn Settings.named_in(start: [u8]) -> Settings? {
-  words = (try start.strip_prefix("{signature} --near ")).words().list()
+  words = (try start.strip_prefix(before_near)).words().list()
   near = try Distance.of(try (try words.first()).to_int())
   Settings { near, all: words.get(1) is some(word) and word.starts_with("-") }
 }
@@ -118,9 +155,9 @@ pub fn Record.line(self, began: Settings) -> Text {
   "{text} {checksum(began.seed(), text)}"
 }
 
-// Returns none if the line is damaged or cut short.
+// Returns none if the line is damaged or cut short. It may still have the CR of a CR LF.
 pub fn Record.read(line: [u8], began: Settings) -> Record? {
-  (text, some(written)) = line.cut_last(' ') else return none
+  (text, some(written)) = (line.strip_suffix("\r") else line).cut_last(' ') else return none
   if written != checksum(began.seed(), text).bytes { return none }
 
   var words = text.words(), near = began.listed_within(), listings = List<Listing>()

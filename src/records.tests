@@ -28,8 +28,14 @@ test "a record reads back" (record: Record, began: Settings) {
   expect Record.read(as_begun.line(began), began) == as_begun
 }
 
-test "a damaged line is never read" {
-  each_damaged(usual.heading(), line => { expect Settings.read(line) is none })
+test "a heading with one byte changed is read as it was, and one that's cut short isn't read" {
+  heading = usual.heading()
+  each_damaged(heading, line => {
+    expect Settings.read(line) == if line.size == heading.size { usual } else { none }
+  })
+}
+
+test "a damaged record is never read" {
   record = Record { range: Range.up_to(20), near: each(10, 12), listings: listings_up_to(20) }
   each_damaged(record.line(usual), line => { expect Record.read(line, usual) is none })
 }
