@@ -1,3 +1,4 @@
+import random
 import system { FakeDisk }
 import ./plan { Budget }
 import ./records { Settings }
@@ -42,4 +43,51 @@ test "a short extension is shared among the cores" {
   var agenda = Agenda.new(layout, covered, 4, false, left), sizes = List<Int>()
   while agenda.next(layout) is some(span) { sizes.push(layout.table.count(span)) }
   expect sizes == [38, 38, 38, 38]
+}
+
+type Cores = Int where 1 <= it <= 16
+type Bits = Int where 0 <= it <= 11
+
+// This range's blocks are so small that a piece takes about as long whatever its size, unless it
+// has under 16 primes, which takes longer. So a search's time goes by its rounds of pieces.
+test "whatever the gaps, the pieces fill them in no more rounds than a fresh search takes" (
+  core_count: Cores,
+  saved_bits: Bits,
+  gap_bits: Bits,
+  seed: u32,
+) {
+  range = Range { from: 200_000, limit: 230_000 }
+  chosen = Budget.new(range, 1 << 30, is_saved: true).plan(core_count)
+  layout = Layout.new(chosen)
+  primes = layout.table.primes(range.span()).list()
+  var covered = Coverage.new(range, primes.size), rng = random.new(seed), at = 0
+  while at < primes.size {
+    last = min(at + rng.below(1 << saved_bits), primes.size - 1)
+    covered.add(layout.table, Range { from: primes[at], limit: primes[last] }, [])
+    at = last + 2 + rng.below(1 << gap_bits)
+  }
+
+  left = HuntFile.open("hunt", everything).left
+  var agenda = Agenda.new(layout, covered, chosen.workers, false, left), pieces = List<Span>()
+  while agenda.next(layout) is some(piece) { pieces.push(piece) }
+  expect pieces.size.ceil_div(chosen.workers) <= layout.blocks.size.ceil_div(chosen.workers)
+
+  // Each fits a core's room, and has work of its own, in whichever order they finish.
+  rng.shuffle(edit pieces)
+  for piece in pieces {
+    block = layout.blocks.first_where(
+      block => block.start <= piece.start and piece.end <= block.end
+    ) else panic("a piece isn't inside a block")
+    expect layout.table.count(piece) >= min(16, layout.table.count(block))
+
+    before = agenda.covered.count
+    agenda.mark_done(
+      layout.table,
+      Range { from: 2 * piece.start + 1, limit: 2 * piece.end - 1 },
+      [],
+    )
+    expect agenda.covered.count > before
+  }
+
+  expect agenda.covered.count == primes.size
 }
