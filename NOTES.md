@@ -5,7 +5,7 @@ None.
 
 ## Rules that must always hold
 1. Every residue is the one that I'd get by multiplying out (p-1)! slowly, modulo p².
-2. Every prime in my range is tested, once, and nothing else is. With `--save`, an earlier run may have tested it.
+2. Every prime in my range is tested, once, and nothing else is. With `--save`, an earlier run may have tested it, and a saved prime may be tested again where that's quicker, but it's counted and listed once.
 3. A prime is called a Wilson prime exactly when p² divides (p-1)! + 1, and no near miss is left out.
 4. Changing the budget never changes an answer, and nor does my processor.
 5. The search never takes more memory than my budget, with ranges and saved hunts too, however large FILE has grown.
@@ -34,5 +34,5 @@ None.
 - Another run may use FILE as soon as the search is over, even if the table is still being read.
 - A run saves only the quotients that it lists. So its work counts as done for a run that lists no more than it did, and work with `--all` counts for every run.
 - A run that lists more tests those primes again, even the near misses among them, since each gap would pay for its own factorial. The exception is the primes up to 2N + 1, all of which `--near N` lists.
-- FILE is only added to, so it keeps its damaged lines, and work that was later done again with other options. With `--all`, it takes about 17 bytes for each prime.
+- FILE is only added to, so it keeps its damaged lines, and work that was later done again, with other options or to join gaps. With `--all`, it takes about 17 bytes for each prime.
 - `--progress` on a range with no primes prints one line, `Done 0 of 0 primes.`

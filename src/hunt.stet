@@ -1,9 +1,10 @@
-// A search that saves each piece as it's finished, and only tests what isn't saved yet.
+// A search that saves each piece as it's finished, and carries on from what's saved already.
 import cores
 import io
 import ./coverage { Coverage }
 import ./findings
 import ./hunt_file { HuntFile, Left, Refusal }
+import ./pieces { Cutter }
 import ./plan { Plan }
 import ./progress { Progress }
 import ./range { Range }
@@ -12,19 +13,7 @@ import ./search { Layout, Worker }
 import ./sieve { Sieve, Span }
 import ./wilson { Listing }
 
-// Every piece has to go through its whole factorial, so a smaller one than this is no quicker.
-const min_share = 16
-
-// A piece is a gap in a block, of no more than one core's share of the primes that are left. So a
-// short extension still uses all the cores. `rest` is what's left of the block that's being cut up.
-type Agenda {
-  waiting: Size,
-  rest: Span,
-  share: Size,
-  covered: Coverage,
-  progress: Progress,
-  left: Left,
-}
+type Agenda { cutter: Cutter, covered: Coverage, progress: Progress, left: Left }
 
 locked port Pieces = Agenda { next, write, mark_done, take_listings, file_left }
 
@@ -48,7 +37,7 @@ pub fn run(chosen: Plan, edit file: HuntFile, shows_progress: Bool) -> Results {
 
   lacks_two = covered.lacks(2)
 
-  agenda = Agenda.new(layout, covered, chosen.workers, shows_progress, file.left)
+  agenda = Agenda.new(chosen, layout, covered, shows_progress, file.left)
   listings = with Pieces = take agenda {
     if lacks_two {
       listed = [Listing.new(2, 1)].filter(two => two.verdict(near) is not :ordinary)
@@ -85,35 +74,21 @@ fn save(file: HuntFile, table: Sieve, searched: Range, listings: [Listing]) {
 }
 
 fn Agenda.new(
+  chosen: Plan,
   layout: Layout,
   take covered: Coverage,
-  workers: Int,
   shows_progress: Bool,
   left: Left,
 ) -> Agenda {
   Agenda {
-    waiting: layout.blocks.size,
-    rest: Span { start: 0, end: 0 },
-    share: max(min_share, (layout.prime_count - covered.count).ceil_div(workers)),
     progress: Progress.start(shows_progress, covered.count, layout.prime_count),
+    cutter: Cutter.new(chosen, layout, covered),
     covered,
     left,
   }
 }
 
-// The last blocks are the slowest, so they're cut up first.
-fn Agenda.next(edit self, layout: Layout) -> Span? {
-  loop {
-    if @covered.first_gap(layout.table, @rest, @share) is some(gap) {
-      @rest.start = gap.end
-      return gap
-    }
-
-    if @waiting == 0 { return none }
-    @waiting -= 1
-    @rest = layout.blocks[@waiting]
-  }
-}
+fn Agenda.next(edit self, layout: Layout) -> Span? { @cutter.next(layout, @covered) }
 
 // This takes `edit self` so that only one core writes at a time.
 fn Agenda.write(edit self, file: HuntFile, searched: Range, listings: [Listing])

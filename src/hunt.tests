@@ -35,12 +35,13 @@ test "one failed write stops all the cores" {
 }
 
 test "a short extension is shared among the cores" {
-  layout = Layout.new(plan_for(Range.up_to(1_002_000)))
+  chosen = plan_for(Range.up_to(1_002_000))
+  layout = Layout.new(chosen)
   var covered = Coverage.new(Range.up_to(1_002_000), layout.prime_count)
   covered.add(layout.table, Range.up_to(1_000_000), [])
 
   left = HuntFile.open("hunt", everything).left
-  var agenda = Agenda.new(layout, covered, 4, false, left), sizes = List<Int>()
+  var agenda = Agenda.new(chosen, layout, covered, false, left), sizes = List<Int>()
   while agenda.next(layout) is some(span) { sizes.push(layout.table.count(span)) }
   expect sizes == [38, 38, 38, 38]
 }
@@ -68,7 +69,7 @@ test "whatever the gaps, the pieces fill them in no more rounds than a fresh sea
   }
 
   left = HuntFile.open("hunt", everything).left
-  var agenda = Agenda.new(layout, covered, chosen.workers, false, left), pieces = List<Span>()
+  var agenda = Agenda.new(chosen, layout, covered, false, left), pieces = List<Span>()
   while agenda.next(layout) is some(piece) { pieces.push(piece) }
   expect pieces.size.ceil_div(chosen.workers) <= layout.blocks.size.ceil_div(chosen.workers)
 

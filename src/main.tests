@@ -232,7 +232,7 @@ test "a hunt is saved, looked into and extended" with scenarios {
   })
 }
 
-test "installments that overlap or leave gaps test only what's new" (
+test "installments that overlap or leave gaps start from all that's saved" (
   installments: [(SmallLimit, SmallLimit); 4],
   near: u8,
   all: Bool,
@@ -399,6 +399,29 @@ test "a hunt that an earlier build saved can change options too" with scenarios 
   })
 }
 
+test "saved primes between gaps count as done from the start, and are listed once" with scenarios {
+  with_tool(() => {
+    write_file("gaps", concat([
+      "%wilson-hunt 1 --near 1 a1dfe95cec2f9c9a\n\n101 109 107:1 a982face54df09c0\n\n",
+      "563 569 563:0 bc8b2e007d355955\n\n211 299 b0985d4487bb3f2f\n",
+    ]))
+
+    expect first_count_and_table("600 --near 1 --save gaps --progress") == """
+      Done 22 of 109 primes.
+      prime  residue  quotient
+          2        1         1  near miss
+          3        2         1  near miss
+          5       24         0  Wilson prime
+         11       10         1  near miss
+         13      168         0  Wilson prime
+        107      106         1  near miss
+        563   316968         0  Wilson prime
+      Tested 109 primes up to 600: 3 Wilson primes and 4 near misses.
+
+      """
+  })
+}
+
 test "a run that lists more does the work again, once" with scenarios {
   with_tool(() => {
     _ = carry_on("600 --near 1")
@@ -442,7 +465,7 @@ fn Installment.settles(self, prime: Int, later: Installment) -> Bool {
   }
 }
 
-test "installments with any options test only what isn't settled, and all stay done" (
+test "installments with any options start from all that's settled, and all stay done" (
   installments: [Installment; 4],
 ) with scenarios {
   set_time_limit(120s)
@@ -612,7 +635,7 @@ test "a changed byte costs at most its own record" with scenarios {
   set_time_limit(120s)
   with_tool(() => {
     _ = carry_on("13 -n 1")
-    _ = carry_on("31 -n 1")
+    _ = carry_on("31 -f 14 -n 1")
     whole = read_file_bytes("hunt") else panic("nothing was saved")
     for at in 0..whole.size {
       var changed = copy whole
