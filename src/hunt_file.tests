@@ -50,6 +50,17 @@ test "so can one that began with other settings" {
   }
 }
 
+test "wherever it was cut, output that's added to it costs none of the work that a run found" {
+  save(10)
+  whole = io.read_text("hunt").replace("\n", each("\n", "\r\n"))
+  for size in 0..=whole.size {
+    io.save("hunt", whole.bytes[..size])
+    found = saved()
+    io.open_to_write("hunt").add("Done 4 of 4 primes.\n")
+    expect saved() == found
+  }
+}
+
 test "junk of any length costs none of the records around it" {
   save(10)
   before = io.read("hunt")
