@@ -28,7 +28,7 @@ None.
 - A tight budget drops levels first, and then uses fewer cores. A large search on more than eight cores sets aside 8M more. `--verbose` reports the most that the search could take.
 - If one of its own checks fails, the program stops with exit code 101 and prints no results. It also exits with 101 if its output can't be written.
 - Damaged work in FILE is done again, with no message. A first line with one wrong byte is left as it is, also with no message, and CR LF doesn't count as a wrong byte. If that line was only cut short, any run finishes it, but if it's both cut short and wrong, FILE is refused.
-- New lines end in LF, even in a FILE whose others end in CR LF.
+- New lines end in LF, even in a FILE whose others end in CR LF. If the last record lacks just its line break, any run adds one.
 - A run that finds FILE changed only after it has printed its table still exits with 3. That table is right.
 - If FILE is emptied in the instant between a look and a write, it gets that one line, and the next run refuses it. The run itself exits with 3.
 - Another run may use FILE as soon as the search is over, even if the table is still being read.

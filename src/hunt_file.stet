@@ -61,6 +61,7 @@ pub fn HuntFile.open(path: Path, settings: Settings) -> HuntFile {
     Settings.read(start) else fail Refusal.not_a_hunt
   }
 
+  end_last_record(file, began)
   left = Left { size: file.size() }
   HuntFile {
     path,
@@ -71,6 +72,14 @@ pub fn HuntFile.open(path: Path, settings: Settings) -> HuntFile {
     first_line: copy began.first_line(start),
     left,
   }
+}
+
+// A record counts even without its line break, but not once the output has been added to its line.
+fn end_last_record(file: io.File, began: Settings) {
+  var tail = List.filled(max_line_bytes, u8(0))
+  size = file.read_at(max(0, file.size() - max_line_bytes), edit tail)
+  (_, some(line)) = tail[..size].cut_last('\n') else return
+  if Record.read(line, began) is not none { file.add("\n") }
 }
 
 // Passes over any line that's damaged, so that its work is done again.
