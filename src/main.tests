@@ -4,6 +4,7 @@ import server/scenarios {
   start_command, write_file,
 }
 import sim
+import unix { Stderr }
 import ./slow
 
 fn with_tool(scene: fn()) { scenarios.run(main, autostart: false, scene) }
@@ -653,9 +654,20 @@ test "a changed byte costs at most its own record" with scenarios {
   })
 }
 
+// Standard error may fail too. The program still sees that, and the test sees what it tried to say.
+type LogsLostErrors {}
+
+LogsLostErrors is Stderr {
+  fn write(self, bytes: [u8]) -> Stderr.write {
+    outcome = Stderr.write(bytes)
+    if outcome is :failed(_) { Log.line("lost {bytes.utf8_lossy()}") }
+    outcome
+  }
+}
+
 test "whatever fails, work that was reported as done isn't lost" with scenarios {
   set_time_limit(120s)
-  with_tool(() => {
+  scenarios.run(() => with Stderr = LogsLostErrors {} { main() }, autostart: false, () => {
     if each(false, true) { _ = carry_on("7100 --from 7050 --all") }
 
     arguments = "7200 --from 7000 --all"
