@@ -3,7 +3,7 @@ import cores
 import io
 import ./coverage { Coverage }
 import ./findings
-import ./hunt_file { HuntFile, Left, Refusal }
+import ./hunt_file { HuntFile, Refusal }
 import ./pieces { Cutter }
 import ./plan { Plan }
 import ./progress { Progress }
@@ -13,19 +13,44 @@ import ./search { Layout, Worker }
 import ./sieve { Sieve, Span }
 import ./wilson { Listing }
 
-type Agenda { cutter: Cutter, covered: Coverage, progress: Progress, left: Left }
+port Pieces {
+  next(layout: Layout) -> Span?
+  write(searched: Range, listings: [Listing]) fails io.Error | Refusal
+  check_name() fails io.Error | Refusal
+  mark_done(table: Sieve, searched: Range, listings: [Listing])
+}
 
-locked port Pieces = Agenda { next, write, mark_done, take_listings, file_left }
+// What the cores share. The progress may be going to FILE too, so those are behind the same lock.
+locked type Hunt { file: HuntFile, covered: Coverage, cutter: Cutter, progress: Progress }
 
-pub fn run(chosen: Plan, edit file: HuntFile, shows_progress: Bool) -> Results {
+Hunt is Pieces {
+  fn next(edit self, layout: Layout) -> Span? { @cutter.next(layout, @covered) }
+
+  fn write(edit self, searched: Range, listings: [Listing]) fails Refusal | io.Error {
+    @file.add(searched, listings)
+  }
+
+  fn check_name(self) { @file.check_name() }
+
+  fn mark_done(edit self, table: Sieve, searched: Range, listings: [Listing]) {
+    before = @covered.count
+    @covered.add(table, searched, listings)
+    @progress.add(@covered.count - before)
+  }
+}
+
+// The cores have the file while they search, and it comes back with the results.
+pub fn run(chosen: Plan, take file: HuntFile, shows_progress: Bool) -> (Results, HuntFile) {
   claim if succeeds {
-    result.range == chosen.range
-      and result.near == old file.settings.listed_within()
-      and findings.primes_of(results.tested_in(result.parts)) == chosen.range.primes()
+    result.0.range == chosen.range
+      and result.0.near == old file.settings.listed_within()
+      and findings.primes_of(results.tested_in(result.0.parts)) == chosen.range.primes()
   }
 
   // This covers what an earlier run wrote just before it was killed.
-  file.sync()
+  to_sync = file.open_to_sync()
+  to_sync.sync()
+  file.check_name()
 
   (layout, near) = (Layout.new(chosen), file.settings.listed_within())
   var covered = Coverage.new(chosen.range, layout.prime_count)
@@ -36,12 +61,13 @@ pub fn run(chosen: Plan, edit file: HuntFile, shows_progress: Bool) -> Results {
   })
 
   lacks_two = covered.lacks(2)
-
-  agenda = Agenda.new(chosen, layout, covered, shows_progress, file.left)
-  listings = with Pieces = take agenda {
+  progress = Progress.start(shows_progress, covered.count, layout.prime_count)
+  cutter = Cutter.new(chosen, layout, covered)
+  var hunt = Hunt { file, covered, cutter, progress }
+  with Pieces = edit hunt {
     if lacks_two {
       listed = [Listing.new(2, 1)].filter(two => two.verdict(near) is not :ordinary)
-      save(file, layout.table, Range { from: 2, limit: 2 }, listed)
+      save(to_sync, layout.table, Range { from: 2, limit: 2 }, listed)
     }
 
     // If one core can't save its piece, the others are canceled, and stop at their next sync.
@@ -50,61 +76,25 @@ pub fn run(chosen: Plan, edit file: HuntFile, shows_progress: Bool) -> Results {
       while Pieces.next(layout) is some(span) {
         worker.search(layout.table, span, chosen.shape, near)
         searched = Range { from: 2 * span.start + 1, limit: 2 * span.end - 1 }
-        save(file, layout.table, searched, worker.found.listings())
+        save(to_sync, layout.table, searched, worker.found.listings())
       }
     })
-
-    file.left = Pieces.file_left()
-    Pieces.take_listings(layout)
   }
 
-  file.check()
+  if hunt.covered.count != layout.prime_count { panic("a piece wasn't searched") }
+  hunt.file.check()
 
-  Results.of_saved(chosen.range, near, layout.table, listings)
+  listings = hunt.covered.take_listings()
+  (Results.of_saved(chosen.range, near, layout.table, listings), take hunt.file)
 }
 
-fn save(file: HuntFile, table: Sieve, searched: Range, listings: [Listing]) {
+fn save(to_sync: io.File, table: Sieve, searched: Range, listings: [Listing]) {
   // Work is only reported as done once it's on the disk.
   claim before io.File.sync(_) { Pieces.write(searched: searched) returned _ }
   claim before Pieces.mark_done(_, done, _) { done == searched and io.File.sync returned _ }
 
-  Pieces.write(file, searched, listings)
-  file.sync()
+  Pieces.write(searched, listings)
+  to_sync.sync()
+  Pieces.check_name()
   Pieces.mark_done(table, searched, listings)
-}
-
-fn Agenda.new(
-  chosen: Plan,
-  layout: Layout,
-  take covered: Coverage,
-  shows_progress: Bool,
-  left: Left,
-) -> Agenda {
-  Agenda {
-    progress: Progress.start(shows_progress, covered.count, layout.prime_count),
-    cutter: Cutter.new(chosen, layout, covered),
-    covered,
-    left,
-  }
-}
-
-fn Agenda.next(edit self, layout: Layout) -> Span? { @cutter.next(layout, @covered) }
-
-// This takes `edit self` so that only one core writes at a time.
-fn Agenda.write(edit self, file: HuntFile, searched: Range, listings: [Listing])
-    fails io.Error | Refusal {
-  file.add(edit @left, searched, listings)
-}
-
-fn Agenda.file_left(self) -> Left { @left }
-
-fn Agenda.mark_done(edit self, table: Sieve, searched: Range, listings: [Listing]) {
-  before = @covered.count
-  @covered.add(table, searched, listings)
-  @progress.add(@covered.count - before)
-}
-
-fn Agenda.take_listings(edit self, layout: Layout) -> List<Listing> {
-  if @covered.count != layout.prime_count { panic("a piece wasn't searched") }
-  @covered.take_listings()
 }

@@ -1,4 +1,12 @@
 // The file that a hunt is saved in. It's only ever added to, so no run can lose another's work.
+//
+// Other programs can still change it, so a run looks at it:
+//
+//     When                          At what              By
+//     before each line              its contents         `check_before_adding`
+//     after each line               a cut just then      `add_watching_for_cut`
+//     after each sync               its name             `check_name`
+//     before and after the table    name and contents    `check`
 import io
 import ./range { Range }
 import ./records { Record, Settings, max_line_bytes }
@@ -21,20 +29,16 @@ pub Refusal is Shown {
   }
 }
 
-// No other run can open it until this is unlocked or dropped, but other programs can change it.
-// `settings` are this run's, and `began` are the heading's.
+// No other run can open it until this is unlocked or dropped.
 pub type HuntFile {
   path: Path,
   file: io.File,
-  reader: io.File,
-  pub readonly settings: Settings,
-  began: Settings,
+  pub readonly settings: Settings,  // These are this run's.
+  began: Settings,                  // These are the heading's.
   first_line: List<u8>,
-  pub left: Left,
+  size: Size,                 // This is how long the run left it.
+  has_changed: Bool = false,  // Once one core has seen a change, the others all fail too.
 }
-
-// How this run left the file. While the cores share that, they keep this behind their lock.
-pub type Left { size: Size, has_changed: Bool = false }
 
 // Starts a new hunt if the file is missing or empty.
 pub fn HuntFile.open(path: Path, settings: Settings) -> HuntFile {
@@ -62,17 +66,19 @@ pub fn HuntFile.open(path: Path, settings: Settings) -> HuntFile {
   }
 
   end_last_record(file, began)
-  left = Left { size: file.size() }
   HuntFile {
     path,
     file,
-    reader: io.open(path),
     settings,
     began,
     first_line: copy began.first_line(start),
-    left,
+    size: file.size(),
   }
 }
+
+// Returns a second handle, so that one core can wait for the disk while another adds a line. It
+// only reads, since otherwise the runtime prints its own messages when a removed file is synced.
+pub fn HuntFile.open_to_sync(self) -> io.File { io.open(@path) }
 
 // A record counts even without its line break, but not once the output has been added to its line.
 fn end_last_record(file: io.File, began: Settings) {
@@ -98,54 +104,56 @@ pub fn HuntFile.each_record(self, use: fn(Record)) {
   }
 }
 
-// Records that a range has been searched with this run's settings. The cores have to take turns to
-// call this.
-pub fn HuntFile.add(self, edit left: Left, range: Range, listings: [Listing]) {
+// Records that a range has been searched with this run's settings.
+pub fn HuntFile.add(edit self, range: Range, listings: [Listing]) {
   near = @settings.listed_within()
+  records.split(range, near, listings, record => {
+    @check_before_adding()
 
-  // The first line break ends whatever a kill or a full disk left unfinished.
-  records.split(range, near, listings, record => @add_line(edit left, "\n{record.line(@began)}\n"))
+    // The first line break ends whatever a kill or a full disk left unfinished.
+    was_cut = @add_watching_for_cut("\n{record.line(@began)}\n")
+
+    // The line is written either way, so it's the next look at the contents that fails.
+    if was_cut { @has_changed = true }
+  })
 }
 
-fn HuntFile.add_line(self, edit left: Left, line: Str) {
-  @check_contents(edit left)
+fn HuntFile.check_before_adding(edit self) {
+  size = @file.size()
+  if not @has_contents(size) {
+    @has_changed = true
+    fail Refusal.changed
+  }
 
-  // If the file is cut just as this is written, it's filled out to the same size with zeros.
-  last_at = left.size - 1
+  @size = size
+}
+
+// Returns true if the file was cut just as the text was written. That fills it out to the same size
+// with zeros, so only the byte before the text shows it.
+fn HuntFile.add_watching_for_cut(edit self, text: Str) -> Bool {
+  last_at = @size - 1
   last = @file.read_exact(last_at, 1)
-  @file.add(line)
-  left.size += line.size
-  left.has_changed = @file.read_exact(last_at, 1) != last
-}
-
-// If a removed file is synced through a handle that can write, the runtime prints its own messages.
-pub fn HuntFile.sync(self) {
-  @reader.sync()
-  @check_name()
+  @file.add(text)
+  @size += text.size
+  @file.read_exact(last_at, 1) != last
 }
 
 // Fails if the next run mightn't find all of this one's work.
 pub fn HuntFile.check(self) {
-  var left = copy @left
   @check_name()
-  @check_contents(edit left)
+  if not @has_contents(@file.size()) { fail Refusal.changed }
 }
 
-fn HuntFile.check_name(self) {
+// Fails if the file has been removed, renamed or replaced.
+pub fn HuntFile.check_name(self) {
   named = io.stat(@path) else fail @file.error(:missing)
   if not named.is_same_file(@file.stat()) { fail Refusal.changed }
 }
 
-// The file may have grown, since the output can be added to it. Once one core has seen a change,
-// the others all fail too.
-fn HuntFile.check_contents(self, edit left: Left) {
-  size = @file.size()
-  if size < left.size or @file.read_exact(0, @first_line.size) != @first_line {
-    left.has_changed = true
-  }
-
-  if left.has_changed { fail Refusal.changed }
-  left.size = size
+// Returns whether the file, which now has this size, still seems to have all that the run left in
+// it. It may have grown, since the output can be added to it.
+fn HuntFile.has_contents(self, size: Size) -> Bool {
+  size >= @size and @file.read_exact(0, @first_line.size) == @first_line and not @has_changed
 }
 
 pub fn HuntFile.unlock(self) { @file.unlock() }

@@ -6,9 +6,8 @@ with Fs, Disk, FileInfo, FileControl = FakeDisk.new()
 const usual = Settings { near: 10, all: false }
 
 fn save(limit: Int, listings: [Listing] = [], settings: Settings = usual) {
-  file = HuntFile.open("hunt", settings)
-  var left = copy file.left
-  file.add(edit left, Range.up_to(limit), listings)
+  var file = HuntFile.open("hunt", settings)
+  file.add(Range.up_to(limit), listings)
 }
 
 fn saved() -> List<Record> {
@@ -161,17 +160,16 @@ test "so is one that's in use" {
 
 test "a file may grow under a run, but once it's been cut, nothing more is added" {
   save(10)
-  file = HuntFile.open("hunt", usual)
-  var left = copy file.left
+  var file = HuntFile.open("hunt", usual)
   other = io.open_to_write("hunt")
   other.add("Done 4 of 8 primes.\n")
-  file.add(edit left, Range.up_to(20), [])
+  file.add(Range.up_to(20), [])
 
   whole = io.read("hunt")
   other.resize(whole.size - 1)
-  expect file.add(edit left, Range.up_to(30), []) fails Refusal.changed
+  expect file.add(Range.up_to(30), []) fails Refusal.changed
   other.add("\n")
-  expect file.add(edit left, Range.up_to(30), []) fails Refusal.changed
+  expect file.add(Range.up_to(30), []) fails Refusal.changed
   expect io.read("hunt") == whole
 }
 

@@ -142,8 +142,7 @@ fn run_saved(options: Options, chosen: Plan, path: Path) {
       and after Stdout.flush() returned _ { HuntFile.check returned _ }
   }
 
-  var file = HuntFile.open(path, options.settings())
-  results = hunt.run(chosen, edit file, options.progress)
+  (results, file) = hunt.run(chosen, HuntFile.open(path, options.settings()), options.progress)
 
   // The table's reader may be slow, and shouldn't keep other runs out.
   file.unlock()

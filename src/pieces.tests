@@ -1,5 +1,12 @@
+import random
 import ./plan { Budget }
 import ./range { Range }
+
+fn pieces_for(chosen: Plan, layout: Layout, covered: Coverage) -> List<Span> {
+  var cutter = Cutter.new(chosen, layout, covered), pieces = List<Span>()
+  while cutter.next(layout, covered) is some(piece) { pieces.push(piece) }
+  pieces
+}
 
 // Returns the size of each piece, if the primes at these places in the range are all that's left.
 fn sizes_for(range: Range, core_count: Int, gaps: [(Size, Size)]) -> List<Int> {
@@ -13,9 +20,7 @@ fn sizes_for(range: Range, core_count: Int, gaps: [(Size, Size)]) -> List<Int> {
   }
 
   covered.add(layout.table, Range { ..range, from }, [])
-  var cutter = Cutter.new(chosen, layout, covered), sizes = List<Int>()
-  while cutter.next(layout, covered) is some(piece) { sizes.push(layout.table.count(piece)) }
-  sizes
+  pieces_for(chosen, layout, covered).map(piece => Int(layout.table.count(piece)))
 }
 
 // Its first block has 13,568 primes.
@@ -37,4 +42,50 @@ test "a long gap is shared among the cores, but not if each has a block anyway" 
 
   narrow = Range { from: 200_000, limit: 230_000 }
   expect sizes_for(narrow, 4, [(0, 3 * 208)]) == [208, 208, 208]
+}
+
+test "a short extension is shared among the cores" {
+  // There are 78,497 odd primes up to 1,000,000, and 152 more in this range.
+  expect sizes_for(Range.up_to(1_002_000), 4, [(78_497, 78_497 + 152)]) == [38, 38, 38, 38]
+}
+
+type Cores = Int where 1 <= it <= 16
+type Bits = Int where 0 <= it <= 11
+
+// This range's blocks are so small that a piece takes about as long whatever its size, unless it
+// has under 16 primes, which takes longer. So a search's time goes by its rounds of pieces.
+test "whatever the gaps, the pieces fill them in no more rounds than a fresh search takes" (
+  core_count: Cores,
+  saved_bits: Bits,
+  gap_bits: Bits,
+  seed: u32,
+) {
+  range = Range { from: 200_000, limit: 230_000 }
+  chosen = Budget.new(range, 1 << 30, is_saved: true).plan(core_count)
+  layout = Layout.new(chosen)
+  primes = layout.table.primes(range.span()).list()
+  var covered = Coverage.new(range, primes.size), rng = random.new(seed), at = 0
+  while at < primes.size {
+    last = min(at + rng.below(1 << saved_bits), primes.size - 1)
+    covered.add(layout.table, Range { from: primes[at], limit: primes[last] }, [])
+    at = last + 2 + rng.below(1 << gap_bits)
+  }
+
+  var pieces = pieces_for(chosen, layout, covered)
+  expect pieces.size.ceil_div(chosen.workers) <= layout.blocks.size.ceil_div(chosen.workers)
+
+  // Each fits a core's room, and has work of its own, in whichever order they finish.
+  rng.shuffle(edit pieces)
+  for piece in pieces {
+    block = layout.blocks.first_where(
+      block => block.start <= piece.start and piece.end <= block.end
+    ) else panic("a piece isn't inside a block")
+    expect layout.table.count(piece) >= min(16, layout.table.count(block))
+
+    before = covered.count
+    covered.add(layout.table, Range { from: 2 * piece.start + 1, limit: 2 * piece.end - 1 }, [])
+    expect covered.count > before
+  }
+
+  expect covered.count == primes.size
 }
