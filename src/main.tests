@@ -6,6 +6,7 @@ import server/scenarios {
 import sim
 import unix { Stderr }
 import ./slow
+import ./slow_output { primes_for, table_for }
 
 fn with_tool(scene: fn()) { scenarios.run(main, autostart: false, scene) }
 
@@ -21,6 +22,18 @@ test "5, 13 and 563 turn up" with scenarios {
 
         """,
     }
+  })
+}
+
+test "the residues' column widens with the limit" with scenarios {
+  with_tool(() => {
+    expect run_command("1300 --from 500 --near 1").stdout == """
+      prime   residue  quotient
+        563    316968         0  Wilson prime
+       1277   1629451        -1  near miss
+      Tested 116 primes from 500 to 1,300: 1 Wilson prime and 1 near miss.
+
+      """
   })
 }
 
@@ -138,34 +151,9 @@ test "a bad command line is refused" with scenarios {
 
 type SmallLimit = Int where 0 <= it <= 700
 
-// Returns the words of each line after the heading, by the spec and the slow factorials.
-fn expected_words(from: Int?, limit: Int, near: Int, all: Bool) -> List<Text> {
-  var lines = List<Text>(), finds = 0, near_misses = 0
-  primes = slow.primes_up_to(limit).filter(prime => prime >= (from else 0))
-  for prime in primes {
-    residue = slow.residue(prime)
-    multiple = Int((residue + 1) / prime) % prime
-    quotient = if multiple <= prime - multiple { multiple } else { multiple - prime }
-    if quotient == 0 {
-      lines.push("{prime} {residue} 0 Wilson prime")
-      finds += 1
-    } else if quotient.abs() <= near {
-      lines.push("{prime} {residue} {quotient} near miss")
-      near_misses += 1
-    } else if all {
-      lines.push("{prime} {residue} {quotient}")
-    }
-  }
-
-  tested = primes.size.with_noun("prime", "primes")
-  found = finds.with_noun("Wilson prime", "Wilson primes")
-  missed = near_misses.with_noun("near miss", "near misses")
-  start = if from is some(number) { "from {number}" } else { "up" }
-  lines + ["Tested {tested} {start} to {limit}: {found} and {missed}."]
-}
-
-fn printed_words(arguments: Str) -> List<Text> {
-  run_command(arguments).stdout.lines()[1..].map(line => line.words().list().join(" "))
+// Checks that a run prints what the slow factorials give, and nothing else.
+fn check_output(arguments: Str) {
+  expect run_command(arguments) == CommandResult { stdout: table_for(arguments) }
 }
 
 test "any options print what the slow factorials give" (
@@ -176,9 +164,8 @@ test "any options print what the slow factorials give" (
 ) with scenarios {
   with_tool(() => {
     arguments = "{limit} --near {near}{if all { " --all" } else { "" }}"
-    expect printed_words(arguments) == expected_words(none, limit, near, all)
-    from = start % (limit + 1)
-    expect printed_words("{arguments} --from {from}") == expected_words(from, limit, near, all)
+    check_output(arguments)
+    check_output("{arguments} --from {start % (limit + 1)}")
   })
 }
 
@@ -188,11 +175,17 @@ fn counts_in(stderr: Str) -> List<Int> {
     .filter_map(line => (try line.strip_prefix("Done ")).cut(' ').0.replace(",", "").to_int())
 }
 
-// Runs an installment, checks that it prints what a fresh search does, and returns its progress.
+// Runs an installment of the hunt in the file "hunt", and returns the counts in its progress. It
+// has to print what a fresh search does, and what the slow factorials give.
 fn carry_on(arguments: Str) -> List<Int> {
   result = run_command("{arguments} --save hunt --progress")
-  expect result.exit_code == 0 and result.stdout == run_command(arguments).stdout
-  counts_in(result.stderr)
+  (counts, total) = (counts_in(result.stderr), primes_for(arguments).size)
+  lines =
+    counts.map(count => "Done {count.with_commas()} of {total.with_noun("prime", "primes")}.\n")
+  expect result == CommandResult { stdout: table_for(arguments), stderr: lines.join("") }
+  expect result.stdout == run_command(arguments).stdout and counts.last() == total
+  expect every i in 1..counts.size { counts[i - 1] < counts[i] }
+  counts
 }
 
 test "a hunt is saved, looked into and extended" with scenarios {
@@ -200,22 +193,10 @@ test "a hunt is saved, looked into and extended" with scenarios {
     expect run_command("600 --near 1 --save hunt") == run_command("600 --near 1")
 
     before = read_file("hunt")
-    expect run_command("110 -f 3 -n 1 -s hunt") == CommandResult {
-      stdout: """
-        prime  residue  quotient
-            3        2         1  near miss
-            5       24         0  Wilson prime
-           11       10         1  near miss
-           13      168         0  Wilson prime
-          107      106         1  near miss
-        Tested 28 primes from 3 to 110: 2 Wilson primes and 3 near misses.
-
-        """,
-    }
-
+    check_output("110 -f 3 -n 1 -s hunt")
     expect read_file("hunt") == before
-    counts = carry_on("10000 --near 1 --memory 4M")
-    expect counts[0] == 109 and counts.last() == 1229
+
+    expect carry_on("10000 --near 1 --memory 4M")[0] == 109
     expect run_command("10000 --near 1 --save hunt").stdout == """
       prime     residue  quotient
           2           1         1  near miss
@@ -233,146 +214,20 @@ test "a hunt is saved, looked into and extended" with scenarios {
   })
 }
 
-test "installments that overlap or leave gaps start from all that's saved" (
-  installments: [(SmallLimit, SmallLimit); 4],
-  near: u8,
-  all: Bool,
-) with scenarios {
-  with_tool(() => {
-    var done = Set<Int>()
-    for (a, b) in installments {
-      (from, limit) = (min(a, b), max(a, b))
-      primes = slow.primes_up_to(limit).filter(prime => prime >= from)
-      counts = carry_on("{limit} -f {from} -n {near}{if all { " --all" } else { "" }}")
-      expect counts[0] == primes.count(prime => done.has(prime)) and counts.last() == primes.size
-      expect every i in 1..counts.size { counts[i - 1] < counts[i] }
-      for prime in primes { done.add(prime) }
-    }
-  })
-}
-
-fn first_count_and_table(arguments: Str) -> Text {
-  result = run_command(arguments)
-  expect result.exit_code == 0
-  "{result.stderr.cut('\n').0}\n{result.stdout}"
-}
-
 test "--near may change from run to run, and going back loses nothing" with scenarios {
   with_tool(() => {
-    expect run_command("200 --near 5 --save hunt") == CommandResult {
-      stdout: """
-        prime  residue  quotient
-            2        1         1  near miss
-            3        2         1  near miss
-            5       24         0  Wilson prime
-            7       34        -2  near miss
-           11       10         1  near miss
-           13      168         0  Wilson prime
-           17       84         5  near miss
-           19       37         2  near miss
-           61     3415        -5  near miss
-           71     4898        -2  near miss
-          107      106         1  near miss
-        Tested 46 primes up to 200: 2 Wilson primes and 9 near misses.
-
-        """,
-    }
-
-    expect run_command("200 --near 1 --save hunt") == CommandResult {
-      stdout: """
-        prime  residue  quotient
-            2        1         1  near miss
-            3        2         1  near miss
-            5       24         0  Wilson prime
-           11       10         1  near miss
-           13      168         0  Wilson prime
-          107      106         1  near miss
-        Tested 46 primes up to 200: 2 Wilson primes and 4 near misses.
-
-        """,
-    }
-
-    expect first_count_and_table("300 --near 5 --save hunt --progress") == """
-      Done 46 of 62 primes.
-      prime  residue  quotient
-          2        1         1  near miss
-          3        2         1  near miss
-          5       24         0  Wilson prime
-          7       34        -2  near miss
-         11       10         1  near miss
-         13      168         0  Wilson prime
-         17       84         5  near miss
-         19       37         2  near miss
-         61     3415        -5  near miss
-         71     4898        -2  near miss
-        107      106         1  near miss
-        281    77836        -4  near miss
-      Tested 62 primes up to 300: 2 Wilson primes and 10 near misses.
-
-      """
-
-    expect first_count_and_table("600 --from 100 --near 2 --save hunt --progress") == """
-      Done 37 of 84 primes.
-      prime  residue  quotient
-        107      106         1  near miss
-        563   316968         0  Wilson prime
-      Tested 84 primes from 100 to 600: 1 Wilson prime and 1 near miss.
-
-      """
+    check_output("200 --near 5 --save hunt")
+    check_output("200 --near 1 --save hunt")
+    expect carry_on("300 --near 5")[0] == 46
+    expect carry_on("600 --from 100 --near 2")[0] == 37
   })
 }
 
-test "so may --all" with scenarios {
+test "work with --all counts for a run with any --near" with scenarios {
   with_tool(() => {
-    expect run_command("30 --all --near 0 --save every") == CommandResult {
-      stdout: """
-        prime  residue  quotient
-            2        1         1
-            3        2         1
-            5       24         0  Wilson prime
-            7       34        -2
-           11       10         1
-           13      168         0  Wilson prime
-           17       84         5
-           19       37         2
-           23      183         8
-           29      521       -11
-        Tested 10 primes up to 30: 2 Wilson primes and 0 near misses.
-
-        """,
-    }
-
-    expect run_command("30 --from 10 --all --near 5 --save every") == CommandResult {
-      stdout: """
-        prime  residue  quotient
-           11       10         1  near miss
-           13      168         0  Wilson prime
-           17       84         5  near miss
-           19       37         2  near miss
-           23      183         8
-           29      521       -11
-        Tested 6 primes from 10 to 30: 1 Wilson prime and 3 near misses.
-
-        """,
-    }
-
-    expect first_count_and_table("50 --save every --progress") == """
-      Done 10 of 15 primes.
-      prime  residue  quotient
-          2        1         1  near miss
-          3        2         1  near miss
-          5       24         0  Wilson prime
-          7       34        -2  near miss
-         11       10         1  near miss
-         13      168         0  Wilson prime
-         17       84         5  near miss
-         19       37         2  near miss
-         23      183         8  near miss
-         37      258         7  near miss
-         47      281         6  near miss
-      Tested 15 primes up to 50: 2 Wilson primes and 9 near misses.
-
-      """
+    check_output("30 --all --near 0 --save hunt")
+    check_output("30 --from 10 --all --near 5 --save hunt")
+    expect carry_on("50")[0] == 10
   })
 }
 
@@ -383,43 +238,19 @@ const hunt_to_600: Text =
 
 test "a hunt that an earlier build saved can change options too" with scenarios {
   with_tool(() => {
-    write_file("earlier", hunt_to_600)
-    expect first_count_and_table("1000 --near 1 --save earlier --progress") == """
-      Done 109 of 168 primes.
-      prime   residue  quotient
-          2         1         1  near miss
-          3         2         1  near miss
-          5        24         0  Wilson prime
-         11        10         1  near miss
-         13       168         0  Wilson prime
-        107       106         1  near miss
-        563    316968         0  Wilson prime
-      Tested 168 primes up to 1,000: 3 Wilson primes and 4 near misses.
-
-      """
+    write_file("hunt", hunt_to_600)
+    expect carry_on("1000 --near 1")[0] == 109
   })
 }
 
 test "saved primes between gaps count as done from the start, and are listed once" with scenarios {
   with_tool(() => {
-    write_file("gaps", concat([
+    write_file("hunt", concat([
       "%wilson-hunt 1 --near 1 a1dfe95cec2f9c9a\n\n101 109 107:1 a982face54df09c0\n\n",
       "563 569 563:0 bc8b2e007d355955\n\n211 299 b0985d4487bb3f2f\n",
     ]))
 
-    expect first_count_and_table("600 --near 1 --save gaps --progress") == """
-      Done 22 of 109 primes.
-      prime  residue  quotient
-          2        1         1  near miss
-          3        2         1  near miss
-          5       24         0  Wilson prime
-         11       10         1  near miss
-         13      168         0  Wilson prime
-        107      106         1  near miss
-        563   316968         0  Wilson prime
-      Tested 109 primes up to 600: 3 Wilson primes and 4 near misses.
-
-      """
+    expect carry_on("600 --near 1")[0] == 22
   })
 }
 
@@ -428,16 +259,7 @@ test "a run that lists more does the work again, once" with scenarios {
     _ = carry_on("600 --near 1")
     before = read_file("hunt")
     expect carry_on("600 --near 0") == [109] and read_file("hunt") == before
-    expect run_command("600 --near 0 --save hunt") == CommandResult {
-      stdout: """
-        prime  residue  quotient
-            5       24         0  Wilson prime
-           13      168         0  Wilson prime
-          563   316968         0  Wilson prime
-        Tested 109 primes up to 600: 3 Wilson primes and 0 near misses.
-
-        """,
-    }
+    check_output("600 --near 0 --save hunt")
 
     // --near 1 lists every prime up to 3, and --near 20 every one up to 41.
     expect carry_on("600 --near 20") == [2, 109]
@@ -466,22 +288,33 @@ fn Installment.settles(self, prime: Int, later: Installment) -> Bool {
   }
 }
 
-test "installments with any options start from all that's settled, and all stay done" (
+// Each has to start from all that the earlier ones settled, and all have to stay done.
+fn check_installments(installments: [Installment]) {
+  for at, next in installments {
+    done = primes_for(next.arguments())
+      .count(prime => installments[..at].any(earlier => earlier.settles(prime, next)))
+    expect carry_on(next.arguments())[0] == done
+  }
+
+  saved = read_file("hunt")
+  for earlier in installments { expect carry_on(earlier.arguments()).size == 1 }
+  expect read_file("hunt") == saved
+}
+
+test "installments that overlap or leave gaps start from all that's saved" (
+  ranges: [(SmallLimit, SmallLimit); 4],
+  near: u8,
+  all: Bool,
+) with scenarios {
+  set_time_limit(120s)
+  with_tool(() => check_installments(ranges.map(ends => Installment { ends, near, all })))
+}
+
+test "installments that each have their own options start from all that's settled" (
   installments: [Installment; 4],
 ) with scenarios {
   set_time_limit(120s)
-  with_tool(() => {
-    for at, next in installments {
-      primes = slow.primes_up_to(700).filter(prime => next.has(prime))
-      done = primes.count(prime => installments[..at].any(earlier => earlier.settles(prime, next)))
-      counts = carry_on(next.arguments())
-      expect counts[0] == done and counts.last() == primes.size
-    }
-
-    saved = read_file("hunt")
-    for earlier in installments { expect carry_on(earlier.arguments()).size == 1 }
-    expect read_file("hunt") == saved
-  })
+  with_tool(() => check_installments(installments))
 }
 
 fn refusal(message: Str) -> CommandResult {
@@ -500,112 +333,28 @@ test "a file that's refused is named, and left as it was" with scenarios {
 
 test "a hunt with a digit of its checksum changed opens, and can be extended" with scenarios {
   with_tool(() => {
-    write_file("digit", hunt_to_600.replace("cf28", "cf20"))
-    expect first_count_and_table("1000 --near 1 --save digit --progress") == """
-      Done 109 of 168 primes.
-      prime   residue  quotient
-          2         1         1  near miss
-          3         2         1  near miss
-          5        24         0  Wilson prime
-         11        10         1  near miss
-         13       168         0  Wilson prime
-        107       106         1  near miss
-        563    316968         0  Wilson prime
-      Tested 168 primes up to 1,000: 3 Wilson primes and 4 near misses.
-
-      """
-
-    expect first_count_and_table("1300 --near 1 --save digit --progress") == """
-      Done 168 of 211 primes.
-      prime   residue  quotient
-          2         1         1  near miss
-          3         2         1  near miss
-          5        24         0  Wilson prime
-         11        10         1  near miss
-         13       168         0  Wilson prime
-        107       106         1  near miss
-        563    316968         0  Wilson prime
-       1277   1629451        -1  near miss
-      Tested 211 primes up to 1,300: 3 Wilson primes and 5 near misses.
-
-      """
+    write_file("hunt", hunt_to_600.replace("cf28", "cf20"))
+    expect carry_on("1000 --near 1")[0] == 109
+    expect carry_on("1300 --near 1")[0] == 168
   })
 }
 
-test "one with a digit of its --near changed isn't taken to list more than it does" with scenarios {
+test "a hunt with a digit of its --near changed isn't taken to list more than it does"
+    with scenarios {
   with_tool(() => {
-    write_file("ninety", hunt_to_600.replace("--near 10", "--near 90"))
-    expect run_command("130 --near 20 --save ninety") == CommandResult {
-      stdout: """
-        prime  residue  quotient
-            2        1         1  near miss
-            3        2         1  near miss
-            5       24         0  Wilson prime
-            7       34        -2  near miss
-           11       10         1  near miss
-           13      168         0  Wilson prime
-           17       84         5  near miss
-           19       37         2  near miss
-           23      183         8  near miss
-           29      521       -11  near miss
-           31      588       -12  near miss
-           37      258         7  near miss
-           41      655        16  near miss
-           43      558        13  near miss
-           47      281         6  near miss
-           53     1801       -19  near miss
-           61     3415        -5  near miss
-           67      803        12  near miss
-           71     4898        -2  near miss
-           73      802        11  near miss
-           79     5766        -6  near miss
-           83     1659        20  near miss
-           89     6229       -19  near miss
-          107      106         1  near miss
-          113    10734       -18  near miss
-        Tested 31 primes up to 130: 2 Wilson primes and 23 near misses.
+    write_file("hunt", hunt_to_600.replace("--near 10", "--near 90"))
 
-        """,
-    }
-
-    expect first_count_and_table("1000 --from 100 --save ninety --progress") == """
-      Done 84 of 143 primes.
-      prime   residue  quotient
-        107       106         1  near miss
-        157     23706        -6  near miss
-        281     77836        -4  near miss
-        349      2791         8  near miss
-        421      2946         7  near miss
-        523      5229        10  near miss
-        563    316968         0  Wilson prime
-      Tested 143 primes from 100 to 1,000: 1 Wilson prime and 6 near misses.
-
-      """
+    // This has to list primes that the hunt left out, such as 29, whose quotient is -11.
+    check_output("130 --near 20 --save hunt")
+    expect carry_on("1000 --from 100")[0] == 84
   })
 }
 
 test "a hunt whose line ends have become CR LF opens, and can be extended" with scenarios {
   with_tool(() => {
-    write_file("mailed", hunt_to_600.replace("\n", "\r\n"))
-    expect first_count_and_table("1000 --near 0 --save mailed --progress") == """
-      Done 109 of 168 primes.
-      prime   residue  quotient
-          5        24         0  Wilson prime
-         13       168         0  Wilson prime
-        563    316968         0  Wilson prime
-      Tested 168 primes up to 1,000: 3 Wilson primes and 0 near misses.
-
-      """
-
-    expect first_count_and_table("1100 --near 0 --save mailed --progress") == """
-      Done 168 of 184 primes.
-      prime   residue  quotient
-          5        24         0  Wilson prime
-         13       168         0  Wilson prime
-        563    316968         0  Wilson prime
-      Tested 184 primes up to 1,100: 3 Wilson primes and 0 near misses.
-
-      """
+    write_file("hunt", hunt_to_600.replace("\n", "\r\n"))
+    expect carry_on("1000 --near 0")[0] == 109
+    expect carry_on("1100 --near 0")[0] == 168
   })
 }
 
