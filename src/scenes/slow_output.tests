@@ -1,5 +1,5 @@
 // What a search should print, by the spec and the slow factorials, with nothing of the program's.
-import ./slow
+import /src/slow
 
 // Returns the primes that this command line asks for.
 pub fn primes_for(arguments: Str) -> List<Int> {
