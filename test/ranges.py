@@ -59,6 +59,14 @@ def check_narrow_range():
     residues = {int(row[0]): int(row[1]) for row in map(str.split, lines[1:-1])}
     assert NEAR_A_BILLION.items() <= residues.items()
 
+    assert run(33_554_470, "--from", 33_554_380, "--all").stdout == (
+        "   prime           residue   quotient\n"
+        "33554383   553578533014849   16497950\n"
+        "33554393    43364925762160    1292377\n"
+        "33554467   628139454467664  -14834472\n"
+        "Tested 3 primes from 33,554,380 to 33,554,470: 0 Wilson primes and 0 near misses.\n"
+    )
+
     assert run(40_000_040, "--from", 40_000_000, "--all", "--memory", "16M").stdout == (
         "   prime           residue   quotient\n"
         "40000003  1303764217782308   -7405900\n"

@@ -15,6 +15,11 @@ test "a budget that's too small is refused, and the one that it asks for works" 
 
     expect run_command("3000 --memory 19K").exit_code == 1
     expect run_command("3000 --memory 20K").exit_code == 0
+    expect run_command("1000000 --memory 1M") == CommandResult {
+      exit_code: 1,
+      stderr: "wilson: a budget of 1M is too small for this limit, which needs --memory 2263K\n",
+    }
+
     expect run_command("0 --memory 0").exit_code == 1
     expect run_command("72057594037927935").exit_code == 1
   })

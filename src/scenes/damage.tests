@@ -4,6 +4,16 @@ import ./steps { carry_on, check_output, hunt_to_600, with_tool }
 
 with scenarios
 
+const hunt_near_1: Text = "%wilson-hunt 1 --near 1 a1dfe95cec2f9c9a\n\n2 2 2:1 6cdef55d2694910e\n\n"
+  + "3 199 3:1 5:0 11:1 13:0 107:1 1acf70dbf21d32be\n\n201 599 563:0 fbe9bbb4c834f2ed\n"
+
+test "a record with a wrong quotient is done again" {
+  with_tool(() => {
+    write_file("hunt", hunt_near_1.replace("563:0", "563:1"))
+    expect carry_on("600 --near 1")[0] == 46
+  })
+}
+
 test "a changed byte costs at most its own record" {
   set_time_limit(120s)
   with_tool(() => {
@@ -52,6 +62,14 @@ test "a hunt whose line ends have become CR LF opens, and can be extended" {
   })
 }
 
+test "a first line that was cut short is finished by a run with other options" {
+  with_tool(() => {
+    write_file("hunt", "%wilson-hunt 1 --near 10 2e72d")
+    expect carry_on("20 --near 2")[0] == 0
+    expect carry_on("20 --near 2") == [8]
+  })
+}
+
 fn refusal(message: Str) -> CommandResult {
   CommandResult { exit_code: 3, stderr: "wilson: {message}\n" }
 }
@@ -63,6 +81,14 @@ test "a file that's refused is named, and left as it was" {
       == refusal("shopping.txt: it isn't a saved hunt, or its first line is damaged")
     expect read_file("shopping.txt") == "eggs\nmilk\n"
     expect run_command("600 --save no/hunt") == refusal("no/hunt: no such file or folder")
+  })
+}
+
+test "a hunt with two wrong bytes in its first line is refused" {
+  with_tool(() => {
+    write_file("twice", hunt_near_1.replace("wilson", "wolsan"))
+    expect run_command("600 --save twice")
+      == refusal("twice: it isn't a saved hunt, or its first line is damaged")
   })
 }
 

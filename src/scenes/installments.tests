@@ -31,6 +31,10 @@ test "a hunt is saved, looked into and extended" {
   })
 }
 
+test "a hunt may have no prime but 2" {
+  with_tool(() => { expect carry_on("2 --from 2 --near 0 --all") == [0, 1] })
+}
+
 test "saved primes between gaps count as done from the start, and are listed once" {
   with_tool(() => {
     write_file("hunt", concat([
@@ -79,6 +83,19 @@ test "a hunt that an earlier build saved can change options too" {
   with_tool(() => {
     write_file("hunt", hunt_to_600)
     expect carry_on("1000 --near 1")[0] == 109
+  })
+}
+
+test "a record that lists more than the first line calls for counts for a run that does too" {
+  with_tool(() => {
+    write_file("hunt", concat([
+      "%wilson-hunt 1 --near 1 a1dfe95cec2f9c9a\n\n2 2 2:1 6cdef55d2694910e\n\n",
+      "3 99 3:1 5:0 11:1 13:0 f4aacfa2433c3382\n\n",
+      "within:7 101 199 107:1 157:-6 16c2b445ce2337eb\n",
+    ]))
+
+    // That's 2, 3 and the 21 primes from 101 to 199.
+    expect carry_on("200 --near 6")[0] == 23
   })
 }
 

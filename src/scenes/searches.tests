@@ -2,6 +2,7 @@
 import server/scenarios { CommandResult, run_command }
 import /src/slow
 import /src/wilson { Distance }
+import ./slow_output { table_for }
 import ./steps { SmallLimit, check_output, with_tool }
 
 with scenarios
@@ -115,7 +116,8 @@ test "--progress counts the range's primes, piece by piece" {
     }
 
     expect run_command("577 -f 563 -p").stderr == "Done 0 of 4 primes.\nDone 4 of 4 primes.\n"
-    expect run_command("28 -f 24 -p").stderr == "Done 0 of 0 primes.\n"
+    expect run_command("28 -f 24 -p")
+      == CommandResult { stdout: table_for("28 -f 24"), stderr: "Done 0 of 0 primes.\n" }
 
     // The 1,228 odd primes make 26 blocks of up to 48.
     shown = run_command("10000 -p").stderr
