@@ -15,9 +15,7 @@ fn listings_of_run(chosen: Plan) -> List<Listing> {
 
 test "cores that save at the same time lose none of each other's work" {
   chosen = plan_for(Range { from: 7000, limit: 7400 })
-  expected = slow.primes_up_to(7400)
-    .filter(prime => prime >= 7000)
-    .map(prime => Listing.new(prime, slow.residue(prime)))
+  expected = slow.residues(7000, 7400).map(((prime, residue)) => Listing.new(prime, residue))
   found = simulate(only: [], () => listings_of_run(chosen))
   expect chosen.workers == 4 and found == expected
 

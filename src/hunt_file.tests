@@ -38,7 +38,7 @@ test "a file that's cut short anywhere can be carried on from" {
   }
 }
 
-test "so can one that began with other settings" {
+test "a cut heading that began with other settings can be carried on from" {
   other = Settings { near: each(0, 1, 10, 105, Int.max_value()), all: each(false, true) }
   heading = other.heading()
   for size in 0..=heading.size {
@@ -49,7 +49,7 @@ test "so can one that began with other settings" {
   }
 }
 
-test "wherever it was cut, output that's added to it costs none of the work that a run found" {
+test "output that's added to a file that was cut anywhere costs none of the work that a run found" {
   save(10)
   whole = io.read_text("hunt").replace("\n", each("\n", "\r\n"))
   for size in 0..=whole.size {
@@ -107,7 +107,7 @@ test "a hunt opens with all its work, whichever lines end in CR LF" {
   check_opens_with_all_work(hunt_with_line_ends(usual, u8(each(0..32))).0, usual)
 }
 
-test "so it does with any one byte of its first line replaced" (
+test "a hunt opens with all its work, with any one byte of its first line replaced" (
   began: Settings,
   crlf_lines: u8,
   place: u8,
@@ -121,7 +121,11 @@ test "so it does with any one byte of its first line replaced" (
   }
 }
 
-test "but with two, it's refused and left alone" (began: Settings, places: (u8, u8), flips: u8) {
+test "a hunt with two wrong bytes in its first line is refused and left alone" (
+  began: Settings,
+  places: (u8, u8),
+  flips: u8,
+) {
   (whole, size) = hunt_with_line_ends(began, 0)
   first = places.0 % size
   var damaged = copy whole
@@ -151,7 +155,7 @@ test "a file that isn't a hunt is refused" {
   expect io.read_text("hunt") == text
 }
 
-test "so is one that's in use" {
+test "a file that's in use is refused" {
   first = HuntFile.open("hunt", usual)
   expect HuntFile.open("hunt", usual) fails Refusal.in_use
   _ = take first

@@ -10,7 +10,7 @@ test "the bound holds from any prime to any other, where they're densest" {
   }
 }
 
-test "it holds for wider ranges too" (from: u16, width: u16) {
+test "the bound on the primes holds for wide ranges" (from: u16, width: u16) {
   range = Range { from, limit: Int(from) + width }
   expect Sieve.new(range.limit).count(range.span()) + Int(range.has(2)) <= range.max_prime_count()
 }

@@ -23,7 +23,7 @@ test "starting from nothing gives the slow factorials' residues" {
   expect residues_of(steps) == primes.map(prime => slow.residue(prime))
 }
 
-test "so does starting from a factorial's powers" {
+test "starting from a factorial's powers gives the slow factorials' residues" {
   var powers = factors.blank_powers(500)
   powers.truncate(factors.list_small_powers(edit powers, Sieve.new(500), 500, 500))
   powers[0].exponent += 2 * 500

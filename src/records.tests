@@ -40,7 +40,7 @@ test "a damaged record is never read" {
   each_damaged(record.line(usual), line => { expect Record.read(line, usual) is none })
 }
 
-test "nor is one from a hunt that began with other settings" {
+test "a record from a hunt that began with other settings is never read" {
   line = Record { range: Range.up_to(20), near: 10, listings: [] }.line(usual)
   other = each(Settings { ..usual, near: 11 }, Settings { ..usual, all: true })
   expect Record.read(line, other) is none
@@ -83,7 +83,7 @@ test "a run that lists no more can use all of a record" {
   expect saved.for_run(near) == searched(100, 600, near)
 }
 
-test "one that lists more can use only the primes that are too small to be left out" {
+test "a run that lists more can use only a record's primes that are too small to be left out" {
   near = each(12, Int.max_value())
   expect searched(2, 600, 11).for_run(near) == searched(2, 23, near)
   expect searched(7, 22, 11).for_run(near) == searched(7, 22, near)

@@ -32,31 +32,27 @@ fn check_block(
     == expected.filter(((prime, _)) => start <= prime / 2 and prime <= limit)
 }
 
-fn slow_residues(low: Int, high: Int) -> List<(Prime, i128)> {
-  slow.primes_up_to(high).filter(prime => prime > low).map(prime => (prime, slow.residue(prime)))
-}
-
 test "every shape of tree up to 150 primes agrees with the slow factorials" {
-  expected = slow_residues(2, 877)
+  expected = slow.residues(3, 877)
   levels = each(0, 9)
   for (prime, _) in expected { check_block(prime, 0, 4, levels, expected) }
 }
 
-test "so does every start" {
-  expected = slow_residues(2, 877)
+test "a block agrees with the slow factorials, wherever it starts" {
+  expected = slow.residues(3, 877)
   for start in 0..=877 / 2 by 7 { check_block(877, start, 32, 9, expected) }
 }
 
-test "a tree that needs Toom-Cook agrees too, however many levels it keeps" {
-  (expected, fusing) = (slow_residues(2, 8000), each(Fusing.all))
+test "a tree that needs Toom-Cook agrees with the slow factorials, however many levels it keeps" {
+  (expected, fusing) = (slow.residues(3, 8000), each(Fusing.all))
   for levels in 0..=6 {
     for start in [0, 2000] { check_block(8000, start, 16, levels, expected, fusing) }
   }
 }
 
 // 31,397 is followed by a gap of 72, which is more than a leaf of two primes has room for.
-test "primes that are far apart" {
-  check_block(31_600, 31_300 / 2, 2, each(0, 1, 9), slow_residues(31_300, 31_600))
+test "a leaf may have no room for the factors between its primes" {
+  check_block(31_600, 31_300 / 2, 2, each(0, 1, 9), slow.residues(31_300, 31_600))
 }
 
 // The slow factorials would take minutes here, so these were multiplied out beforehand, in Python.

@@ -13,10 +13,6 @@ fn residues_in(found: Results) -> List<(Prime, i128)> {
   listings.map(listing => (listing.prime, listing.residue()))
 }
 
-fn slow_residues(limit: Int) -> List<(Prime, i128)> {
-  slow.primes_up_to(limit).map(prime => (prime, slow.residue(prime)))
-}
-
 // Real blocks have no levels until the limit is too high for the slow factorials. Small leaves make
 // many more blocks than were planned for, so the table gets more room.
 fn plan_with_small_leaves(range: Range, levels: Size, fusing: Fusing = :fused) -> Plan {
@@ -30,23 +26,23 @@ fn plan_with_small_leaves(range: Range, levels: Size, fusing: Fusing = :fused) -
 
 test "every choice of levels gives the slow factorials' residues, on any processor" {
   fusing = each(Fusing.all)
-  expected = slow_residues(4000)
+  expected = slow.residues(0, 4000)
   for levels in 0..=4 {
     expect residues_for(plan_with_small_leaves(Range.up_to(4000), levels, fusing)) == expected
   }
 }
 
-test "so do the limits on both sides of a single leaf" {
+test "the limits on both sides of a single leaf give the slow factorials' residues" {
   expect not Shape.new(Range.up_to(6709)).has_trees and Shape.new(Range.up_to(6710)).has_trees
   limit = each(6709, 6710)
   expect residues_for(Budget.new(Range.up_to(limit), plan.min_bytes(Range.up_to(limit))).plan(4))
-    == slow_residues(limit)
+    == slow.residues(0, limit)
 }
 
 type SmallLimit = Int where 0 <= it <= 2500
 
 test "any limit and budget give the slow factorials' residues" (limit: SmallLimit, extra: u16) {
-  expected = slow_residues(limit)
+  expected = slow.residues(0, limit)
   expect residues_for(
     Budget.new(Range.up_to(limit), plan.min_bytes(Range.up_to(limit)) + extra).plan(4)
   ) == expected
@@ -54,9 +50,7 @@ test "any limit and budget give the slow factorials' residues" (limit: SmallLimi
 }
 
 fn check_range(range: Range) {
-  expected = slow.primes_up_to(range.limit)
-    .filter(prime => prime >= range.from)
-    .map(prime => (prime, slow.residue(prime)))
+  expected = slow.residues(range.from, range.limit)
   least = Budget.new(range, plan.min_bytes(range)).plan(4)
   expect residues_for(least) == expected
   expect residues_for(plan_with_small_leaves(range, range.limit % 5)) == expected
@@ -69,7 +63,7 @@ test "every range up to 14 has just its own primes" {
   }
 }
 
-test "so does any other, with or without trees" (start: SmallLimit, width: u8) {
+test "any range has just its own primes, with or without trees" (start: SmallLimit, width: u8) {
   from = 5 * start
   check_range(Range { from, limit: from + width })
 }
@@ -91,7 +85,9 @@ test "a search allocates no more than its budget" {
   expect chosen.bytes() <= budget.bytes
 }
 
-test "nor does one for any small limit, where rounding counts the most" (limit: SmallLimit) {
+test "a search keeps to its budget at any small limit, where rounding counts the most" (
+  limit: SmallLimit,
+) {
   chosen = Budget.new(Range.up_to(limit), plan.min_bytes(Range.up_to(limit))).plan(1)
   expect sim.bytes_allocated(() => { _ = run(chosen, Int.max_value()) }) <= chosen.bytes()
 }
@@ -134,7 +130,7 @@ test "a core allocates no more than its share, however many levels it keeps" {
 
 type LargeLimit = Int where 0 <= it <= 5_000_000
 
-test "nor does it for any other limit" (limit: LargeLimit) { check_worker_bytes(limit) }
+test "a core keeps to its share at any limit" (limit: LargeLimit) { check_worker_bytes(limit) }
 
 type Cores = Int where 1 <= it <= 5
 
@@ -165,7 +161,7 @@ test "cores that finish in any order give the same results" (core_count: Cores, 
   }
 
   expect agenda.next() is none
-  expect residues_in(agenda.results) == slow_residues(400)
+  expect residues_in(agenda.results) == slow.residues(0, 400)
 }
 
 test "several cores need one worker each, however many blocks they search" {

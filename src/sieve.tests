@@ -58,7 +58,7 @@ test "the bound holds for the published counts of primes, up to 10^16" {
 
 // A list has room for at least four words, which rounds up to three of the nested sieves: 6,561
 // needs those for 81, 9 and 3. The plan's bookkeeping covers that.
-test "a sieve allocates no more than it says, but for that rounding" {
+test "a sieve allocates no more than it says, apart from what the allocator rounds up" {
   limit = each(0, 8, 9, 81, 6561, 16_383, 16_384, 1_000_000, 10_000_000)
   expect sim.bytes_allocated(() => { _ = Sieve.new(limit) }) <= table_bytes(limit) + 3 * 24
 }

@@ -8,6 +8,11 @@ pub fn residue(prime: Int) -> i128 {
   product
 }
 
+// Returns each prime from `from` to `limit` with its residue.
+pub fn residues(from: Int, limit: Int) -> List<(Prime, i128)> {
+  primes_up_to(limit).filter(prime => prime >= from).map(prime => (prime, residue(prime)))
+}
+
 // Lists the primes by trial division.
 pub fn primes_up_to(limit: Int) -> List<Prime> {
   var primes = List<Prime>()

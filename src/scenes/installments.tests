@@ -79,7 +79,7 @@ test "a run that lists more does the work again, once" {
   })
 }
 
-test "a hunt that an earlier build saved can change options too" {
+test "a hunt that an earlier build saved can change options" {
   with_tool(() => {
     write_file("hunt", hunt_to_600)
     expect carry_on("1000 --near 1")[0] == 109
