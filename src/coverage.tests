@@ -50,7 +50,7 @@ test "a record for each prime, twice over, takes no more than was planned" {
   (range, table) = (Range { from: 1000, limit: 9000 }, Sieve.new(9000))
   saved = slow.primes_up_to(10_000).reversed().map(prime => {
     listing = Listing.of(prime, 0) else panic("any quotient may be 0")
-    Record { range: Range { from: prime, limit: prime }, near: 0, listings: [listing] }
+    Record { range: Range { from: prime, limit: prime }, listed_within: 0, listings: [listing] }
   })
 
   count = table.count(range.span())

@@ -4,7 +4,7 @@ import ./wilson { Distance, Listing }
 
 // `tested` has every prime that was tested, and those that are near enough are listed in `room`.
 pub type Findings {
-  pub readonly near: Distance,
+  pub readonly listed_within: Distance,
   pub readonly span: Span,
   pub readonly count: Size,
   pub readonly tested: ProofOnly<List<Listing>>,
@@ -13,23 +13,25 @@ pub type Findings {
 }
   // Each of the span's primes was tested once, and nothing else was.
   claim primes_of(@tested) == @span.primes() and @count == @tested.size
-  claim @listed <= @room.size and @room[..@listed] == those_near(@tested, @near)
+  claim @listed <= @room.size and @room[..@listed] == those_near(@tested, @listed_within)
 
 pub spec fn primes_of(listings: [Listing]) -> [Int] { listings.map(listing => Int(listing.prime)) }
 
-pub spec fn those_near(listings: [Listing], near: Int) -> [Listing] {
-  listings.filter(listing => wilson.is_near(listing.prime, listing.residue(), near))
+pub spec fn those_near(listings: [Listing], distance: Int) -> [Listing] {
+  listings.filter(listing => wilson.is_near(listing.prime, listing.residue(), distance))
 }
 
 // True if these findings have gone on from the earlier ones to the end of the span.
 pub spec fn Findings.extends(self, earlier: Findings, span: Span) -> Bool {
-  @span.start == earlier.span.start and @span.end == span.end and @near == earlier.near
+  @span.start == earlier.span.start
+    and @span.end == span.end
+    and @listed_within == earlier.listed_within
 }
 
 // Makes room to list this many primes.
 pub fn Findings.new(size: Size) -> Findings {
   Findings {
-    near: 0,
+    listed_within: 0,
     span: Span { start: 0, end: 0 },
     count: 0,
     tested: proof_only([]),
@@ -38,10 +40,10 @@ pub fn Findings.new(size: Size) -> Findings {
   }
 }
 
-pub fn Findings.restart(edit self, start: Size, near: Distance) {
-  claim @span == Span { start, end: start } and @near == near
+pub fn Findings.restart(edit self, start: Size, listed_within: Distance) {
+  claim @span == Span { start, end: start } and @listed_within == listed_within
 
-  (@near, @span, @count, @listed) = (near, Span { start, end: start }, 0, 0)
+  (@listed_within, @span, @count, @listed) = (listed_within, Span { start, end: start }, 0, 0)
   @tested = proof_only([])
 }
 
@@ -57,7 +59,7 @@ pub fn Findings.add(edit self, span: Span, primes: [Prime], residues: [i128]) {
 
     listing = Listing.new(prime, residues[i])
     @tested = proof_only(@tested + [listing])
-    if listing.verdict(@near) is not :ordinary {
+    if listing.is_within(@listed_within) {
       @room[@listed] = listing
       @listed += 1
     }
@@ -68,7 +70,7 @@ pub fn Findings.add(edit self, span: Span, primes: [Prime], residues: [i128]) {
 }
 
 pub fn Findings.listings(self) -> [Listing] {
-  claim result == those_near(@tested, @near)
+  claim result == those_near(@tested, @listed_within)
 
   @room[..@listed]
 }

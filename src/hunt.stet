@@ -43,7 +43,7 @@ Hunt is Pieces {
 pub fn run(chosen: Plan, take file: HuntFile, shows_progress: Bool) -> (Results, HuntFile) {
   claim if succeeds {
     result.0.range == chosen.range
-      and result.0.near == old file.settings.listed_within()
+      and result.0.listed_within == old file.settings.listed_within()
       and findings.primes_of(results.tested_in(result.0.parts)) == chosen.range.primes()
   }
 
@@ -52,10 +52,10 @@ pub fn run(chosen: Plan, take file: HuntFile, shows_progress: Bool) -> (Results,
   to_sync.sync()
   file.check_name()
 
-  (layout, near) = (Layout.new(chosen), file.settings.listed_within())
+  (layout, listed_within) = (Layout.new(chosen), file.settings.listed_within())
   var covered = Coverage.new(chosen.range, layout.prime_count)
   file.each_record(record => {
-    if record.for_run(near) is some(usable) {
+    if record.for_run(listed_within) is some(usable) {
       covered.add(layout.table, usable.range, usable.listings)
     }
   })
@@ -66,7 +66,7 @@ pub fn run(chosen: Plan, take file: HuntFile, shows_progress: Bool) -> (Results,
   var hunt = Hunt { file, covered, cutter, progress }
   with Pieces = edit hunt {
     if lacks_two {
-      listed = [Listing.new(2, 1)].filter(two => two.verdict(near) is not :ordinary)
+      listed = [Listing.new(2, 1)].filter(two => two.is_within(listed_within))
       save(to_sync, layout.table, Range { from: 2, limit: 2 }, listed)
     }
 
@@ -74,7 +74,7 @@ pub fn run(chosen: Plan, take file: HuntFile, shows_progress: Bool) -> (Results,
     cores.each(chosen.workers, _ => {
       var worker = Worker.new(chosen.shape, chosen.fusing)
       while Pieces.next(layout) is some(span) {
-        worker.search(layout.table, span, chosen.shape, near)
+        worker.search(layout.table, span, chosen.shape, listed_within)
         searched = Range { from: 2 * span.start + 1, limit: 2 * span.end - 1 }
         save(to_sync, layout.table, searched, worker.found.listings())
       }
@@ -85,7 +85,7 @@ pub fn run(chosen: Plan, take file: HuntFile, shows_progress: Bool) -> (Results,
   hunt.file.check()
 
   listings = hunt.covered.take_listings()
-  (Results.of_saved(chosen.range, near, layout.table, listings), take hunt.file)
+  (Results.of_saved(chosen.range, listed_within, layout.table, listings), take hunt.file)
 }
 
 fn save(to_sync: io.File, table: Sieve, searched: Range, listings: [Listing]) {

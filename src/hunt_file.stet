@@ -106,8 +106,8 @@ pub fn HuntFile.each_record(self, use: fn(Record)) {
 
 // Records that a range has been searched with this run's settings.
 pub fn HuntFile.add(edit self, range: Range, listings: [Listing]) {
-  near = @settings.listed_within()
-  records.split(range, near, listings, record => {
+  listed_within = @settings.listed_within()
+  records.split(range, listed_within, listings, record => {
     @check_before_adding()
 
     // The first line break ends whatever a kill or a full disk left unfinished.

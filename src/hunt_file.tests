@@ -44,7 +44,7 @@ test "a cut heading that began with other settings can be carried on from" {
   for size in 0..=heading.size {
     io.save("hunt", heading[..size])
     save(20)
-    expect saved() == [Record { range: Range.up_to(20), near: 10, listings: [] }]
+    expect saved() == [Record { range: Range.up_to(20), listed_within: 10, listings: [] }]
     expect io.read_text("hunt").starts_with(heading[..size])
   }
 }
@@ -78,7 +78,7 @@ test "other settings leave the heading alone, and their work says what it lists"
 
   save(10, settings: other)
   save(20)
-  expect saved().map(record => record.near) == [other.listed_within(), 10]
+  expect saved().map(record => record.listed_within) == [other.listed_within(), 10]
 }
 
 // Returns a hunt of two records, with CR LF on each line whose bit is set, and its first line's
@@ -98,7 +98,7 @@ fn hunt_with_line_ends(began: Settings, crlf_lines: u8) -> (List<u8>, Size) {
 fn check_opens_with_all_work(bytes: [u8], began: Settings) {
   io.save("hunt", bytes)
   save(30)
-  expect saved().map(record => (Int(record.range.limit), record.near))
+  expect saved().map(record => (Int(record.range.limit), record.listed_within))
     == [(10, began.listed_within()), (20, 10), (30, 10)]
   expect io.read("hunt").starts_with(bytes)
 }

@@ -92,7 +92,7 @@ fn main() -> u8 {
       found.range == options.range()
         and near == options.near
         and shows_from == (options.from is not none)
-        and found.near == if options.all { Int.max_value() } else { options.near }
+        and found.listed_within == if options.all { Int.max_value() } else { options.near }
     }
   }
 

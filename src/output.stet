@@ -30,10 +30,11 @@ spec fn are_rows(
 }
 
 // Prints a heading, a row for each prime that's listed, and the counts for all that were tested.
+// `near` is the user's --near, which decides the labels and the count of near misses.
 pub fn print(found: Results, near: Distance, shows_from: Bool) {
   spec tested = tested_in(found.parts)
-  spec listed = those_near(tested, found.near)
-  proved require primes_of(tested) == found.range.primes() and near <= found.near
+  spec listed = those_near(tested, found.listed_within)
+  proved require primes_of(tested) == found.range.primes() and near <= found.listed_within
   claim Console.print.calls.size == listed.size + 2
     and are_rows(Console.print.calls[1..listed.size + 1], listed, found.range.limit, near)
     and Console.print.calls[listed.size + 1].args.t == summary(
@@ -47,7 +48,7 @@ pub fn print(found: Results, near: Distance, shows_from: Bool) {
   Console.print(columns(found.range.limit, "prime", "residue", "quotient", ""))
   var tally = Tally {}
   for at, part in found.parts {
-    spec done = those_near(tested_in(found.parts[..at]), found.near)
+    spec done = those_near(tested_in(found.parts[..at]), found.listed_within)
 
     invariant tally.finds == finds_in(done) and tally.near_misses == near_misses_in(done, near)
     invariant Console.print.calls.size == done.size + 1
@@ -57,7 +58,7 @@ pub fn print(found: Results, near: Distance, shows_from: Bool) {
     print_rows(part.listings, found.range.limit, near, edit tally)
   }
 
-  proof none_is_left_out(tested, near, found.near)
+  proof none_is_left_out(tested, near, found.listed_within)
   Console.print(
     summary(found.range, shows_from, found.prime_count(), tally.finds, tally.near_misses)
   )

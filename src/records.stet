@@ -10,7 +10,7 @@
 import crc
 import ./range { Range }
 import ./sieve { Limit, Prime }
-import ./wilson { Distance, Listing, is_near }
+import ./wilson { Distance, Listing, any_distance, is_near }
 
 // The number is the format's version.
 const before_near = "%wilson-hunt 1 --near "
@@ -24,22 +24,23 @@ pub const max_line_bytes = 4096
 // The options that decide which primes a run lists.
 pub data Settings { near: Distance, all: Bool }
 
-// Returns how far from zero the quotient of a listed prime can be.
+// Returns how far from zero the quotient of a listed prime can be. With --all, `near` only
+// decides what's called a near miss.
 pub fn Settings.listed_within(self) -> Distance {
-  if @all { Int.max_value() } else { @near }
+  if @all { any_distance } else { @near }
 }
 
-// It lists each of the range's primes whose quotient is within `near` of zero.
-pub data Record { range: Range, near: Distance, listings: List<Listing> }
+// It lists each of the range's primes whose quotient is within `listed_within` of zero.
+pub data Record { range: Range, listed_within: Distance, listings: List<Listing> }
 
-// Returns as much of this work as a run that lists the quotients within `near` of zero can use.
-pub fn Record.for_run(self, near: Distance) -> Record? {
+// Returns as much of this work as a run that lists the quotients within `wanted` of zero can use.
+pub fn Record.for_run(self, wanted: Distance) -> Record? {
   // A run that lists no more than this record does keeps all of its work.
-  claim if near <= @near { result is some(usable) and usable.range == @range }
+  claim if wanted <= @listed_within { result is some(usable) and usable.range == @range }
   claim if result is some(usable) {
-    usable.near == near
+    usable.listed_within == wanted
       and usable.listings == @listings.filter(listing => {
-        usable.range.has(listing.prime) and is_near(listing.prime, listing.residue(), near)
+        usable.range.has(listing.prime) and is_near(listing.prime, listing.residue(), wanted)
       })
   }
 
@@ -47,24 +48,22 @@ pub fn Record.for_run(self, near: Distance) -> Record? {
   claim every listing: Listing {
     if result is some(usable) and usable.range.has(listing.prime) {
       @range.has(listing.prime)
-        and if is_near(listing.prime, listing.residue(), near) {
-          is_near(listing.prime, listing.residue(), @near)
+        and if is_near(listing.prime, listing.residue(), wanted) {
+          is_near(listing.prime, listing.residue(), @listed_within)
         }
     }
   }
 
   // No quotient is further from zero than half its prime, so the smallest primes are all listed.
-  range = if near <= @near or @range.limit / 2 <= @near {
+  range = if wanted <= @listed_within or @range.limit / 2 <= @listed_within {
     @range
   } else {
-    try @range.overlap(Range.up_to(2 * @near + 1))
+    try @range.overlap(Range.up_to(2 * @listed_within + 1))
   }
 
-  listings = @listings.filter(listing => {
-    range.has(listing.prime) and listing.verdict(near) is not :ordinary
-  })
+  listings = @listings.filter(listing => { range.has(listing.prime) and listing.is_within(wanted) })
 
-  Record { range, near, listings }
+  Record { range, listed_within: wanted, listings }
 }
 
 pub fn Settings.heading(self) -> Text {
@@ -132,24 +131,29 @@ fn Settings.named_in(start: [u8]) -> Settings? {
 fn Settings.seed(self) -> u64 { crc.crc64(0, @heading()) }
 
 // Cuts finished work into records that each fit on a line.
-pub fn split<E>(range: Range, near: Distance, listings: [Listing], use: fn(Record) fails E) {
+pub fn split<E>(
+  range: Range,
+  listed_within: Distance,
+  listings: [Listing],
+  use: fn(Record) fails E,
+) {
   var from = range.from, rest = listings
   while rest.size > max_listings {
     next = rest[max_listings].prime
     use(Record {
       range: Range { from, limit: next - 1 },
-      near,
+      listed_within,
       listings: copy rest[..max_listings],
     })
 
     (from, rest) = (next, rest[max_listings..])
   }
 
-  use(Record { range: Range { ..range, from }, near, listings: rest })
+  use(Record { range: Range { ..range, from }, listed_within, listings: rest })
 }
 
 pub fn Record.line(self, began: Settings) -> Text {
-  var text = if @near == began.listed_within() { "" } else { "within:{@near} " }
+  var text = if @listed_within == began.listed_within() { "" } else { "within:{@listed_within} " }
   text.add("{@range.from} {@range.limit}")
   for listing in @listings { text.add(" {listing.prime}:{listing.quotient}") }
   "{text} {checksum(began.seed(), text)}"
@@ -160,10 +164,10 @@ pub fn Record.read(line: [u8], began: Settings) -> Record? {
   (text, some(written)) = (line.strip_suffix("\r") else line).cut_last(' ') else return none
   if written != checksum(began.seed(), text).bytes { return none }
 
-  var words = text.words(), near = began.listed_within(), listings = List<Listing>()
+  var words = text.words(), listed_within = began.listed_within(), listings = List<Listing>()
   if text.strip_prefix("within:") is some(rest) {
     words = rest.words()
-    near = try Distance.of(try (try words.next()).to_int())
+    listed_within = try Distance.of(try (try words.next()).to_int())
   }
 
   from = try Limit.of(try (try words.next()).to_int())
@@ -171,7 +175,7 @@ pub fn Record.read(line: [u8], began: Settings) -> Record? {
   if from > limit { return none }
 
   while words.next() is some(word) { listings.push(try read_listing(word)) }
-  Record { range: Range { from, limit }, near, listings }
+  Record { range: Range { from, limit }, listed_within, listings }
 }
 
 fn read_listing(word: [u8]) -> Listing? {

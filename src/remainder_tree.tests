@@ -2,6 +2,7 @@ import ./integers/processor { Fusing }
 import ./range { Range }
 import ./sieve { Prime }
 import ./slow
+import ./wilson { any_distance }
 
 // Searches the primes from a position on as one block, in just the room that its shape asks for.
 fn check_block(
@@ -26,7 +27,7 @@ fn check_block(
   var frames = room.frames(form)
   var tools = Tools.new(form, fusing)
   var found = Findings.new(form.block_primes())
-  found.restart(start, Int.max_value())
+  found.restart(start, any_distance)
   search(table, span, form, edit frames, edit tools, edit found)
   expect found.listings().map(listing => (listing.prime, listing.residue()))
     == expected.filter(((prime, _)) => start <= prime / 2 and prime <= limit)

@@ -9,28 +9,28 @@ pub data Part { span: Span, count: Size, listings: List<Listing>, tested: ProofO
 // 2 is the only prime that isn't in a block, so it has the first part to itself.
 pub type Results {
   pub readonly range: Range,
-  pub readonly near: Distance,
+  pub readonly listed_within: Distance,
   pub readonly parts: List<Part>,
 }
   claim @parts.size > 0 and primes_of(@parts[0].tested) == @range.even_primes()
   claim every i in 1..@parts.size { primes_of(@parts[i].tested) == @parts[i].span.primes() }
   claim every part in @parts {
-    part.count == part.tested.size and part.listings == those_near(part.tested, @near)
+    part.count == part.tested.size and part.listings == those_near(part.tested, @listed_within)
   }
 
 pub spec fn tested_in(parts: [Part]) -> [Listing] { parts.flat_map(part => part.tested) }
 
 // Returns results in which no block has been searched yet.
-pub fn Results.new(range: Range, near: Distance, block_count: Size) -> Results {
+pub fn Results.new(range: Range, listed_within: Distance, block_count: Size) -> Results {
   empty = Part { span: Span { start: 0, end: 0 }, count: 0, listings: [], tested: proof_only([]) }
   var parts = List.filled(1 + block_count, empty)
   if range.has(2) {
     two = Listing.new(2, 1)
     (parts[0].count, parts[0].tested) = (1, proof_only([two]))
-    if two.verdict(near) is not :ordinary { parts[0].listings = [two] }
+    if two.is_within(listed_within) { parts[0].listings = [two] }
   }
 
-  Results { range, near, parts }
+  Results { range, listed_within, parts }
 }
 
 // Returns the results of a saved hunt, which has only kept the odd primes that are listed. To a
@@ -38,11 +38,11 @@ pub fn Results.new(range: Range, near: Distance, block_count: Size) -> Results {
 // near.
 pub fn Results.of_saved(
   range: Range,
-  near: Distance,
+  listed_within: Distance,
   table: Sieve,
   take listings: List<Listing>,
 ) -> Results {
-  claim result.range == range and result.near == near
+  claim result.range == range and result.listed_within == listed_within
   claim primes_of(tested_in(result.parts)) == range.primes()
   claim result.parts.size == 2 and result.parts[1].listings == old listings
 
@@ -50,11 +50,12 @@ pub fn Results.of_saved(
   var tested: ProofOnly<List<Listing>> = proof_only([]), count = 0, listed = 0
   for prime in table.primes(span) {
     invariant primes_of(tested) + _rest.remaining() == span.primes() and count == tested.size
-    invariant 0 <= listed <= listings.size and listings[..listed] == those_near(tested, near)
+    invariant 0 <= listed <= listings.size
+      and listings[..listed] == those_near(tested, listed_within)
 
     is_listed = listed < listings.size and listings[listed].prime == prime
     listing = if is_listed { listings[listed] } else { Listing.furthest(prime) }
-    if is_listed == (listing.verdict(near) is :ordinary) { panic("the wrong primes were saved") }
+    if is_listed != listing.is_within(listed_within) { panic("the wrong primes were saved") }
 
     tested = proof_only(tested + [listing])
     (count, listed) = (count + 1, listed + Int(is_listed))
@@ -62,14 +63,14 @@ pub fn Results.of_saved(
 
   if listed < listings.size { panic("a saved prime is out of place") }
 
-  var found = Results.new(range, near, 1)
+  var found = Results.new(range, listed_within, 1)
   found.parts[1] = Part { span, count, listings, tested }
   proof odd_primes_follow_two(range)
   found
 }
 
 pub fn Results.put(edit self, block: Size, found: Findings) {
-  require found.near == @near
+  require found.listed_within == @listed_within
 
   @parts[1 + block] = Part {
     span: found.span,

@@ -21,23 +21,23 @@ type Agenda { waiting: Size, results: Results, progress: Progress }
 
 locked port Blocks = Agenda { next, add, take_results }
 
-// Tests every prime, and lists those whose quotient is within `near` of zero.
-pub fn run(chosen: Plan, near: Distance, shows_progress: Bool = false) -> Results {
-  claim result.range == chosen.range and result.near == near
+// Tests every prime, and lists those whose quotient is within `listed_within` of zero.
+pub fn run(chosen: Plan, listed_within: Distance, shows_progress: Bool = false) -> Results {
+  claim result.range == chosen.range and result.listed_within == listed_within
 
   // Every prime in the range is tested, once, and nothing else is.
   claim findings.primes_of(results.tested_in(result.parts)) == chosen.range.primes()
 
   layout = Layout.new(chosen)
   var progress = Progress.start(shows_progress, 0, layout.prime_count)
-  only_two = Results.new(chosen.range, near, layout.blocks.size)
+  only_two = Results.new(chosen.range, listed_within, layout.blocks.size)
   if chosen.range.has(2) { progress.add(1) }
 
   found = with Blocks = Agenda { waiting: layout.blocks.size, results: only_two, progress } {
     cores.each(chosen.workers, _ => {
       var worker = Worker.new(chosen.shape, chosen.fusing)
       while Blocks.next() is some(block) {
-        worker.search(layout.table, layout.blocks[block], chosen.shape, near)
+        worker.search(layout.table, layout.blocks[block], chosen.shape, listed_within)
         Blocks.add(block, worker.found)
       }
     })
@@ -46,7 +46,9 @@ pub fn run(chosen: Plan, near: Distance, shows_progress: Bool = false) -> Result
   }
 
   // Proofs don't follow the cores, so this checks that every block came back from them.
-  if found.range != chosen.range or found.near != near or not found.is_complete(layout.table) {
+  if found.range != chosen.range
+      or found.listed_within != listed_within
+      or not found.is_complete(layout.table) {
     panic("a block wasn't searched")
   }
 
@@ -80,7 +82,7 @@ fn Agenda.add(edit self, block: Size, found: Findings) {
 }
 
 fn Agenda.take_results(edit self) -> Results {
-  replace(edit @results, Results.new(@results.range, @results.near, 0))
+  replace(edit @results, Results.new(@results.range, @results.listed_within, 0))
 }
 
 pub fn Worker.new(shape: Shape, fusing: Fusing) -> Worker {
@@ -91,10 +93,10 @@ pub fn Worker.new(shape: Shape, fusing: Fusing) -> Worker {
   }
 }
 
-pub fn Worker.search(edit self, table: Sieve, span: Span, shape: Shape, near: Distance) {
-  claim @found.span == span and @found.near == near
+pub fn Worker.search(edit self, table: Sieve, span: Span, shape: Shape, listed_within: Distance) {
+  claim @found.span == span and @found.listed_within == listed_within
   claim never allocates
 
-  @found.restart(span.start, near)
+  @found.restart(span.start, listed_within)
   remainder_tree.search(table, span, shape, edit @frames, edit @tools, edit @found)
 }

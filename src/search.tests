@@ -4,8 +4,9 @@ import ./plan { Budget }
 import ./range { Range }
 import ./sieve { Prime }
 import ./slow
+import ./wilson { any_distance }
 
-fn residues_for(chosen: Plan) -> List<(Prime, i128)> { residues_in(run(chosen, Int.max_value())) }
+fn residues_for(chosen: Plan) -> List<(Prime, i128)> { residues_in(run(chosen, any_distance)) }
 
 fn residues_in(found: Results) -> List<(Prime, i128)> {
   listings = found.parts.flat_map(part => part.listings)
@@ -54,7 +55,7 @@ fn check_range(range: Range) {
   least = Budget.new(range, plan.min_bytes(range)).plan(4)
   expect residues_for(least) == expected
   expect residues_for(plan_with_small_leaves(range, range.limit % 5)) == expected
-  expect sim.bytes_allocated(() => { _ = run(least, Int.max_value()) }) <= least.bytes()
+  expect sim.bytes_allocated(() => { _ = run(least, any_distance) }) <= least.bytes()
 }
 
 test "every range up to 14 has just its own primes" {
@@ -81,7 +82,7 @@ test "a search allocates no more than its budget" {
   budget =
     Budget.new(Range.up_to(limit), plan.min_bytes(Range.up_to(limit)) + each(0, 30_000, 300_000))
   chosen = budget.plan(1)
-  expect sim.bytes_allocated(() => { _ = run(chosen, Int.max_value()) }) <= chosen.bytes()
+  expect sim.bytes_allocated(() => { _ = run(chosen, any_distance) }) <= chosen.bytes()
   expect chosen.bytes() <= budget.bytes
 }
 
@@ -89,7 +90,7 @@ test "a search keeps to its budget at any small limit, where rounding counts the
   limit: SmallLimit,
 ) {
   chosen = Budget.new(Range.up_to(limit), plan.min_bytes(Range.up_to(limit))).plan(1)
-  expect sim.bytes_allocated(() => { _ = run(chosen, Int.max_value()) }) <= chosen.bytes()
+  expect sim.bytes_allocated(() => { _ = run(chosen, any_distance) }) <= chosen.bytes()
 }
 
 test "results aren't complete while any block is missing" {
@@ -139,10 +140,9 @@ type Cores = Int where 1 <= it <= 5
 test "cores that finish in any order give the same results" (core_count: Cores, choices: List<u8>) {
   chosen = plan_with_small_leaves(Range.up_to(400), 1)
   layout = Layout.new(chosen)
-  near = Int.max_value()
   var agenda = Agenda {
     waiting: layout.blocks.size,
-    results: Results.new(chosen.range, near, layout.blocks.size),
+    results: Results.new(chosen.range, any_distance, layout.blocks.size),
     progress: Progress.start(false, 1, layout.prime_count),
   }
 
@@ -156,7 +156,7 @@ test "cores that finish in any order give the same results" (core_count: Cores, 
     }
 
     block = running.remove(Int(choice / 2) % running.size)
-    worker.search(layout.table, layout.blocks[block], chosen.shape, near)
+    worker.search(layout.table, layout.blocks[block], chosen.shape, any_distance)
     agenda.add(block, worker.found)
   }
 
@@ -166,5 +166,5 @@ test "cores that finish in any order give the same results" (core_count: Cores, 
 
 test "several cores need one worker each, however many blocks they search" {
   chosen = Budget.new(Range.up_to(160_000), 1 << 30).plan(each(2, 5))
-  expect sim.bytes_allocated(() => { _ = run(chosen, Int.max_value()) }) <= chosen.bytes()
+  expect sim.bytes_allocated(() => { _ = run(chosen, any_distance) }) <= chosen.bytes()
 }

@@ -3,6 +3,9 @@ import ./sieve { Prime }
 
 pub type Distance = Int where it >= 0
 
+// Every quotient is within this of zero, so it's how much --all lists.
+pub const any_distance = Int.max_value()
+
 pub table Verdict | label: Str {
   wilson_prime    | "Wilson prime"
   near_miss       | "near miss"
@@ -13,9 +16,9 @@ pub spec fn is_wilson_prime(prime: Prime, residue: Int) -> Bool {
   (residue + 1) % (prime * prime) == 0
 }
 
-// A prime is reported just when residue + 1 is within `near` times p of a multiple of p².
-pub spec fn is_near(prime: Prime, residue: Int, near: Int) -> Bool {
-  residue + 1 <= near * prime or prime * prime - (residue + 1) <= near * prime
+// A prime is reported just when residue + 1 is within `distance` times p of a multiple of p².
+pub spec fn is_near(prime: Prime, residue: Int, distance: Int) -> Bool {
+  residue + 1 <= distance * prime or prime * prime - (residue + 1) <= distance * prime
 }
 
 // The quotient gives the residue back, in half the space.
@@ -42,6 +45,12 @@ pub fn Listing.residue(self) -> i128 {
   claim result + 1 == @quotient * @prime or result + 1 == (@quotient + @prime) * @prime
 
   residue_for(@prime, @quotient)
+}
+
+pub fn Listing.is_within(self, distance: Distance) -> Bool {
+  claim result == is_near(@prime, @residue(), distance)
+
+  @verdict(distance) is not :ordinary
 }
 
 pub fn Listing.verdict(self, near: Distance) -> Verdict {
