@@ -7,7 +7,8 @@ import ./range { Range }
 import ./sieve { Prime, Sieve, Span }
 import ./wilson { Listing }
 
-// The listings are those of the odd primes.
+// The listings are only those of the odd primes. FILE lists 2 as well, but `Results` always has a
+// part of its own for that, so keeping it here would list it twice.
 pub type Coverage {
   range: Range,
   primes: PrimeSet,

@@ -65,8 +65,9 @@ pub fn run(chosen: Plan, take file: HuntFile, shows_progress: Bool) -> (Results,
   cutter = Cutter.new(chosen, layout, covered)
   var hunt = Hunt { file, covered, cutter, progress }
   with Pieces = edit hunt {
+    // 2 isn't in any piece, but it's saved like the others, so that later runs count it as done.
     if lacks_two {
-      listed = [Listing.new(2, 1)].filter(two => two.is_within(listed_within))
+      listed = results.listings_of_two(listed_within)
       save(to_sync, layout.table, Range { from: 2, limit: 2 }, listed)
     }
 

@@ -7,10 +7,10 @@ import ./integers/processor { Fusing }
 import ./integers/rounding
 import ./recipe { History, Recipe }
 
-pub const max_prime = 1 << (recipe.word_bits / 2)
+pub const max_prime = 1 << (recipe.scale_bits / 2)
 
 // The most that a residue can be multiplied by.
-const max_factor = 1 << recipe.word_bits
+const max_factor = 1 << recipe.scale_bits
 
 const max_rows = recipe.max_primes / lane_count
 const lane_numbers: Row = [0.0, 1.0, 2.0, 3.0, 4.0, 5.0, 6.0, 7.0]

@@ -12,8 +12,8 @@ import ./sieve { Prime }
 
 pub const max_primes = 1024
 
-// Small factors are packed into words of up to this many bits.
-pub const word_bits = 50
+// Small factors are packed into words of up to this many bits, for the `scale` steps.
+pub const scale_bits = 50
 
 // A digit is two limbs.
 pub const digit_base = 1 << (2 * lanes.limb_bits)
@@ -127,7 +127,7 @@ inline fn carried(limb: Limb) -> Int {
 
 // Multiplies the word by the factor, or else starts a new one and returns the full one.
 inline fn pack(edit word: Int, factor: Int) -> Int? {
-  if u64(word).bit_width() + u64(factor).bit_width() > word_bits {
+  if u64(word).bit_width() + u64(factor).bit_width() > scale_bits {
     return replace(edit word, factor)
   }
 

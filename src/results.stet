@@ -20,14 +20,20 @@ pub type Results {
 
 pub spec fn tested_in(parts: [Part]) -> [Listing] { parts.flat_map(part => part.tested) }
 
+// (2 - 1)! is 1, so 2 needs no search.
+fn two() -> Listing { Listing.new(2, 1) }
+
+pub fn listings_of_two(listed_within: Distance) -> List<Listing> {
+  if two().is_within(listed_within) { [two()] } else { [] }
+}
+
 // Returns results in which no block has been searched yet.
 pub fn Results.new(range: Range, listed_within: Distance, block_count: Size) -> Results {
   empty = Part { span: Span { start: 0, end: 0 }, count: 0, listings: [], tested: proof_only([]) }
   var parts = List.filled(1 + block_count, empty)
   if range.has(2) {
-    two = Listing.new(2, 1)
-    (parts[0].count, parts[0].tested) = (1, proof_only([two]))
-    if two.is_within(listed_within) { parts[0].listings = [two] }
+    (parts[0].count, parts[0].tested) = (1, proof_only([two()]))
+    parts[0].listings = listings_of_two(listed_within)
   }
 
   Results { range, listed_within, parts }

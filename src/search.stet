@@ -17,9 +17,9 @@ pub data Layout { table: Sieve, prime_count: Size, blocks: List<Span> }
 pub type Worker { frames: List<Frame>, tools: Tools, pub readonly found: Findings }
 
 // The last blocks are the slowest, so they're handed out first.
-type Agenda { waiting: Size, results: Results, progress: Progress }
+type BlockQueue { waiting: Size, results: Results, progress: Progress }
 
-locked port Blocks = Agenda { next, add, take_results }
+locked port Blocks = BlockQueue { next, add, take_results }
 
 // Tests every prime, and lists those whose quotient is within `listed_within` of zero.
 pub fn run(chosen: Plan, listed_within: Distance, shows_progress: Bool = false) -> Results {
@@ -33,7 +33,7 @@ pub fn run(chosen: Plan, listed_within: Distance, shows_progress: Bool = false) 
   only_two = Results.new(chosen.range, listed_within, layout.blocks.size)
   if chosen.range.has(2) { progress.add(1) }
 
-  found = with Blocks = Agenda { waiting: layout.blocks.size, results: only_two, progress } {
+  found = with Blocks = BlockQueue { waiting: layout.blocks.size, results: only_two, progress } {
     cores.each(chosen.workers, _ => {
       var worker = Worker.new(chosen.shape, chosen.fusing)
       while Blocks.next() is some(block) {
@@ -69,19 +69,19 @@ pub fn Layout.new(chosen: Plan) -> Layout {
   Layout { table, prime_count, blocks }
 }
 
-fn Agenda.next(edit self) -> Size? {
+fn BlockQueue.next(edit self) -> Size? {
   if @waiting == 0 { return none }
 
   @waiting -= 1
   @waiting
 }
 
-fn Agenda.add(edit self, block: Size, found: Findings) {
+fn BlockQueue.add(edit self, block: Size, found: Findings) {
   @results.put(block, found)
   @progress.add(found.count)
 }
 
-fn Agenda.take_results(edit self) -> Results {
+fn BlockQueue.take_results(edit self) -> Results {
   replace(edit @results, Results.new(@results.range, @results.listed_within, 0))
 }
 

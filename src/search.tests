@@ -140,7 +140,7 @@ type Cores = Int where 1 <= it <= 5
 test "cores that finish in any order give the same results" (core_count: Cores, choices: List<u8>) {
   chosen = plan_with_small_leaves(Range.up_to(400), 1)
   layout = Layout.new(chosen)
-  var agenda = Agenda {
+  var queue = BlockQueue {
     waiting: layout.blocks.size,
     results: Results.new(chosen.range, any_distance, layout.blocks.size),
     progress: Progress.start(false, 1, layout.prime_count),
@@ -150,18 +150,18 @@ test "cores that finish in any order give the same results" (core_count: Cores, 
   for turn in 0..2 * layout.blocks.size {
     choice = choices.get(turn) else 0
     can_take = running.size < core_count and (running.is_empty() or choice % 2 == 0)
-    if can_take and agenda.waiting > 0 {
-      running.push(agenda.next() else panic("a block is waiting"))
+    if can_take and queue.waiting > 0 {
+      running.push(queue.next() else panic("a block is waiting"))
       continue
     }
 
     block = running.remove(Int(choice / 2) % running.size)
     worker.search(layout.table, layout.blocks[block], chosen.shape, any_distance)
-    agenda.add(block, worker.found)
+    queue.add(block, worker.found)
   }
 
-  expect agenda.next() is none
-  expect residues_in(agenda.results) == slow.residues(0, 400)
+  expect queue.next() is none
+  expect residues_in(queue.results) == slow.residues(0, 400)
 }
 
 test "several cores need one worker each, however many blocks they search" {

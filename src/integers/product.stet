@@ -6,16 +6,16 @@ import ./lanes { Row, lane_count, limb_bits, zeros }
 import ./limbs { Limb, trimmed }
 import ./multiplication { multiply }
 import ./processor { Fusing }
-import ./workspace { Workspace, word_bits }
+import ./workspace { Workspace, term_bits }
 
-pub type Term = Int where 1 <= it < 1 << word_bits
+pub type Term = Int where 1 <= it < 1 << term_bits
 
 // The terms so far, in `count` words. The last word is kept apart until it's full.
 pub type Product { words: List<Term>, count: Size = 0, bits: Size = 0, last: Term = 1 }
   claim @count <= @words.size and product_of(@words[..@count]) <= 1 << @bits
   // Any two neighbors are too long to share a word.
-  claim (word_bits + 1) * (@count / 2) <= @bits
-  claim @count % 2 == 0 or (word_bits + 1) * (@count / 2 + 1) <= @bits + u64(@last).bit_width()
+  claim (term_bits + 1) * (@count / 2) <= @bits
+  claim @count % 2 == 0 or (term_bits + 1) * (@count / 2 + 1) <= @bits + u64(@last).bit_width()
 
 pub spec fn Product.value(self) -> Int { product_of(@words[..@count]) * @last }
 
@@ -38,25 +38,25 @@ pub fn bytes_needed(size: Size) -> Int { pages.taken_by(8 * workspace.max_word_c
 // Returns whether the product is sure to fit in this many limbs, even with one more term.
 pub inline fn Product.has_room(self, size: Size) -> Bool {
   claim if result {
-    size > 0 and @value() * (1 << word_bits) < 1 << (size * limb_bits - 2)
+    size > 0 and @value() * (1 << term_bits) < 1 << (size * limb_bits - 2)
   }
 
   claim if result { @count + 1 < workspace.max_word_count(size) }
 
-  proof if @bits + 2 * word_bits + 2 < size * limb_bits {
-    prove @value() < (1 << @bits) * (1 << word_bits)
-    shift_of_sum(@bits, 2 * word_bits)
-    shift_of_sum(@bits + 2 * word_bits, size * limb_bits - 2 - (@bits + 2 * word_bits))
+  proof if @bits + 2 * term_bits + 2 < size * limb_bits {
+    prove @value() < (1 << @bits) * (1 << term_bits)
+    shift_of_sum(@bits, 2 * term_bits)
+    shift_of_sum(@bits + 2 * term_bits, size * limb_bits - 2 - (@bits + 2 * term_bits))
   }
 
-  @bits + 2 * word_bits + 2 < size * limb_bits
+  @bits + 2 * term_bits + 2 < size * limb_bits
 }
 
 pub inline fn Product.add(edit self, term: Term) {
   claim @value() == (old self).value() * term
 
   last_bits = u64(@last).bit_width()
-  if last_bits + u64(term).bit_width() <= word_bits {
+  if last_bits + u64(term).bit_width() <= term_bits {
     @last *= term
   } else {
     proof shift_of_sum(@bits, last_bits)

@@ -28,19 +28,19 @@ fn check_full_product(size: Size, term_at: fn(Int) -> Term) {
 
 test "terms of each width, in products of many sizes" {
   var rng = random.new(1)
-  bits = each(2, 13, 24, 31, 32, 47, 56, word_bits)
+  bits = each(2, 13, 24, 31, 32, 47, 56, term_bits)
   check_full_product(each(1, 6, 7, 25, 64, 300), _ => 1 + rng.below((1 << bits) - 1))
 }
 
 test "long and short words that fall in different lanes" {
   long_lane = each(0, 1)
-  check_full_product(each(40, 2500), i => if i % 2 == long_lane { (1 << word_bits) - 1 } else { 2 })
+  check_full_product(each(40, 2500), i => if i % 2 == long_lane { (1 << term_bits) - 1 } else { 2 })
 }
 
 test "lanes that are long enough for Toom-Cook" { check_full_product(2500, i => 5_000_001 + 2 * i) }
 
 test "any terms" (terms: List<Term>, fusing: Fusing) {
-  size = limbs.room_for(word_bits * terms.size)
+  size = limbs.room_for(term_bits * terms.size)
   var product = Product.new(size)
   var work = Workspace.new(size, fusing)
   var expected = Integer.from_int(1)

@@ -8,7 +8,7 @@ import ./processor { Fusing }
 import ./wrapping
 
 // Terms are packed into words of up to this many bits, to be multiplied out.
-pub const word_bits = 62
+pub const term_bits = 62
 
 const limb_bytes = 4
 const row_bytes = 8 * lane_count
@@ -57,13 +57,13 @@ pub fn bytes_needed(size: Size) -> Int {
 
 // Returns the most words that a product of this many limbs is packed into. Any two neighbors are
 // too long to share a word.
-pub fn max_word_count(size: Size) -> Size { 2 * (size * lanes.limb_bits / word_bits + 1) }
+pub fn max_word_count(size: Size) -> Size { 2 * (size * lanes.limb_bits / term_bits + 1) }
 
 // Returns how many rows it takes to multiply out this many words in lanes, besides Toom-Cook's own
 // workspace. Each level of halving can round up by a few.
 pub fn lane_room(word_count: Size) -> Size {
   per_lane = word_count.ceil_div(lane_count)
-  limbs.room_for(per_lane * word_bits) + 4 * u64(per_lane).bit_width() + lane_toom.spare_rows
+  limbs.room_for(per_lane * term_bits) + 4 * u64(per_lane).bit_width() + lane_toom.spare_rows
 }
 
 // A product may also be held as a factor from each lane, and each of those rounds up.
