@@ -1,6 +1,6 @@
 import system { FakeDisk }
 import ./plan { Budget }
-import ./records { Settings }
+import ./settings { Settings }
 import ./slow
 
 with Fs, Disk, FileInfo, FileControl = FakeDisk.new()

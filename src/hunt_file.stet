@@ -8,8 +8,10 @@
 //     after each sync               its name             `check_name`
 //     before and after the table    name and contents    `check`
 import io
+import ./heading { Heading }
 import ./range { Range }
-import ./records { Record, Settings, max_line_bytes }
+import ./records { Record, max_line_bytes }
+import ./settings { Settings }
 import ./wilson { Listing }
 
 const buffer_bytes = 2 * max_line_bytes
@@ -52,33 +54,24 @@ pub fn HuntFile.open(path: Path, settings: Settings) -> HuntFile {
   if file.stat().kind is not :file { fail Refusal.not_a_hunt }
   file.lock(wait: 0s) catch io.Error { reason: :busy, .. } { fail Refusal.in_use }
 
-  var start = List.filled(max_line_bytes, u8(0))
-  size = file.read_at(0, edit start)
-  start.truncate(size)
-
-  // A kill or a full disk may have left only part of the heading, perhaps for other settings.
-  began = if Settings.of_cut_heading(start, settings) is some(named) {
-    file.add(named.heading().bytes[start.size..])
-    start = named.heading().into_bytes()
-    named
-  } else {
-    Settings.read(start) else fail Refusal.not_a_hunt
-  }
-
+  (began, first_line) = open_heading(file, settings)
   end_last_record(file, began)
-  HuntFile {
-    path,
-    file,
-    settings,
-    began,
-    first_line: copy began.first_line(start),
-    size: file.size(),
-  }
+  HuntFile { path, file, settings, began, first_line, size: file.size() }
 }
 
-// Returns a second handle, so that one core can wait for the disk while another adds a line. It
-// only reads, since otherwise the runtime prints its own messages when a removed file is synced.
-pub fn HuntFile.open_to_sync(self) -> io.File { io.open(@path) }
+// Returns the settings that the hunt began with, and its first line as that's left in the file.
+fn open_heading(file: io.File, own: Settings) -> (Settings, List<u8>) {
+  var start = List.filled(max_line_bytes, u8(0))
+  start.truncate(file.read_at(0, edit start))
+  match Heading.read(start, own) else fail Refusal.not_a_hunt {
+    :whole(began, size) | :one_byte_wrong(began, size) => (began, copy start[..size])
+    :cut_short(began, size) => {
+      line = heading.line_for(began).into_bytes()
+      file.add(line[size..])
+      (began, line)
+    }
+  }
+}
 
 // A record counts even without its line break, but not once the output has been added to its line.
 fn end_last_record(file: io.File, began: Settings) {
@@ -87,6 +80,10 @@ fn end_last_record(file: io.File, began: Settings) {
   (_, some(line)) = tail[..size].cut_last('\n') else return
   if Record.read(line, began) is not none { file.add("\n") }
 }
+
+// Returns a second handle, so that one core can wait for the disk while another adds a line. It
+// only reads, since otherwise the runtime prints its own messages when a removed file is synced.
+pub fn HuntFile.open_to_sync(self) -> io.File { io.open(@path) }
 
 // Passes over any line that's damaged, so that its work is done again.
 pub fn HuntFile.each_record(self, use: fn(Record)) {

@@ -40,12 +40,12 @@ test "a file that's cut short anywhere can be carried on from" {
 
 test "a cut heading that began with other settings can be carried on from" {
   other = Settings { near: each(0, 1, 10, 105, Int.max_value()), all: each(false, true) }
-  heading = other.heading()
-  for size in 0..=heading.size {
-    io.save("hunt", heading[..size])
+  line = heading.line_for(other)
+  for size in 0..=line.size {
+    io.save("hunt", line[..size])
     save(20)
     expect saved() == [Record { range: Range.up_to(20), listed_within: 10, listings: [] }]
-    expect io.read_text("hunt").starts_with(heading[..size])
+    expect io.read_text("hunt").starts_with(line[..size])
   }
 }
 
@@ -74,7 +74,7 @@ test "other settings leave the heading alone, and their work says what it lists"
   _ = HuntFile.open("hunt", usual)
   other = each(Settings { ..usual, near: 1 }, Settings { ..usual, all: true })
   _ = HuntFile.open("hunt", other)
-  expect io.read_text("hunt") == usual.heading()
+  expect io.read_text("hunt") == heading.line_for(usual)
 
   save(10, settings: other)
   save(20)

@@ -12,9 +12,9 @@ import ./memory_size { MemorySize }
 import ./output
 import ./plan { Budget, Plan }
 import ./range { Range }
-import ./records { Settings }
 import ./results { Results }
 import ./search
+import ./settings { Settings }
 import ./sieve { Limit }
 import ./wilson { Distance }
 

@@ -1,4 +1,6 @@
+import ./damaged
 import ./slow
+import ./wilson { any_distance }
 
 const usual = Settings { near: 10, all: false }
 
@@ -6,33 +8,10 @@ fn listings_up_to(limit: Int) -> List<Listing> {
   slow.primes_up_to(limit).map(prime => Listing.new(prime, slow.residue(prime)))
 }
 
-// Calls `check` with each way to cut the text short, and each way to change one of its bytes.
-fn each_damaged(text: Str, check: fn([u8])) {
-  for at, original in text.bytes {
-    check(text.bytes[..at])
-    var changed = copy text.bytes
-    for byte in 0..256 {
-      changed[at] = u8(byte)
-      if byte != original { check(changed) }
-    }
-  }
-}
-
-test "settings read back" (settings: Settings, rest: List<u8>) {
-  expect Settings.read(concat([settings.heading(), rest])) == settings
-}
-
 test "a record reads back" (record: Record, began: Settings) {
   expect Record.read(record.line(began), began) == record
   as_begun = Record { ..record, listed_within: began.listed_within() }
   expect Record.read(as_begun.line(began), began) == as_begun
-}
-
-test "a heading with one byte changed is read as it was, and one that's cut short isn't read" {
-  heading = usual.heading()
-  each_damaged(heading, line => {
-    expect Settings.read(line) == if line.size == heading.size { usual } else { none }
-  })
 }
 
 test "a damaged record is never read" {
@@ -42,7 +21,8 @@ test "a damaged record is never read" {
     listings: listings_up_to(20),
   }
 
-  each_damaged(record.line(usual), line => { expect Record.read(line, usual) is none })
+  damaged.each_cut(record.line(usual), line => { expect Record.read(line, usual) is none })
+  damaged.each_changed(record.line(usual), line => { expect Record.read(line, usual) is none })
 }
 
 test "a record from a hunt that began with other settings is never read" {
@@ -99,10 +79,9 @@ test "a run that lists more can use only a record's primes that are too small to
     == searched(2, 600, listed_within)
 }
 
-// These lines were written by the first build that saved hunts.
-test "a hunt in the first version of the format still reads, and is written as it was" {
+// This line was written by the first build that saved hunts.
+test "a record in the first version of the format still reads, and is written as it was" {
   settings = Settings { near: 0, all: false }
-  expect Settings.read("%wilson-hunt 1 --near 0 12f1a5e2ef88c3f5\n") == settings
   line = "3 19 5:0 13:0 5ee58026f9f8c473"
   record = Record {
     range: Range { from: 3, limit: 19 },
