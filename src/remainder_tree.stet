@@ -6,7 +6,7 @@
 import ./factors
 import ./findings { Findings }
 import ./integers/division { Divisor, inverse_size, remainder_size }
-import ./integers/limbs { Limb, trimmed }
+import ./integers/limbs { Limb }
 import ./leaf { Remainder }
 import ./room { Frame, Reduction, Tools }
 import ./shape { Shape }
@@ -16,12 +16,24 @@ import ./square_tree { Node, Tree }
 // What doesn't change in a block. Primes up to `bound` are small.
 data Block { table: read Sieve, shape: Shape, bound: Size }
 
-// A node with its remainder, and with its squares as a tree and as a divisor.
-data Place { node: Node, squares: Tree, divisor: Divisor, remainder: Remainder }
+// A node with its squares. Its factors are only multiplied out if they're wanted, by its right
+// sibling or as part of its parent's.
+data Branch { node: Node, squares: Tree, are_factors_wanted: Bool }
 
-// `between` is the product of the factors from the parent's start to the child's, or zero if that
-// was dropped.
-data Child { node: Node, squares: Tree, sibling_squares: [Limb], between: [Limb] }
+// A branch whose remainder has been worked out.
+data Place { branch: Branch, divisor: Divisor, remainder: Remainder }
+
+// Where a branch's remainder comes from. There's no level above a block's root, so that one comes
+// straight from the primes.
+type Source = primes | parent(Descent)
+
+data Descent { parent: Place, sibling_squares: [Limb], between: Between }
+
+// The product of the factors from a parent's start to its child's.
+type Between =
+  | nothing  // A left child starts where its parent does.
+  | kept([Limb])
+  | dropped  // There was no room for it, so it has to be worked out again from the primes.
 
 // Adds each prime in the span to the findings, with its residue.
 pub fn search(
@@ -56,7 +68,6 @@ pub fn search(
   }
 }
 
-// There's no level above a block's root, so its remainder comes straight from the primes.
 fn Block.visit_root(
   self,
   node: Node,
@@ -71,64 +82,75 @@ fn Block.visit_root(
   levels = min(node.height, @shape.square_levels())
   @build(edit frame.left_squares, node, levels, edit tools)
   squares = Tree.of(frame.left_squares, node, levels, @shape.prime_bits)
-  value = squares.value()
-  edit inverse = frame.reduction.inverse[..inverse_size(value.size)]
-  edit remainder = frame.reduction.remainder[..remainder_size(value.size)]
-  division.invert(edit inverse, value, edit tools.work)
-  divisor = Divisor { value, inverse }
-
-  // The large primes' powers share their squarings.
-  limbs.assign(edit remainder, [1.0])
-  var shift = 0
-  for bit in reverse 0..factors.exponent_bits(@bound, node.span.start) {
-    shift = 2 * shift + divisor.square(edit remainder, edit tools.work)
-    factors.each_prime_with_bit(@table, @bound, node.span.start, bit, prime => {
-      shift += take_in(prime, edit remainder, divisor, edit tools)
-    })
-
-    shift += multiply_in(edit remainder, divisor, edit tools)
-  }
-
-  place = Place { node, squares, divisor, remainder: Remainder { value: remainder, shift } }
-  @descend(place, edit frame.left_factors, edit below, edit tools, edit found)
+  root = Branch { node, squares, are_factors_wanted: false }
+  _ = @visit(
+    root,
+    :primes,
+    edit frame.left_factors,
+    edit frame.reduction,
+    edit below,
+    edit tools,
+    edit found,
+  )
 }
 
-// Finishes the primes below a node. On the way back up, it sets `product` to the node's factors, or
-// to zero if they didn't fit. It's empty if they aren't wanted.
-fn Block.descend(
+// Works out a branch's remainder, and finishes the primes below it. On the way back up, it sets
+// `product` to the branch's factors if they're wanted and they fit, and returns whether it did.
+fn Block.visit(
   self,
-  place: Place,
+  branch: Branch,
+  source: Source,
   edit product: [Limb],
-  edit frames: [Frame],
+  edit reduction: Reduction,
+  edit below: [Frame],
   edit tools: Tools,
   edit found: Findings,
-) {
-  proved require found.span.end == place.node.span.start
-  claim found.extends(old found, place.node.span)
+) -> Bool {
+  proved require found.span.end == branch.node.span.start
+  claim found.extends(old found, branch.node.span)
 
-  if place.node.height > 0 {
+  (value, span) = (branch.squares.value(), branch.node.span)
+  edit inverse = reduction.inverse[..inverse_size(value.size)]
+  match source {
+    :primes => division.invert(edit inverse, value, edit tools.work)
+    :parent(descent) => division.invert_factor(
+      edit inverse,
+      descent.parent.divisor,
+      descent.sibling_squares,
+      edit tools.work,
+    )
+  }
+
+  divisor = Divisor { value, inverse }
+  edit reduced = reduction.remainder[..remainder_size(value.size)]
+  shift = match source {
+    :primes => @reduce_factorial(span.start, edit reduced, divisor, edit tools)
+    :parent(descent) => @pass_down(descent, span.start, edit reduced, divisor, edit tools)
+  }
+
+  remainder = Remainder { value: reduced, shift }
+  if branch.node.height > 0 {
     return @visit_children(
-      place,
+      Place { branch, divisor, remainder },
       edit product,
-      edit frames[0],
-      edit frames[1..],
+      edit below[0],
+      edit below[1..],
       edit tools,
       edit found,
     )
   }
 
-  span = place.node.span
   leaf.finish(
     @table,
     @bound,
     span,
     span.start,
-    place.remainder,
+    remainder,
     tools.work.fusing,
     edit tools.powers,
     edit found,
   )
-  if not product.is_empty() { @multiply_leaf(span, edit product, edit tools) }
+  branch.are_factors_wanted and @multiply_leaf(span, edit product, edit tools)
 }
 
 fn Block.visit_children(
@@ -139,37 +161,30 @@ fn Block.visit_children(
   edit below: [Frame],
   edit tools: Tools,
   edit found: Findings,
-) {
-  proved require found.span.end == parent.node.span.start
-  claim found.extends(old found, parent.node.span)
+) -> Bool {
+  proved require found.span.end == parent.branch.node.span.start
+  claim found.extends(old found, parent.branch.node.span)
 
-  (left_node, right_node) = parent.node.children(@table)
-  (levels, bits) = (min(parent.node.height, @shape.square_levels()) - 1, @shape.prime_bits)
-  is_dropped = parent.squares.levels == 0
-  if is_dropped {
+  (left_node, right_node) = parent.branch.node.children(@table)
+  (levels, bits) = (min(parent.branch.node.height, @shape.square_levels()) - 1, @shape.prime_bits)
+  are_squares_dropped = parent.branch.squares.levels == 0
+  if are_squares_dropped {
     @build(edit frame.left_squares, left_node, levels, edit tools)
     @build(edit frame.right_squares, right_node, levels, edit tools)
   }
 
-  (left_squares, right_squares) = if is_dropped {
+  (left, right) = if are_squares_dropped {
     (
       Tree.of(frame.left_squares, left_node, levels, bits),
       Tree.of(frame.right_squares, right_node, levels, bits),
     )
   } else {
-    parent.squares.children()
+    parent.branch.squares.children()
   }
 
-  left = Child {
-    node: left_node,
-    squares: left_squares,
-    sibling_squares: right_squares.value(),
-    between: [1.0],
-  }
-
-  @visit(
-    parent,
-    left,
+  has_left_factors = @visit(
+    Branch { node: left_node, squares: left, are_factors_wanted: frame.keeps_factors() },
+    :parent(Descent { parent, sibling_squares: right.value(), between: :nothing }),
     edit frame.left_factors,
     edit frame.reduction,
     edit below,
@@ -177,65 +192,78 @@ fn Block.visit_children(
     edit found,
   )
 
-  right = Child {
-    node: right_node,
-    squares: right_squares,
-    sibling_squares: left_squares.value(),
-    between: frame.left_factors,
-  }
+  between: Between = if has_left_factors { :kept(frame.left_factors) } else { :dropped }
+  are_factors_wanted = parent.branch.are_factors_wanted and has_left_factors
+  has_both = @visit(
+    Branch { node: right_node, squares: right, are_factors_wanted },
+    :parent(Descent { parent, sibling_squares: left.value(), between }),
+    edit frame.right_factors,
+    edit frame.reduction,
+    edit below,
+    edit tools,
+    edit found,
+  )
 
-  edit wanted = frame.right_factors[..if product.is_empty() { 0 } else { frame.right_factors.size }]
-  @visit(parent, right, edit wanted, edit frame.reduction, edit below, edit tools, edit found)
-
-  if not product.is_empty() {
+  if has_both {
     size = tools.work.multiply(frame.left_factors, frame.right_factors)
     limbs.assign(edit product, tools.work.result[..size])
   }
+
+  has_both
 }
 
-// Works out a child's remainder from its parent's, and goes on down.
-fn Block.visit(
+// Sets the remainder to the large primes in the factorial of `start`, and returns the shift. Their
+// powers share their squarings.
+fn Block.reduce_factorial(
   self,
-  parent: Place,
-  child: Child,
-  edit product: [Limb],
-  edit reduction: Reduction,
-  edit below: [Frame],
+  start: Size,
+  edit remainder: [Limb],
+  divisor: Divisor,
   edit tools: Tools,
-  edit found: Findings,
-) {
-  proved require found.span.end == child.node.span.start
-  claim found.extends(old found, child.node.span)
-
-  value = child.squares.value()
-  edit inverse = reduction.inverse[..inverse_size(value.size)]
-  edit remainder = reduction.remainder[..remainder_size(value.size)]
-  division.invert_factor(edit inverse, parent.divisor, child.sibling_squares, edit tools.work)
-  divisor = Divisor { value, inverse }
-
-  var shift =
-    parent.remainder.shift + divisor.reduce(edit remainder, parent.remainder.value, edit tools.work)
-  if trimmed(child.between).is_empty() {
-    span = Span { ..parent.node.span, end: child.node.span.start }
-    factors.each_large_prime(@table, @bound, span, prime => {
+) -> Size {
+  limbs.assign(edit remainder, [1.0])
+  var shift = 0
+  for bit in reverse 0..factors.exponent_bits(@bound, start) {
+    shift = 2 * shift + divisor.square(edit remainder, edit tools.work)
+    factors.each_prime_with_bit(@table, @bound, start, bit, prime => {
       shift += take_in(prime, edit remainder, divisor, edit tools)
     })
 
     shift += multiply_in(edit remainder, divisor, edit tools)
-  } else if trimmed(child.between) != [1.0] {
-    edit piece = tools.piece[..remainder.size]
-    shift += divisor.reduce(edit piece, child.between, edit tools.work)
-    shift += divisor.multiply(edit remainder, piece, edit tools.work)
   }
 
-  place = Place {
-    node: child.node,
-    squares: child.squares,
-    divisor,
-    remainder: Remainder { value: remainder, shift },
+  shift
+}
+
+// Sets the remainder of the child that begins at `start` from its parent's, and returns the shift.
+fn Block.pass_down(
+  self,
+  descent: Descent,
+  start: Size,
+  edit remainder: [Limb],
+  divisor: Divisor,
+  edit tools: Tools,
+) -> Size {
+  above = descent.parent.remainder
+  var shift = above.shift + divisor.reduce(edit remainder, above.value, edit tools.work)
+  match descent.between {
+    :nothing => {}
+    :kept(between) => {
+      edit piece = tools.piece[..remainder.size]
+      shift += divisor.reduce(edit piece, between, edit tools.work)
+      shift += divisor.multiply(edit remainder, piece, edit tools.work)
+    }
+    :dropped => {
+      span = Span { ..descent.parent.branch.node.span, end: start }
+      factors.each_large_prime(@table, @bound, span, prime => {
+        shift += take_in(prime, edit remainder, divisor, edit tools)
+      })
+
+      shift += multiply_in(edit remainder, divisor, edit tools)
+    }
   }
 
-  @descend(place, edit product, edit below, edit tools, edit found)
+  shift
 }
 
 fn Block.build(self, edit out: [Limb], node: Node, levels: Size, edit tools: Tools) {
@@ -250,19 +278,16 @@ fn Block.build(self, edit out: [Limb], node: Node, levels: Size, edit tools: Too
   )
 }
 
-// A leaf whose primes are unusually far apart may not have room for its factors.
-fn Block.multiply_leaf(self, span: Span, edit product: [Limb], edit tools: Tools) {
+// Returns false if the factors have no room, as when the leaf's primes are unusually far apart.
+fn Block.multiply_leaf(self, span: Span, edit product: [Limb], edit tools: Tools) -> Bool {
   size = min(product.size, @shape.leaf_factor_room())
   factors.each_large_prime(@table, @bound, span, prime => {
     if tools.terms.has_room(size) { tools.terms.add(prime) }
   })
 
-  if tools.terms.has_room(size) {
-    tools.terms.finish(edit product, edit tools.work)
-  } else {
-    tools.terms.clear()
-    product.fill(0.0)
-  }
+  fits = tools.terms.has_room(size)
+  if fits { tools.terms.finish(edit product, edit tools.work) } else { tools.terms.clear() }
+  fits
 }
 
 // Factors that aren't kept are multiplied out in pieces that are as long as the remainder. This

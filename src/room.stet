@@ -25,6 +25,9 @@ pub data Frame {
   reduction: Reduction,
 }
 
+// Only the lowest `shape.levels` depths have room for factors.
+pub fn Frame.keeps_factors(self) -> Bool { not @left_factors.is_empty() }
+
 // The siblings take turns with this.
 pub data Reduction { inverse: List<Limb>, remainder: List<Limb> }
 
