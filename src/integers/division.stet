@@ -59,48 +59,19 @@ fn Divisor.reduce_result(
   while size > remainder_size(@value.size) {
     invariant 0 <= size <= result_size and 0 <= shift <= 2 * lanes.limb_bits * (result_size - size)
 
-    dropped = min(size - @value.size, @inverse.size)
+    dropped = @droppable(size)
     proof multiplication.rows_grow(dropped, work.quotient.size)
     edit quotient = work.quotient[..dropped]
     low_product(edit quotient, work.result, @inverse, edit work.spare, edit work.rows, work.fusing)
 
-    // What's left of the number gets one more limb, for the carry.
-    left = size - dropped + 1
-    halvings = if 2 * dropped < @value.size { 0 } else { wrapping.halvings_for(@inverse.size) }
+    halvings = @halvings_for(dropped)
     if halvings == 0 {
-      proof multiplication.rows_grow(max(dropped, @value.size), work.quotient.size)
-      edit room = work.spare[..left + dropped + @value.size]
-      multiply(edit room[left..], quotient, @value, edit work.rows, work.fusing)
-      subtract_whole(edit room[..left], work.result[..size], room[left..], dropped)
+      @subtract_whole(size, dropped, edit work)
     } else {
-      wrap_size = @inverse.size.round_up(1 << halvings)
-      prove @inverse.size <= wrap_size < @inverse.size + 16
-          and wrap_size % (1 << halvings) == 0 by {
-        cases halvings
-      }
-
-      prove @value.size >= 398
-      proof multiplication.rows_grow(wrap_size / 2, work.quotient.size)
-      start = max(left, wrap_size)
-      wrapping.multiply(
-        edit work.spare[..start][..wrap_size],
-        quotient,
-        @value,
-        halvings,
-        edit work.spare[start..],
-        edit work.rows,
-        work.fusing,
-      )
-      subtract_wrapped(
-        edit work.spare[..start],
-        edit work.spare[start..][..wrap_size],
-        work.result[..size],
-        dropped,
-        halvings,
-      )
+      @subtract_wrapped(size, dropped, halvings, edit work)
     }
 
-    size = trimmed(work.spare[..left]).size
+    size = trimmed(work.spare[..size_left(size, dropped)]).size
     work.result[..size].copy_from(work.spare[..size])
     shift += dropped * lanes.limb_bits - halvings
   }
@@ -109,15 +80,84 @@ fn Divisor.reduce_result(
   shift
 }
 
+// One step can clear as many limbs as the inverse has, but it leaves at least the divisor's size.
+inline fn Divisor.droppable(self, size: Size) -> Int { min(size - @value.size, @inverse.size) }
+
+// What's left of a number gets one more limb, for the carry.
+inline fn size_left(size: Size, dropped: Size) -> Int { size - dropped + 1 }
+
+// Returns 0 if the multiple is better worked out whole. A wrapped one is as long as the divisor,
+// however short the quotient is, so it only pays for a long quotient.
+fn Divisor.halvings_for(self, quotient_size: Size) -> Size {
+  if 2 * quotient_size < @value.size { 0 } else { wrapping.halvings_for(@inverse.size) }
+}
+
+// Takes the workspace's quotient times the divisor from its result, which has `size` limbs. That
+// clears `dropped` of them, and the others are left at the start of `spare`.
+fn Divisor.subtract_whole(self, size: Size, dropped: Size, edit work: Workspace) {
+  proved require work.suits(@inverse.size), size <= work.result.size
+  proved require 0 < dropped and dropped == @droppable(size)
+  claim never panics except ["deep recursion"]
+
+  left = size_left(size, dropped)
+  edit room = work.spare[..left + dropped + @value.size]
+  proof multiplication.rows_grow(max(dropped, @value.size), work.quotient.size)
+  multiply(edit room[left..], work.quotient[..dropped], @value, edit work.rows, work.fusing)
+  subtract_high_limbs(edit room[..left], work.result[..size], room[left..], dropped)
+}
+
 // Sets `out` to x minus the multiple, without the low limbs that that clears.
-fn subtract_whole(edit out: [Limb], x: [Limb], multiple: [Limb], dropped: Size) {
+fn subtract_high_limbs(edit out: [Limb], x: [Limb], multiple: [Limb], dropped: Size) {
   carry = rounded_product(F64(x[dropped - 1]) - F64(multiple[dropped - 1]), 1.0 / base, :unfused)
   _ = limbs.add(edit out, scaled(x[dropped..], 1.0), scaled(multiple[dropped..], -1.0), carry)
 }
 
-// The same, for a multiple that starts in `out`, wrapped around at the size of `high`. Wrapping is
-// much less work, and loses nothing, since the multiple's low limbs are known to be x's.
-fn subtract_wrapped(edit out: [Limb], edit high: [Limb], x: [Limb], dropped: Size, halvings: Size) {
+// Does what `subtract_whole` does, but leaves the difference doubled for each halving. Wrapping is
+// much less work, and loses nothing, since the multiple's low limbs are known to be the result's.
+fn Divisor.subtract_wrapped(self, size: Size, dropped: Size, halvings: Size, edit work: Workspace) {
+  proved require work.suits(@inverse.size), size <= work.result.size
+  proved require 0 < dropped and dropped == @droppable(size)
+  proved require 0 < halvings and halvings == @halvings_for(dropped)
+  claim never panics except ["deep recursion"]
+
+  // Each halving needs an even size. A divisor that wraps is so long, and its quotient too, that
+  // the rounded size is still within the result's.
+  wrap_size = @inverse.size.round_up(1 << halvings)
+  prove @inverse.size <= wrap_size < @inverse.size + (1 << wrapping.max_halvings)
+      and wrap_size % (1 << halvings) == 0 by {
+    cases halvings
+  }
+
+  prove @inverse.size >= wrapping.min_size
+  proof multiplication.rows_grow(wrap_size / 2, work.quotient.size)
+  start = max(size_left(size, dropped), wrap_size)
+  wrapping.multiply(
+    edit work.spare[..start][..wrap_size],
+    work.quotient[..dropped],
+    @value,
+    halvings,
+    edit work.spare[start..],
+    edit work.rows,
+    work.fusing,
+  )
+  unwrap_and_subtract(
+    edit work.spare[..start],
+    edit work.spare[start..][..wrap_size],
+    work.result[..size],
+    dropped,
+    halvings,
+  )
+}
+
+// Does what `subtract_high_limbs` does, for a multiple that starts in `out`, wrapped around at the
+// size of `high`.
+fn unwrap_and_subtract(
+  edit out: [Limb],
+  edit high: [Limb],
+  x: [Limb],
+  dropped: Size,
+  halvings: Size,
+) {
   factor = F64(1 << halvings)
   wrapping.add(edit high, scaled(out[..high.size], 1.0), scaled(x[..dropped], -factor))
 

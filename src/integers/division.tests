@@ -84,6 +84,7 @@ test "a multiple of the divisor" {
 }
 
 test "a divisor that's long enough for Toom-Cook, and for each number of halvings" {
+  // The inverse has two more limbs, so 398 is the shortest divisor that wraps.
   size = each(127, 128, 397, 398, 799, 1601, 3300)
   x = number(each(size + size / 2, 3 * size), each(Pattern.random, :largest))
   check_remainders(x, odd_number(size, each(Pattern.random, :runs)))

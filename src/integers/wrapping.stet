@@ -9,11 +9,11 @@ import ./multiplication
 import ./processor { Fusing }
 
 pub const max_halvings = 4
-const min_half_size = 200
 
-pub fn halvings_for(size: Size) -> Size {
-  min(max_halvings, u64(size / (2 * min_half_size)).bit_width())
-}
+// A shorter product than this isn't worth halving.
+pub const min_size = 400
+
+pub fn halvings_for(size: Size) -> Size { min(max_halvings, u64(size / min_size).bit_width()) }
 
 // Sets `out` to a + b, wrapped around at its size.
 pub fn add(edit out: [Limb], a: Scaled, b: Scaled) {
