@@ -7,7 +7,7 @@ with Fs, Disk, FileInfo, FileControl = FakeDisk.new()
 
 const everything = Settings { near: 10, all: true }
 
-fn plan_for(range: Range) -> Plan { Budget.new(range, 1 << 30, is_saved: true).plan(4) }
+fn plan_for(range: Range) -> Plan { Budget.new(range, 1 << 30, is_saved: true).plan(4, :fused) }
 
 fn listings_of_run(chosen: Plan) -> List<Listing> {
   run(chosen, HuntFile.open("hunt", everything), false).0.parts[1].listings

@@ -10,7 +10,7 @@ fn pieces_for(chosen: Plan, layout: Layout, covered: Coverage) -> List<Span> {
 
 // Returns the size of each piece, if the primes at these places in the range are all that's left.
 fn sizes_for(range: Range, core_count: Int, gaps: [(Size, Size)]) -> List<Int> {
-  chosen = Budget.new(range, 1 << 30, is_saved: true).plan(core_count)
+  chosen = Budget.new(range, 1 << 30, is_saved: true).plan(core_count, :fused)
   layout = Layout.new(chosen)
   primes = layout.table.primes(range.span()).list()
   var covered = Coverage.new(range, primes.size), from = range.from
@@ -33,7 +33,7 @@ test "gaps are joined only where that's quicker" {
 }
 
 test "a lone prime takes in its neighbors, even at the end of a block" {
-  at = each(0, 5000, Budget.new(wide, 1 << 30).plan(1).shape.block_primes() - 1)
+  at = each(0, 5000, Budget.new(wide, 1 << 30).plan(1, :fused).shape.block_primes() - 1)
   expect sizes_for(wide, 4, [(at, at + 1)]) == [min_primes]
 }
 
@@ -61,7 +61,7 @@ test "whatever the gaps, the pieces fill them in no more rounds than a fresh sea
   seed: u32,
 ) {
   range = Range { from: 200_000, limit: 230_000 }
-  chosen = Budget.new(range, 1 << 30, is_saved: true).plan(core_count)
+  chosen = Budget.new(range, 1 << 30, is_saved: true).plan(core_count, :fused)
   layout = Layout.new(chosen)
   primes = layout.table.primes(range.span()).list()
   var covered = Coverage.new(range, primes.size), rng = random.new(seed), at = 0

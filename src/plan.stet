@@ -68,7 +68,7 @@ pub fn Budget.new(range: Range, bytes: Int, is_saved: Bool = false) -> Budget {
 }
 
 // Another core gains far more than keeping levels does, so the cores come first.
-pub fn Budget.plan(self, cores: Int, fusing: Fusing = :fused) -> Plan {
+pub fn Budget.plan(self, cores: Int, fusing: Fusing) -> Plan {
   require cores > 0
   claim result.range == @range and result.is_saved == @is_saved and result.bytes() <= @bytes
   claim 1 <= result.workers <= cores

@@ -14,6 +14,10 @@ fn residues_in(found: Results) -> List<(Prime, i128)> {
   listings.map(listing => (listing.prime, listing.residue()))
 }
 
+fn least_budget(limit: Int, extra_bytes: Int = 0) -> Budget {
+  Budget.new(Range.up_to(limit), plan.min_bytes(Range.up_to(limit)) + extra_bytes)
+}
+
 // Real blocks have no levels until the limit is too high for the slow factorials. Small leaves make
 // many more blocks than were planned for, so the table gets more room.
 fn plan_with_small_leaves(range: Range, levels: Size, fusing: Fusing = :fused) -> Plan {
@@ -36,23 +40,20 @@ test "every choice of levels gives the slow factorials' residues, on any process
 test "the limits on both sides of a single leaf give the slow factorials' residues" {
   expect not Shape.new(Range.up_to(6709)).has_trees and Shape.new(Range.up_to(6710)).has_trees
   limit = each(6709, 6710)
-  expect residues_for(Budget.new(Range.up_to(limit), plan.min_bytes(Range.up_to(limit))).plan(4))
-    == slow.residues(0, limit)
+  expect residues_for(least_budget(limit).plan(4, :fused)) == slow.residues(0, limit)
 }
 
 type SmallLimit = Int where 0 <= it <= 2500
 
 test "any limit and budget give the slow factorials' residues" (limit: SmallLimit, extra: u16) {
   expected = slow.residues(0, limit)
-  expect residues_for(
-    Budget.new(Range.up_to(limit), plan.min_bytes(Range.up_to(limit)) + extra).plan(4)
-  ) == expected
+  expect residues_for(least_budget(limit, extra).plan(4, :fused)) == expected
   expect residues_for(plan_with_small_leaves(Range.up_to(limit), extra % 5)) == expected
 }
 
 fn check_range(range: Range) {
   expected = slow.residues(range.from, range.limit)
-  least = Budget.new(range, plan.min_bytes(range)).plan(4)
+  least = Budget.new(range, plan.min_bytes(range)).plan(4, :fused)
   expect residues_for(least) == expected
   expect residues_for(plan_with_small_leaves(range, range.limit % 5)) == expected
   expect sim.bytes_allocated(() => { _ = run(least, any_distance) }) <= least.bytes()
@@ -70,7 +71,7 @@ test "any range has just its own primes, with or without trees" (start: SmallLim
 }
 
 test "only the primes that are near enough are listed, though all are counted" {
-  found = run(Budget.new(Range.up_to(600), 1 << 20).plan(1), 1)
+  found = run(Budget.new(Range.up_to(600), 1 << 20).plan(1, :fused), 1)
   expect found.prime_count() == 109
   expect found.parts.flat_map(part => part.listings).map(listing => listing.prime)
     == [2, 3, 5, 11, 13, 107, 563]
@@ -79,9 +80,8 @@ test "only the primes that are near enough are listed, though all are counted" {
 // This counts memory that's freed again too, so it's stricter than the budget.
 test "a search allocates no more than its budget" {
   limit = each(0, 2, 100, 3000, 10_000, 160_000)
-  budget =
-    Budget.new(Range.up_to(limit), plan.min_bytes(Range.up_to(limit)) + each(0, 30_000, 300_000))
-  chosen = budget.plan(1)
+  budget = least_budget(limit, each(0, 30_000, 300_000))
+  chosen = budget.plan(1, :fused)
   expect sim.bytes_allocated(() => { _ = run(chosen, any_distance) }) <= chosen.bytes()
   expect chosen.bytes() <= budget.bytes
 }
@@ -89,7 +89,7 @@ test "a search allocates no more than its budget" {
 test "a search keeps to its budget at any small limit, where rounding counts the most" (
   limit: SmallLimit,
 ) {
-  chosen = Budget.new(Range.up_to(limit), plan.min_bytes(Range.up_to(limit))).plan(1)
+  chosen = least_budget(limit).plan(1, :fused)
   expect sim.bytes_allocated(() => { _ = run(chosen, any_distance) }) <= chosen.bytes()
 }
 
@@ -109,7 +109,7 @@ test "results aren't complete while any block is missing" {
 }
 
 test "a search stops if its results mightn't fit in the plan" {
-  chosen = Budget.new(Range.up_to(600), 1 << 20).plan(1)
+  chosen = Budget.new(Range.up_to(600), 1 << 20).plan(1, :fused)
   expect chosen.has_room_for(109, 1) and not chosen.has_room_for(1000, 1)
   sim.allow_panics(1)
   expect tasks.isolated(
@@ -165,6 +165,6 @@ test "cores that finish in any order give the same results" (core_count: Cores, 
 }
 
 test "several cores need one worker each, however many blocks they search" {
-  chosen = Budget.new(Range.up_to(160_000), 1 << 30).plan(each(2, 5))
+  chosen = Budget.new(Range.up_to(160_000), 1 << 30).plan(each(2, 5), :fused)
   expect sim.bytes_allocated(() => { _ = run(chosen, any_distance) }) <= chosen.bytes()
 }
