@@ -1,19 +1,13 @@
 #!/usr/bin/env python3
-"""Times $PROGRAM on saved hunts that have gaps, in processor time, since other scripts run too."""
+"""Times $PROGRAM on saved hunts that have gaps."""
 import itertools
 import pathlib
-import resource
 
-from program import run, skip_if_unoptimized
-
-
-def timed(*arguments):
-    before = resource.getrusage(resource.RUSAGE_CHILDREN).ru_utime
-    result = run(*arguments, cores=4)
-    return result, resource.getrusage(resource.RUSAGE_CHILDREN).ru_utime - before
+from program import rows, run, run_checks, skip_if_unoptimized, timed
 
 
 def crc64(crc, text):
+    """This is kept apart from the program's own, so that it checks that one."""
     crc ^= 2**64 - 1
     for byte in text.encode():
         crc ^= byte
@@ -37,11 +31,11 @@ def write_hunt(file, primes, is_saved):
 def check_gaps(low, high, patterns):
     """Each pattern says which primes are saved, and the most of a fresh search's time it takes."""
     search = [high, "--from", low, "--near", 0]
-    primes = [int(row.split()[0]) for row in run(*search, "--all").stdout.splitlines()[1:-1]]
-    fresh, fresh_seconds = timed(*search)
+    primes = [row.prime for row in rows(run(*search, "--all").stdout)]
+    fresh, fresh_seconds = timed(run, *search, cores=4)
     for name, (is_saved, most) in patterns.items():
         write_hunt("gaps", primes, is_saved)
-        saved, seconds = timed(*search, "--save", "gaps", "--progress")
+        saved, seconds = timed(run, *search, "--save", "gaps", "--progress", cores=4)
         done = sum(map(is_saved, range(len(primes))))
         assert saved.stderr.startswith(f"Done {done:,} of") and saved.stdout == fresh.stdout, name
         assert seconds < most * fresh_seconds, (name, seconds, fresh_seconds)
@@ -52,21 +46,27 @@ def check_many_small_ranges():
     for low in range(29_900_000, 30_000_000, 1000):
         run(low + 100, "--from", low, "--save", "ranges")
 
-    fresh, fresh_seconds = timed(*search)
-    saved, seconds = timed(*search, "--save", "ranges")
+    fresh, fresh_seconds = timed(run, *search, cores=4)
+    saved, seconds = timed(run, *search, "--save", "ranges", cores=4)
     assert saved.stdout == fresh.stdout and seconds < 2 * fresh_seconds, (seconds, fresh_seconds)
 
 
-skip_if_unoptimized()
-check_many_small_ranges()
+def check_small_blocks():
+    """These have a few hundred primes."""
+    check_gaps(19_900_000, 20_000_000, {
+        "every other prime": (lambda at: at % 2 == 0, 2),
+        "a lone prime left in each block": (lambda at: at % 500 != 250, 2),
+    })
 
-# These blocks have a few hundred primes, and the next have about 18,000.
-check_gaps(19_900_000, 20_000_000, {
-    "every other prime": (lambda at: at % 2 == 0, 2),
-    "a lone prime left in each block": (lambda at: at % 500 != 250, 2),
-})
-check_gaps(16_000_000, 20_000_000, {
-    "short gaps": (lambda at: at % 300 > 10, 2),
-    "long gaps": (lambda at: at % 2000 > 1000, 2),
-    "two gaps, far apart in one block": (lambda at: at not in (100, 15_000), 0.2),
-})
+
+def check_large_blocks():
+    """These have about 18,000 primes."""
+    check_gaps(16_000_000, 20_000_000, {
+        "short gaps": (lambda at: at % 300 > 10, 2),
+        "long gaps": (lambda at: at % 2000 > 1000, 2),
+        "two gaps, far apart in one block": (lambda at: at not in (100, 15_000), 0.2),
+    })
+
+
+skip_if_unoptimized()
+run_checks(check_many_small_ranges, check_small_blocks, check_large_blocks)

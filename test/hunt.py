@@ -1,16 +1,14 @@
 #!/usr/bin/env python3
 """Runs saved hunts with $PROGRAM on real cores and a real disk, and stops them partway."""
 import itertools
-import os
 import pathlib
 import random
 import re
 import resource
 import signal
 import subprocess
-import tempfile
 
-from program import least_budget, run, start
+from program import least_budget, rows, run, run_checks, start
 
 
 def counts_in(stderr):
@@ -146,31 +144,30 @@ def check_failed_writes():
 def check_installments():
     """Each has its own range, budget and cores, and lists just the whole search's rows."""
     dice, done = random.Random(1), set()
-    rows = [line.split() for line in run(60_000, "--all").stdout.splitlines()[1:-1]]
+    whole = rows(run(60_000, "--all").stdout)
     for _ in range(25):
         low = dice.randrange(50_000)
         high = low + dice.randrange(10 ** dice.randint(1, 4))
         search = [high, "--from", low, "--all"]
-        wanted = [row for row in rows if low <= int(row[0]) <= high]
-        assert [line.split() for line in run(*search).stdout.splitlines()[1:-1]] == wanted
+        wanted = [row for row in whole if low <= row.prime <= high]
+        assert rows(run(*search).stdout) == wanted
 
         budget = dice.choice([least_budget(*search, "--save", "pieces"), "1G"])
         counts = carry_on("pieces", *search, budget=budget, cores=dice.randint(1, 6))
-        primes = {row[0] for row in wanted}
+        primes = {row.prime for row in wanted}
         assert (counts[0], counts[-1]) == (len(primes & done), len(primes)), (search, counts)
         done |= primes
 
     assert carry_on("pieces", 60_000, "--all")[0] == len(done)
 
 
-os.environ["PROGRAM"] = os.path.abspath(os.environ["PROGRAM"])
-with tempfile.TemporaryDirectory() as folder:
-    os.chdir(folder)
-    check_kills()
-    check_kills_with_other_options()
-    check_file_in_use()
-    check_changed_file()
-    check_output_sent_to_file()
-    check_every_redirection()
-    check_failed_writes()
-    check_installments()
+run_checks(
+    check_kills,
+    check_kills_with_other_options,
+    check_file_in_use,
+    check_changed_file,
+    check_output_sent_to_file,
+    check_every_redirection,
+    check_failed_writes,
+    check_installments,
+)

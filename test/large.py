@@ -2,9 +2,9 @@
 """Runs $PROGRAM past 2^25, where the leaves go over from floats to integers."""
 import bisect
 import hashlib
-import math
 
-from program import run, skip_if_unoptimized
+import slow
+from program import row_lines, rows, run, run_checks, skip_if_unoptimized
 
 LIMIT = 34_000_000
 
@@ -19,52 +19,29 @@ KNOWN = {
 ALL_RESIDUES = "87106c33eb778b450f6ff327f981f57ac76474ca270a7f305a304a85e7a9d46e"
 
 
-def slow_residue(prime):
-    product, square = 1, prime * prime
-    for first in range(1, prime, 16):
-        product = product * math.prod(range(first, min(first + 16, prime))) % square
-    return product
-
-
-def check_ten_million():
-    roomy = run(10_000_000, "--all").stdout
-    assert roomy.endswith("664,579 primes up to 10,000,000: 3 Wilson primes and 39 near misses.\n")
-    for budget, is_dropping in [("64M", False), ("40M", True), ("20M", True)]:
-        result = run(10_000_000, "--all", "--verbose", "--memory", budget, cores=4)
-        assert result.stdout == roomy, budget
-        assert ("kept 6 of 6 levels" not in result.stderr) == is_dropping, budget
-
-
-def primes_up_to(limit):
-    is_prime = bytearray([0, 0]) + bytearray([1]) * (limit - 1)
-    for number in range(2, math.isqrt(limit) + 1):
-        if is_prime[number]:
-            is_prime[2 * number :: number] = bytes(limit // number - 1)
-    return [number for number, flag in enumerate(is_prime) if flag]
-
-
 def check_wide_squares():
-    lines = run(LIMIT, "--all", "--near", 100).stdout.splitlines()[1:-1]
-    primes = [int(line.split()[0]) for line in lines]
-    assert primes == primes_up_to(LIMIT)
+    table = run(LIMIT, "--all", "--near", 100).stdout
+    found = rows(table)
+    primes = [row.prime for row in found]
+    assert primes == slow.primes_up_to(LIMIT)
 
-    residues = "".join("{} {}\n".format(*line.split()) for line in lines)
+    residues = "".join(f"{row.prime} {row.residue}\n" for row in found)
     assert hashlib.sha256(residues.encode()).hexdigest() == ALL_RESIDUES
 
-    misses = (line.split() for line in lines if line.endswith("near miss"))
-    assert {int(row[0]): int(row[2]) for row in misses if int(row[0]) > 20_000_000} == KNOWN
+    misses = (row for row in found if row.label == "near miss")
+    assert {row.prime: row.quotient for row in misses if row.prime > 20_000_000} == KNOWN
 
     # A leaf has at most 512 primes. So these are in floats, in the leaf at the edge, and past it.
     edge = bisect.bisect(primes, 2**25)
     sample = [edge - 513, edge - 1, edge, edge + 512]
     for index in [primes.index(8_315_831), primes.index(29_085_907), *sample, -1]:
-        assert int(lines[index].split()[1]) == slow_residue(primes[index]), primes[index]
+        assert found[index].residue == slow.residue(primes[index]), primes[index]
 
+    lines = row_lines(table)
     for low in [33_000_000, 33_990_000, primes[-1]]:
-        part = run(LIMIT, "--from", low, "--all", "--near", 100).stdout.splitlines()[1:-1]
+        part = row_lines(run(LIMIT, "--from", low, "--all", "--near", 100).stdout)
         assert part == lines[bisect.bisect_left(primes, low) :], low
 
 
 skip_if_unoptimized()
-check_ten_million()
-check_wide_squares()
+run_checks(check_wide_squares)

@@ -1,25 +1,84 @@
 #!/usr/bin/env python3
-"""Checks that $PROGRAM keeps to its budget on real cores, and that the least budget is enough."""
+"""Checks that $PROGRAM keeps to its budget on real cores, and that its own memory is bounded."""
 import os
 import pathlib
 import re
+import select
 import subprocess
 import sys
-import tempfile
 
-from program import check_peak, least_budget, planned_bytes, run, skip_if_unoptimized, start
+from program import run_checks, skip_if_unoptimized, start
 
 # The ceiling on the program itself, which README.md states. The most that was measured is 3417K on
 # one core, 4092K on four and 7179K on 16.
 OWN_BYTES, OWN_BYTES_PER_CORE = 3328 << 10, 256 << 10
 
+# A large search may go over its plan by the code that's in memory, and by this for its stacks.
+STACK_BYTES = 768 << 10
 
-def check_peak_memory():
+# However much the code takes, a large search goes no further over its plan than this. The most that
+# was measured is 1923K.
+MAX_OVER_PLAN_BYTES = 2304 << 10
+
+
+def planned_bytes(report):
+    return int(re.search(r"Took up to ([\d,]+) bytes", report)[1].replace(",", ""))
+
+
+def watch_code_bytes(child):
+    """Waits for the child's report, and returns the most of its code that was in memory.
+
+    That's from 2M to 3M, depending on how the system happens to have cached the program's file.
+    """
+    if sys.platform != "linux":
+        return os.path.getsize(os.environ["PROGRAM"])
+
+    kilobytes = [0]
+    while not select.select([child.stderr], [], [], 0.02)[0]:
+        with open(f"/proc/{child.pid}/status") as status:
+            kilobytes += map(int, re.findall(r"RssFile:\s+(\d+)", status.read()))
+    return max(kilobytes) << 10
+
+
+def check_peak(limit, megabytes, cores, used, options=(), listing="--all"):
+    """A child's peak starts at the script's own, so this has to run before the script grows."""
+    arguments = [limit, listing, "--verbose", "--memory", f"{megabytes}M", *options]
+    child = start(arguments, cores, stdout=subprocess.DEVNULL)
+    own = min(watch_code_bytes(child) + STACK_BYTES, MAX_OVER_PLAN_BYTES)
+    report = child.stderr.read()
+    _, status, usage = os.wait4(child.pid, 0)
+    assert status == 0 and f"on {used} core" in report, report
+
+    planned = planned_bytes(report)
+    peak = usage.ru_maxrss * (1 if sys.platform == "darwin" else 1024)
+    assert planned <= megabytes << 20 and peak <= planned + own, (limit, report, peak, own)
+
+
+def check_whole_searches():
     for megabytes, cores, used in [(20, 4, 1), (30, 4, 2), (40, 4, 4), (64, 4, 4), (64, 8, 7)]:
         check_peak(10_000_000, megabytes, cores, used)
 
     # Here each core's longest list ends halfway through a huge page.
     check_peak(16_000_000, 229, cores=16, used=16)
+
+
+def check_ranges_and_saved_hunts():
+    check_peak(16_000_000, 18, cores=4, used=1, options=["--from", 11_500_000])
+
+    save = ["--save", "hunt"]
+    check_peak(10_000_000, 22, cores=4, used=1, options=save)
+    check_peak(25_000_000, 256, cores=4, used=4, options=save)
+
+    # By now the file is larger than these whole budgets.
+    assert os.path.getsize("hunt") > 22 << 20
+    check_peak(10_000_000, 22, cores=4, used=1, options=save)
+    check_peak(26_000_000, 20, cores=4, used=1, options=["--from", 21_500_000, *save])
+
+    # Other options read the same file, and then a run that lists more does their work again.
+    beyond = ["--from", 25_500_000, *save]
+    check_peak(10_000_000, 22, cores=4, used=1, options=save, listing="--near=1000000")
+    check_peak(30_000_000, 20, cores=4, used=1, options=beyond, listing="--near=1000000")
+    check_peak(30_000_000, 20, cores=4, used=1, options=beyond)
 
 
 def check_lists_of_many_lengths():
@@ -48,31 +107,24 @@ def check_own_memory():
 
     A file that's written in one go is cached in large pieces, so the most of its code is in memory.
     """
-    with tempfile.TemporaryDirectory(dir=".") as folder:
-        program = pathlib.Path(folder, "wilson")
-        program.write_bytes(pathlib.Path(os.environ["PROGRAM"]).read_bytes())
-        program.chmod(0o700)
-        for cores in [1, 4, 16]:
-            ceiling = OWN_BYTES + cores * OWN_BYTES_PER_CORE
-            for limit in [100_000, 1_000_000]:
-                for options in [[], ["--progress", "--save", f"{folder}/{limit}-{cores}"]]:
-                    own = bytes_over_plan(program, [limit, *options], cores)
-                    assert own <= ceiling, (limit, cores, options, own)
+    if sys.platform != "linux":
+        return
 
-
-def check_every_level_has_room():
-    """Room is tightest just below a power of two, and just below where the blocks gain a level."""
-    for limit in [151_900, 321_700, 679_200, 1_429_800, *(2**bits - 1 for bits in range(18, 22))]:
-        expected = run(limit, "--all").stdout
-        least = int(least_budget(limit).removesuffix("K")) << 10
-        for budget in range(least, least * 17 // 16, least // 128):
-            output = run(limit, "--all", "--memory", budget, cores=1).stdout
-            assert output == expected, (limit, budget)
+    program = pathlib.Path("wilson").absolute()
+    program.write_bytes(pathlib.Path(os.environ["PROGRAM"]).read_bytes())
+    program.chmod(0o700)
+    for cores in [1, 4, 16]:
+        ceiling = OWN_BYTES + cores * OWN_BYTES_PER_CORE
+        for limit in [100_000, 1_000_000]:
+            for options in [[], ["--progress", "--save", f"{limit}-{cores}"]]:
+                own = bytes_over_plan(program, [limit, *options], cores)
+                assert own <= ceiling, (limit, cores, options, own)
 
 
 skip_if_unoptimized()
-check_lists_of_many_lengths()
-check_peak_memory()
-if sys.platform == "linux":
-    check_own_memory()
-check_every_level_has_room()
+run_checks(
+    check_lists_of_many_lengths,
+    check_whole_searches,
+    check_ranges_and_saved_hunts,
+    check_own_memory,
+)

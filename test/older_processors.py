@@ -4,11 +4,10 @@ import os
 import pathlib
 import platform
 import random
-import resource
 import shutil
 import subprocess
 
-from program import least_budget, run, skip, skip_if_unoptimized
+from program import least_budget, run, run_checks, skip, skip_if_unoptimized, timed
 
 HIDE_AVX2 = ["break find_level", "run {} > table", "finish", "set $rax &= 15"]
 
@@ -48,9 +47,8 @@ def check_speed():
     """These are the seconds of processor time that the build from before the tuning took."""
     for limit, seconds in [(1_000_000, 5), (3_000_000, 21)]:
         expected = run(limit, "--all").stdout
-        before = resource.getrusage(resource.RUSAGE_CHILDREN).ru_utime
-        assert run_without_avx2(limit, "--all") == expected, limit
-        taken = resource.getrusage(resource.RUSAGE_CHILDREN).ru_utime - before
+        table, taken = timed(run_without_avx2, limit, "--all")
+        assert table == expected, limit
 
         # The other scripts run meanwhile, and this machine may be a slower one.
         assert taken < 2 * seconds, (limit, taken)
@@ -59,5 +57,4 @@ def check_speed():
 skip_if_unoptimized()
 if platform.machine() != "x86_64" or not shutil.which("gdb"):
     skip("it needs gdb, on x86-64")
-check_searches_of_every_kind()
-check_speed()
+run_checks(check_searches_of_every_kind, check_speed)

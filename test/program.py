@@ -1,17 +1,27 @@
-"""How the scripts run the built program, $PROGRAM."""
+"""How the scripts run the built program, $PROGRAM, and read what it prints."""
+import collections
 import os
 import re
 import resource
-import select
 import subprocess
 import sys
+import tempfile
 
-# The program's own code and stacks aren't part of the budget.
-STACK_BYTES = 768 << 10
+Row = collections.namedtuple("Row", "prime residue quotient label")
+ROW = re.compile(r" *([1-9]\d*) +([1-9]\d*) +(0|-?[1-9]\d*)(?:  (Wilson prime|near miss))?")
 
-# However much the code takes, a large search goes no further over its plan than this. The most that
-# was measured is 1923K. README.md states it.
-MAX_OVER_PLAN_BYTES = 2304 << 10
+
+def run_checks(*checks):
+    """Gives each check an empty folder to work in, and removes it afterward."""
+    os.environ["PROGRAM"] = os.path.abspath(os.environ["PROGRAM"])
+    home = os.getcwd()
+    for check in checks:
+        with tempfile.TemporaryDirectory(dir=home) as folder:
+            os.chdir(folder)
+            try:
+                check()
+            finally:
+                os.chdir(home)
 
 
 def start(arguments, cores, **streams):
@@ -27,43 +37,31 @@ def run(*arguments, exit_code=0, cores=None):
     return subprocess.CompletedProcess(arguments, exit_code, stdout, stderr)
 
 
+def timed(runner, *arguments, **options):
+    """Returns the runner's result, and the processor time of the programs that it ran.
+
+    The other scripts run meanwhile, so the time on the clock would say little.
+    """
+    before = resource.getrusage(resource.RUSAGE_CHILDREN).ru_utime
+    result = runner(*arguments, **options)
+    return result, resource.getrusage(resource.RUSAGE_CHILDREN).ru_utime - before
+
+
+def row_lines(table):
+    """Leaves out the heading and the line that sums up."""
+    return table.splitlines()[1:-1]
+
+
+def rows(table):
+    """A row that's neither a find nor a near miss has None for its label."""
+    cells = (ROW.fullmatch(line).groups() for line in row_lines(table))
+    return [Row(*map(int, numbers), label) for *numbers, label in cells]
+
+
 def least_budget(*arguments):
     refusal = run(*arguments, "--memory", 0, exit_code=1)
     assert refusal.stdout == ""
     return re.search(r"needs --memory (\w+)", refusal.stderr)[1]
-
-
-def planned_bytes(report):
-    return int(re.search(r"Took up to ([\d,]+) bytes", report)[1].replace(",", ""))
-
-
-def watch_code_bytes(child):
-    """Waits for the child's report, and returns the most of its code that was in memory.
-
-    That's from 2M to 3M, depending on how the system happens to have cached the program's file.
-    """
-    if sys.platform != "linux":
-        return os.path.getsize(os.environ["PROGRAM"])
-
-    kilobytes = [0]
-    while not select.select([child.stderr], [], [], 0.02)[0]:
-        with open(f"/proc/{child.pid}/status") as status:
-            kilobytes += map(int, re.findall(r"RssFile:\s+(\d+)", status.read()))
-    return max(kilobytes) << 10
-
-
-def check_peak(limit, megabytes, cores, used, options=(), listing="--all"):
-    """A child's peak starts at the script's own, so this has to run before the script grows."""
-    arguments = [limit, listing, "--verbose", "--memory", f"{megabytes}M", *options]
-    child = start(arguments, cores, stdout=subprocess.DEVNULL)
-    own = min(watch_code_bytes(child) + STACK_BYTES, MAX_OVER_PLAN_BYTES)
-    report = child.stderr.read()
-    _, status, usage = os.wait4(child.pid, 0)
-    assert status == 0 and f"on {used} core" in report, report
-
-    planned = planned_bytes(report)
-    peak = usage.ru_maxrss * (1 if sys.platform == "darwin" else 1024)
-    assert planned <= megabytes << 20 and peak <= planned + own, (limit, report, peak, own)
 
 
 def skip(reason):
@@ -82,6 +80,6 @@ def skip_if_unoptimized():
     if os.path.exists(os.environ["PROGRAM"] + ".needs"):
         return
 
-    start([1_000_000], None, stdout=subprocess.DEVNULL).communicate()
-    if resource.getrusage(resource.RUSAGE_CHILDREN).ru_utime > 3:
+    _, seconds = timed(run, 1_000_000)
+    if seconds > 3:
         skip("it needs the optimized build of `stet test --thorough --scripts`")

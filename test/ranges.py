@@ -1,11 +1,6 @@
 #!/usr/bin/env python3
-"""Runs $PROGRAM on high ranges and large saved hunts, and checks that it keeps to its budget."""
-import os
-import pathlib
-import resource
-import tempfile
-
-from program import check_peak, run, skip_if_unoptimized
+"""Runs $PROGRAM on narrow ranges, far above where a whole search would be quick."""
+from program import rows, run, run_checks, skip_if_unoptimized
 
 # These were multiplied out slowly beforehand, in C.
 NEAR_A_BILLION = {
@@ -14,51 +9,15 @@ NEAR_A_BILLION = {
 }
 
 
-def check_peak_memory():
-    check_peak(16_000_000, 18, cores=4, used=1, options=["--from", 11_500_000])
-
-    with tempfile.NamedTemporaryFile() as file:
-        save = ["--save", file.name]
-        check_peak(10_000_000, 22, cores=4, used=1, options=save)
-        check_peak(25_000_000, 256, cores=4, used=4, options=save)
-
-        # By now the file is larger than these whole budgets.
-        assert os.path.getsize(file.name) > 22 << 20
-        check_peak(10_000_000, 22, cores=4, used=1, options=save)
-        check_peak(26_000_000, 20, cores=4, used=1, options=["--from", 21_500_000, *save])
-
-        # Other options read the same file, and then a run that lists more does their work again.
-        beyond = ["--from", 25_500_000, *save]
-        check_peak(10_000_000, 22, cores=4, used=1, options=save, listing="--near=1000000")
-        check_peak(30_000_000, 20, cores=4, used=1, options=beyond, listing="--near=1000000")
-        check_peak(30_000_000, 20, cores=4, used=1, options=beyond)
+def check_near_a_billion():
+    table = run(10**9, "--from", 999_900_000, "--all", "--memory", "128M").stdout
+    assert table.splitlines()[-1].startswith(
+        "Tested 4,832 primes from 999,900,000 to 1,000,000,000:"
+    )
+    assert NEAR_A_BILLION.items() <= {row.prime: row.residue for row in rows(table)}.items()
 
 
-def check_other_options_on_a_long_hunt():
-    """The first build that saved hunts made this one, with `100000000 --near 100`."""
-    saved = pathlib.Path(__file__).with_name("hundred_million.hunt").read_bytes()
-    with tempfile.TemporaryDirectory() as folder:
-        file = pathlib.Path(folder, "hunt")
-        file.write_bytes(saved)
-        tables = {}
-        for near, misses in [(10, 48), (100, 322)]:
-            before = resource.getrusage(resource.RUSAGE_CHILDREN).ru_utime
-            result = run(10**8, "--near", near, "--save", file, "--progress", cores=1)
-            assert resource.getrusage(resource.RUSAGE_CHILDREN).ru_utime - before < 1
-            assert result.stderr == "Done 5,761,455 of 5,761,455 primes.\n"
-            assert result.stdout.endswith(f": 3 Wilson primes and {misses} near misses.\n")
-            tables[near] = result.stdout.splitlines()[1:-1]
-
-        assert tables[10] == [row for row in tables[100] if abs(int(row.split()[2])) <= 10]
-        assert file.read_bytes() == saved
-
-
-def check_narrow_range():
-    lines = run(10**9, "--from", 999_900_000, "--all", "--memory", "128M").stdout.splitlines()
-    assert lines[-1].startswith("Tested 4,832 primes from 999,900,000 to 1,000,000,000:")
-    residues = {int(row[0]): int(row[1]) for row in map(str.split, lines[1:-1])}
-    assert NEAR_A_BILLION.items() <= residues.items()
-
+def check_a_few_primes():
     assert run(33_554_470, "--from", 33_554_380, "--all").stdout == (
         "   prime           residue   quotient\n"
         "33554383   553578533014849   16497950\n"
@@ -77,6 +36,4 @@ def check_narrow_range():
 
 
 skip_if_unoptimized()
-check_peak_memory()
-check_other_options_on_a_long_hunt()
-check_narrow_range()
+run_checks(check_near_a_billion, check_a_few_primes)

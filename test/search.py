@@ -3,26 +3,14 @@
 import math
 import random
 
-from program import least_budget, run
+import slow
+from program import least_budget, rows, run, run_checks
 
 # The known Wilson quotients within 100 of zero, for primes between one and two million.
 KNOWN = {
     1282279: 20, 1306817: -30, 1308491: -55, 1433813: -32, 1638347: -45,
     1640147: -88, 1647931: 14, 1666403: 99, 1750901: 34, 1851953: -50,
 }
-
-
-def rows(output):
-    """Maps each listed prime to its residue, its quotient and its label."""
-    cells = [line.split() for line in output.splitlines()[1:-1]]
-    return {int(row[0]): (int(row[1]), int(row[2]), " ".join(row[3:])) for row in cells}
-
-
-def slow_residue(prime):
-    product, square = 1, prime * prime
-    for factor in range(2, prime):
-        product = product * factor % square
-    return product
 
 
 def check_every_residue():
@@ -38,7 +26,7 @@ def check_every_residue():
         wanted = {p: residue for p, residue in expected.items() if p <= limit}
         for budget in [least_budget(limit), "1G"]:
             found = rows(run(limit, "--all", "--memory", budget).stdout)
-            assert {p: row[0] for p, row in found.items()} == wanted, (limit, budget)
+            assert {row.prime: row.residue for row in found} == wanted, (limit, budget)
 
 
 def check_budgets_and_cores():
@@ -49,17 +37,15 @@ def check_budgets_and_cores():
 
 def check_two_million():
     output = run(2_000_000, "--all", "--near", 100).stdout
-    found = rows(output)
+    found = {row.prime: row for row in rows(output)}
     assert len(found) == 148_933
-    assert [p for p, row in found.items() if row[2] == "Wilson prime"] == [5, 13, 563]
-    assert {p: row[1] for p, row in found.items() if p > 10**6 and row[2]} == KNOWN
+    assert [p for p, row in found.items() if row.label == "Wilson prime"] == [5, 13, 563]
+    assert {p: row.quotient for p, row in found.items() if p > 10**6 and row.label} == KNOWN
     for prime in [max(found), *KNOWN, *random.Random(1).sample(list(found), 10)]:
-        assert found[prime][0] == slow_residue(prime), prime
+        assert found[prime].residue == slow.residue(prime), prime
 
     for budget in [least_budget(2_000_000), "8500K"]:
         assert run(2_000_000, "--all", "--near", 100, "--memory", budget).stdout == output, budget
 
 
-check_every_residue()
-check_budgets_and_cores()
-check_two_million()
+run_checks(check_every_residue, check_budgets_and_cores, check_two_million)
