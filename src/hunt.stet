@@ -20,7 +20,7 @@ port Pieces {
   mark_done(table: Sieve, searched: Range, listings: [Listing])
 }
 
-// What the cores share. The progress may be going to FILE too, so those are behind the same lock.
+// What the cores share. The progress may be printed to FILE, so one lock has to cover them both.
 locked type Hunt { file: HuntFile, covered: Coverage, cutter: Cutter, progress: Progress }
 
 Hunt is Pieces {
@@ -47,8 +47,9 @@ pub fn run(chosen: Plan, take file: HuntFile, shows_progress: Bool) -> (Results,
       and findings.primes_of(results.tested_in(result.0.parts)) == chosen.range.primes()
   }
 
-  // This covers what an earlier run wrote just before it was killed.
   to_sync = file.open_to_sync()
+
+  // This covers what an earlier run wrote just before it was killed.
   to_sync.sync()
   file.check_name()
 
